@@ -1,0 +1,14 @@
+# Notes
+
+## Open questions
+- **What is the most trees for a graph with fewer than two nodes?** A tree with no edges spans it, so there's no most. Packing refuses such a graph. Layering accepts it.
+- **May an edge join a node to itself?** SPEC.md only mentions parallel edges. A graph may have one. Packing leaves it unused, and layering refuses the graph and names the edge, since no loop-free layer can hold it.
+
+## Rules that must always hold
+1. No edge is used twice.
+2. No tree or layer contains a loop.
+3. Every packed tree reaches every node.
+4. A layering includes every edge.
+5. Nobody can pack more trees, and counting the edges that cross the partition shows it.
+6. Nobody can use fewer layers, and counting the edges inside the cluster shows it.
+7. Every graph gets an answer, apart from the two kinds above.
