@@ -1,0 +1,61 @@
+// The undirected graph that the user supplies.
+
+// The search stores node and edge numbers in 32 bits, and needs room for both ends of each edge.
+pub const max_count = 1 << 30
+
+// The two nodes that an edge joins, in either order.
+pub type Edge = (Int, Int)
+
+// Nodes are numbered from 0, and an edge's number is its index in `edges`.
+pub type Graph { pub readonly node_count: Size, pub readonly edges: List<Edge> }
+  claim @node_count <= max_count and @edges.size <= max_count
+  claim every edge in @edges { has_ends_below(edge, @node_count) }
+
+pub data NoSuchNode { edge: Size, node: Int }
+
+NoSuchNode is Shown {
+  fn text(self) -> Text {
+    "edge {@edge} ends at node {@node}, which isn't in the graph"
+  }
+}
+
+pub data TooLarge {}
+
+TooLarge is Shown {
+  fn text(self) -> Text {
+    "a graph can have at most {max_count} nodes, and as many edges"
+  }
+}
+
+pub spec fn has_ends_below(edge: Edge, node_count: Int) -> Bool {
+  0 <= edge.0 < node_count and 0 <= edge.1 < node_count
+}
+
+// Makes a graph with the nodes `0..node_count`. Any number of edges may join the same two nodes.
+pub fn Graph.new(node_count: Size, edges: [Edge]) -> Graph fails NoSuchNode | TooLarge {
+  claim if succeeds { result.node_count == node_count and result.edges == edges }
+  claim succeeds
+    == (node_count <= max_count
+      and edges.size <= max_count
+      and every edge in edges { has_ends_below(edge, node_count) })
+
+  if node_count > max_count or edges.size > max_count { fail TooLarge {} }
+  for edge, (a, b) in edges {
+    if not 0 <= a < node_count { fail NoSuchNode { edge, node: a } }
+    if not 0 <= b < node_count { fail NoSuchNode { edge, node: b } }
+  }
+
+  Graph { node_count, edges: copy edges }
+}
+
+// For each node, the number of edges that join it to other nodes.
+pub fn Graph.degrees(self) -> List<Size> {
+  var degrees = List<Size>.filled(@node_count, 0)
+  for (a, b) in @edges {
+    if a == b { continue }
+    degrees[a] += 1
+    degrees[b] += 1
+  }
+
+  degrees
+}
