@@ -50,10 +50,17 @@ pub fn Forests.new(graph: Graph, count: Size) -> Forests {
 // The number of forests that a node can appear in.
 fn Forests.slots_of(self, node: Size) -> Size { Int(@first_slot[node + 1]) - @first_slot[node] }
 
-fn Forests.slot(self, forest: Size, node: Size) -> Size {
+pub fn Forests.slot(self, forest: Size, node: Size) -> Size {
   require forest < @slots_of(node)
 
   @first_slot[node] + forest
+}
+
+pub fn Forests.slot_count(self) -> Size { @links.size }
+
+// The link from a node that isn't its tree's root.
+pub fn Forests.link(self, forest: Size, node: Size) -> Link {
+  @links[@slot(forest, node)] else panic("only a root has no link")
 }
 
 fn Forests.connects(edit self, forest: Size, a: Size, b: Size) -> Bool {
@@ -78,9 +85,9 @@ pub fn Forests.add(edit self, edge: Size) {
 
   // Turning the smaller tree around takes O(n log n) steps over all of a forest's edges.
   if @tree_sizes[tree_a] < @tree_sizes[tree_b] {
-    @hang(forest, a, edge, b)
+    @hang(forest, a, Link { edge: u32(edge), parent: u32(b) })
   } else {
-    @hang(forest, b, edge, a)
+    @hang(forest, b, Link { edge: u32(edge), parent: u32(a) })
   }
 
   _ = @trees.union(tree_a, tree_b)
@@ -99,15 +106,22 @@ fn Forests.first_with_room(edit self, a: Size, b: Size) -> Size {
   low
 }
 
-// Hangs a node's tree from a node of another tree, by a new edge.
-fn Forests.hang(edit self, forest: Size, node: Size, edge: Size, parent: Size) {
+// Cuts the link from the node `cut`, and joins the two pieces again by a new link from `node`,
+// which has to be at or below the cut. Each tree keeps the same nodes, so the forests stay nested.
+pub fn Forests.swap_link(edit self, forest: Size, cut: Size, node: Size, link: Link) {
+  @links[@slot(forest, cut)] = none
+  @hang(forest, node, link)
+}
+
+// Hangs a node's tree from a node of another tree.
+fn Forests.hang(edit self, forest: Size, node: Size, link: Link) {
   @make_root(forest, node)
-  @links[@slot(forest, node)] = Link { edge: u32(edge), parent: u32(parent) }
-  @forest_of[edge] = u32(forest)
+  @links[@slot(forest, node)] = link
+  @forest_of[link.edge] = u32(forest)
 }
 
 // Makes a node the root of its tree, by reversing the links between it and the old root.
-fn Forests.make_root(edit self, forest: Size, node: Size) {
+pub fn Forests.make_root(edit self, forest: Size, node: Size) {
   var at = node, back: Link? = none
   while replace(edit @links[@slot(forest, at)], back) is some(link) {
     back = Link { edge: link.edge, parent: u32(at) }

@@ -1,0 +1,65 @@
+// Slow, plain versions of the rules, written from SPEC.md for the tests to compare with. They use
+// nothing of the package's but its Graph.
+
+import random
+import ./multigraph { Edge, Graph }
+
+// A graph's edges, drawn from so few nodes that they often overlap.
+pub type SmallNode = Int where 0 <= it < 6
+pub type SmallEdges = List<(SmallNode, SmallNode)>
+
+pub fn small_graph(edges: SmallEdges) -> Graph {
+  node_count = edges.map(((a, b)) => max(a, b) + 1).max() else 0
+  Graph(node_count, edges.map(((a, b)) => (Int(a), Int(b))))
+}
+
+// A graph with no edge from a node to itself. Low nodes get more edges, so it has a dense core.
+pub fn random_graph(seed: u64, node_count: Size, edge_count: Size) -> Graph {
+  var rng = random.new(seed), edges = List<Edge>()
+  while edges.size < edge_count {
+    reach = rng.between(2, node_count * 2).clamp(2, node_count)
+    edge = (rng.below(reach), rng.below(reach))
+    if edge.0 != edge.1 { edges.push(edge) }
+  }
+
+  Graph(node_count, edges)
+}
+
+// The number of pieces that the nodes form when just the chosen edges join them.
+pub fn piece_count(graph: Graph, chosen: [Size]) -> Int {
+  var pieces = List.filled_by(graph.node_count, node => node)
+  for edge in chosen {
+    (a, b) = graph.edges[edge]
+    (kept, dropped) = (pieces[a], pieces[b])
+    pieces = pieces.map(piece => if piece == dropped { kept } else { piece })
+  }
+
+  Set.of(pieces).size
+}
+
+// Edges are free of loops if each of them leaves one piece fewer.
+pub fn has_no_loop(graph: Graph, chosen: [Size]) -> Bool {
+  piece_count(graph, chosen) == graph.node_count - chosen.size
+}
+
+// Every way to divide some nodes into parts, each given as the part of every node.
+pub fn partitions(node_count: Size) -> List<List<Int>> {
+  if node_count == 0 { return [[]] }
+  partitions(node_count - 1).flat_map(start => {
+    List.filled_by(Set.of(start).size + 1, part => start + [part])
+  })
+}
+
+pub fn crossing_count(graph: Graph, part_of: [Int]) -> Int {
+  graph.edges.count(((a, b)) => part_of[a] != part_of[b])
+}
+
+// The most edges that some forests can hold, by the matroid union theorem. At best they hold every
+// edge that crosses a partition, and a tree each inside every part.
+pub fn most_edges(graph: Graph, forest_count: Size) -> Int {
+  bounds = partitions(graph.node_count).map(part_of => {
+    crossing_count(graph, part_of) + forest_count * (graph.node_count - Set.of(part_of).size)
+  })
+
+  bounds.min() else panic("there's always a partition")
+}
