@@ -4,6 +4,10 @@
 // Nesting has two uses. The first forest with room for an edge can be found by binary search. And a
 // node with d edges can only appear in the first d forests, so it only needs a slot in those. That
 // keeps memory linear in the graph's size, even when parallel edges call for many forests.
+//
+// A clump is a set of nodes that every forest connects by edges inside the set. No swap can make
+// room there, so its edges stay where they are, and from then on the whole clump is treated as one
+// node. The methods that take a node expect one that stands for its clump, as `clump_of` returns.
 
 import graph { UnionFind }
 import ./multigraph { Graph }
@@ -27,6 +31,9 @@ pub type Forests {
   // Two slots are in the same set if they're in the same tree. A set's size is kept at its `find`.
   trees: UnionFind,
   tree_sizes: List<u32>,
+
+  // Every node starts as a clump of its own.
+  clumps: UnionFind,
 }
 
 pub fn Forests.new(graph: Graph, count: Size) -> Forests {
@@ -44,7 +51,20 @@ pub fn Forests.new(graph: Graph, count: Size) -> Forests {
     links: List<Link?>.filled(slot_count, none),
     trees: UnionFind(),
     tree_sizes: List.filled(slot_count, u32(1)),
+    clumps: UnionFind(),
   }
+}
+
+// The node that stands for a node's clump, which is its lowest.
+pub fn Forests.clump_of(edit self, node: Size) -> Size { @clumps.find(node) }
+
+// The clump of every node.
+pub fn Forests.clump_list(self) -> List<Size> { @clumps.labels(@graph.node_count) }
+
+// The clumps that an edge joins.
+pub fn Forests.ends(edit self, edge: Size) -> (Size, Size) {
+  (a, b) = @graph.edges[edge]
+  (@clump_of(a), @clump_of(b))
 }
 
 // The number of forests that a node can appear in.
@@ -59,8 +79,9 @@ pub fn Forests.slot(self, forest: Size, node: Size) -> Size {
 pub fn Forests.slot_count(self) -> Size { @links.size }
 
 // The link from a node that isn't its tree's root.
-pub fn Forests.link(self, forest: Size, node: Size) -> Link {
-  @links[@slot(forest, node)] else panic("only a root has no link")
+pub fn Forests.link(edit self, forest: Size, node: Size) -> Link {
+  link = @links[@slot(forest, node)] else panic("only a root has no link")
+  Link { edge: link.edge, parent: u32(@clump_of(link.parent)) }
 }
 
 fn Forests.connects(edit self, forest: Size, a: Size, b: Size) -> Bool {
@@ -77,7 +98,7 @@ pub fn Forests.has_room(edit self, a: Size, b: Size) -> Bool {
 // Adds an edge to the first forest that has room for it, which keeps the forests nested. Some
 // forest has to have room.
 pub fn Forests.add(edit self, edge: Size) {
-  (a, b) = @graph.edges[edge]
+  (a, b) = @ends(edge)
   forest = @first_with_room(a, b)
   tree_a = @trees.find(@slot(forest, a))
   tree_b = @trees.find(@slot(forest, b))
@@ -125,8 +146,15 @@ pub fn Forests.make_root(edit self, forest: Size, node: Size) {
   var at = node, back: Link? = none
   while replace(edit @links[@slot(forest, at)], back) is some(link) {
     back = Link { edge: link.edge, parent: u32(at) }
-    at = link.parent
+    at = @clump_of(link.parent)
   }
+}
+
+// Merges a node into the clump at the root of its tree, and drops its link in one forest. To leave
+// a sound clump, the caller does so for the same nodes in every forest.
+pub fn Forests.merge_into_root(edit self, forest: Size, node: Size, root: Size) {
+  @links[@slot(forest, node)] = none
+  _ = @clumps.union(root, node)
 }
 
 // The numbers of each forest's edges, in increasing order.

@@ -22,21 +22,30 @@ type Search {
   visited_by: List<u32>,
 }
 
-// Returns `count` forests that hold as many of the graph's edges as any such forests can.
+// Returns `count` forests that hold as many of the graph's edges as any such forests can. Each edge
+// that's left out is inside one of their clumps.
 pub fn fill(graph: Graph, count: Size) -> Forests {
+  require count > 0
+
   var forests = Forests(graph, count)
-  if count == 0 { return forests }
-
   var search = Search { visited_by: List.filled(forests.slot_count(), u32(0)) }
-  for edge, (a, b) in graph.edges {
-    if forests.has_room(a, b) {
-      forests.add(edge)
-    } else if a != b and search.find_chain(edit forests, edge, a, b) is some(last) {
-      search.apply_chain(edit forests, last)
-    }
-  }
-
+  for edge in 0..graph.edges.size { search.insert(edit forests, edge) }
   forests
+}
+
+// Adds an edge to the forests if there's any way to, and otherwise leaves its ends in one clump.
+fn Search.insert(edit self, edit forests: Forests, edge: Size) {
+  (a, b) = forests.ends(edge)
+  if a == b { return }
+
+  if forests.has_room(a, b) {
+    forests.add(edge)
+  } else if @find_chain(edit forests, edge, a, b) is some(last) {
+    @apply_chain(edit forests, last)
+  } else {
+    // A search only runs out once it has visited the same nodes in every forest.
+    for step in @steps[1..] { forests.merge_into_root(step.forest, step.node, a) }
+  }
 }
 
 // Looks for a chain that makes room for an edge between `root` and `other`, and returns its last

@@ -6,13 +6,24 @@ test "a swap makes room where adding edges in order would leave one out" {
   expect fill(graph, 2).edge_lists().map(forest => forest.size) == [3, 3]
 }
 
-fn expect_full(graph: Graph, count: Size) {
-  forests = fill(graph, count).edge_lists()
-  expect forests.size == count and forests.all(forest => model.has_no_loop(graph, forest))
-  expect forests.sum(forest => forest.size) == model.most_edges(graph, count)
+test "the nodes around an edge that can't fit become a clump" {
+  graph = Graph(5, [(0, 1), (1, 2), (2, 3), (3, 1), (3, 4)])
+  expect fill(graph, 1).clump_list() == [0, 1, 1, 1, 4]
 }
 
-type FewForests = Int where 0 <= it <= 5
+fn expect_full(graph: Graph, count: Size) {
+  filled = fill(graph, count)
+  forests = filled.edge_lists()
+  expect forests.size == count and forests.all(forest => model.has_no_loop(graph, forest))
+  expect forests.sum(forest => forest.size) == model.most_edges(graph, count)
+
+  // The clumps account for every edge that's left out.
+  clump_of = filled.clump_list().map(clump => Int(clump))
+  expect forests.sum(forest => forest.size)
+    == model.crossing_count(graph, clump_of) + count * (graph.node_count - Set.of(clump_of).size)
+}
+
+type FewForests = Int where 1 <= it <= 5
 
 test "the forests hold as many edges as any can" (edges: model.SmallEdges, count: FewForests) {
   expect_full(model.small_graph(edges), count)
