@@ -63,3 +63,22 @@ pub fn most_edges(graph: Graph, forest_count: Size) -> Int {
 
   bounds.min() else panic("there's always a partition")
 }
+
+// The most spanning trees that share no edge, by the theorem of Tutte and Nash-Williams.
+pub fn most_trees(graph: Graph) -> Int {
+  bounds = partitions(graph.node_count)
+    .filter(part_of => Set.of(part_of).size > 1)
+    .map(part_of => crossing_count(graph, part_of) / (Set.of(part_of).size - 1))
+
+  bounds.min() else panic("two nodes can be put in two parts")
+}
+
+// An edge between each two of the nodes `from..to`.
+pub fn clique(from: Int, to: Int) -> List<Edge> {
+  var edges = List<Edge>()
+  for a in from..to {
+    for b in a + 1..to { edges.push((a, b)) }
+  }
+
+  edges
+}

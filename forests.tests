@@ -1,0 +1,59 @@
+import ./model
+
+// Packs a graph, confirms the answer by the model's rules, and returns the number of trees.
+fn tree_count(graph: Graph) -> Int {
+  Packing { trees, partition } = pack_trees(graph)
+  used = trees.flat_map(tree => tree)
+  expect Set.of(used).size == used.size
+  for tree in trees {
+    expect model.has_no_loop(graph, tree) and model.piece_count(graph, tree) == 1
+    expect tree.is_sorted()
+  }
+
+  part_of = partition.part_of.map(part => Int(part))
+  expect part_of.size == graph.node_count
+  expect Set.of(part_of).keys() == List.filled_by(partition.part_count, part => part)
+  expect partition.crossing_count == model.crossing_count(graph, part_of)
+  expect partition.crossing_count < (trees.size + 1) * (partition.part_count - 1)
+  trees.size
+}
+
+test "a clique has a tree for every two nodes" {
+  node_count = each(2..=16)
+  expect tree_count(Graph(node_count, model.clique(0, node_count))) == node_count / 2
+}
+
+test "two cliques have only as many trees as the edges between them" {
+  graph = Graph(14, model.clique(0, 7) + model.clique(7, 14) + [(0, 7), (1, 8)])
+  expect tree_count(graph) == 2
+  expect pack_trees(graph).partition.part_of == [0, 0, 0, 0, 0, 0, 0, 1, 1, 1, 1, 1, 1, 1]
+}
+
+test "parallel edges go in different trees" {
+  expect pack_trees(Graph(2, [(0, 1), (1, 0), (0, 1)])).trees == [[0], [1], [2]]
+}
+
+test "a graph that isn't connected has no trees" {
+  expect tree_count(Graph(2, [])) == 0
+  expect tree_count(Graph(7, model.clique(0, 6))) == 0
+}
+
+test "no tree uses an edge from a node to itself" {
+  expect pack_trees(Graph(2, [(0, 0), (0, 1), (1, 1)])).trees == [[1]]
+}
+
+test "there's no most trees for fewer than two nodes" {
+  expect pack_trees(Graph(each(0, 1), [])) fails TooFewNodes {}
+}
+
+test "packing finds as many trees as the model" (edges: model.SmallEdges) {
+  graph = model.small_graph(edges)
+  if graph.node_count >= 2 { expect tree_count(graph) == model.most_trees(graph) }
+}
+
+test "the partition confirms the trees of graphs too large for the model" {
+  edges_per_node = each(3, 6, 12, 24)
+  for seed in 0..10 {
+    _ = tree_count(model.random_graph(u64(seed), 30, 30 * edges_per_node))
+  }
+}
