@@ -2,6 +2,7 @@
 
 pub module
 
+import ./layering
 import ./multigraph
 import ./packing
 
@@ -14,9 +15,20 @@ pub type Packing = packing.Packing
 pub type Partition = packing.Partition
 pub type TooFewNodes = packing.TooFewNodes
 
+pub type Layering = layering.Layering
+pub type Cluster = layering.Cluster
+pub type SelfLoop = layering.SelfLoop
+
 // Returns the most spanning trees that share no edge, with a partition of the nodes that has too
 // few crossing edges for another. A graph that isn't connected has no trees.
 pub fn pack_trees(graph: Graph) -> Packing fails TooFewNodes {
   if graph.node_count < 2 { fail TooFewNodes {} }
   packing.search(graph)
+}
+
+// Returns the fewest loop-free layers that hold every edge, with a cluster of nodes that's too
+// dense for fewer. The number of layers is known as the graph's arboricity.
+pub fn split_into_layers(graph: Graph) -> Layering fails SelfLoop {
+  if graph.edges.find_where(((a, b)) => a == b) is some(edge) { fail SelfLoop { edge } }
+  layering.search(graph)
 }

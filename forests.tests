@@ -57,3 +57,57 @@ test "the partition confirms the trees of graphs too large for the model" {
     _ = tree_count(model.random_graph(u64(seed), 30, 30 * edges_per_node))
   }
 }
+
+// Layers a graph, confirms the answer by the model's rules, and returns the number of layers.
+fn layer_count(graph: Graph) -> Int {
+  Layering { layers, cluster } = split_into_layers(graph)
+  expect layers.flat_map(layer => layer).sorted()
+    == List<Size>.filled_by(graph.edges.size, edge => edge)
+  expect layers.all(layer => model.has_no_loop(graph, layer) and layer.is_sorted())
+
+  expect (cluster is none) == layers.is_empty()
+  if cluster is some(Cluster { nodes, edge_count }) {
+    expect nodes.size >= 2 and nodes.is_sorted() and Set.of(nodes).size == nodes.size
+    expect edge_count == model.inner_count(graph, nodes.map(node => Int(node)))
+    expect edge_count > (layers.size - 1) * (nodes.size - 1)
+  }
+
+  layers.size
+}
+
+test "a clique needs a layer for every two nodes, rounded up" {
+  node_count = each(2..=16)
+  expect layer_count(Graph(node_count, model.clique(0, node_count))) == node_count.ceil_div(2)
+}
+
+test "the densest part of a sparse graph sets the number of layers" {
+  path = List.filled_by(40, node => (node, node + 1))
+  graph = Graph(41, path + model.clique(3, 6) + model.clique(20, 26))
+  expect layer_count(graph) == 4
+  expect split_into_layers(graph).cluster
+    == Cluster { nodes: [20, 21, 22, 23, 24, 25], edge_count: 20 }
+}
+
+test "parallel edges go in different layers" {
+  expect split_into_layers(Graph(9, [(7, 8), (8, 7), (0, 1)])).layers == [[0, 2], [1]]
+}
+
+test "a graph with no edges has no layers" {
+  expect split_into_layers(Graph(each(0, 1, 5), [])) == Layering { layers: [], cluster: none }
+}
+
+test "no layer can hold an edge from a node to itself" {
+  expect split_into_layers(Graph(2, [(0, 1), (1, 1), (0, 0)])) fails SelfLoop { edge: 1 }
+}
+
+test "layering needs as few layers as the model" (edges: model.SmallEdges) {
+  graph = model.small_graph(edges.filter(((a, b)) => a != b))
+  expect layer_count(graph) == model.fewest_layers(graph)
+}
+
+test "the cluster confirms the layers of graphs too large for the model" {
+  edges_per_node = each(1, 2, 4, 12)
+  for seed in 0..10 {
+    _ = layer_count(model.random_graph(u64(seed), 30, 30 * edges_per_node))
+  }
+}

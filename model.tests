@@ -73,6 +73,22 @@ pub fn most_trees(graph: Graph) -> Int {
   bounds.min() else panic("two nodes can be put in two parts")
 }
 
+pub fn inner_count(graph: Graph, nodes: [Int]) -> Int {
+  graph.edges.count(((a, b)) => nodes.has(a) and nodes.has(b))
+}
+
+// The fewest loop-free layers that hold every edge, by the theorem of Nash-Williams.
+pub fn fewest_layers(graph: Graph) -> Int {
+  var subsets: List<List<Int>> = [[]]
+  for node in 0..graph.node_count { subsets += subsets.map(nodes => nodes + [node]) }
+
+  bounds = subsets
+    .filter(nodes => nodes.size > 1)
+    .map(nodes => inner_count(graph, nodes).ceil_div(nodes.size - 1))
+
+  bounds.max() else 0
+}
+
 // An edge between each two of the nodes `from..to`.
 pub fn clique(from: Int, to: Int) -> List<Edge> {
   var edges = List<Edge>()
