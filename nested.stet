@@ -28,9 +28,8 @@ pub type Forests {
   // Each slot's link, or none at a root.
   links: List<Link?>,
 
-  // Two slots are in the same set if they're in the same tree. A set's size is kept at its `find`.
+  // Two slots are in the same set if they're in the same tree.
   trees: UnionFind,
-  tree_sizes: List<u32>,
 
   // Every node starts as a clump of its own.
   clumps: UnionFind,
@@ -50,7 +49,6 @@ pub fn Forests.new(graph: Graph, count: Size) -> Forests {
     first_slot,
     links: List<Link?>.filled(slot_count, none),
     trees: UnionFind(),
-    tree_sizes: List.filled(slot_count, u32(1)),
     clumps: UnionFind(),
   }
 }
@@ -78,9 +76,9 @@ pub fn Forests.slot(self, forest: Size, node: Size) -> Size {
 
 pub fn Forests.slot_count(self) -> Size { @links.size }
 
-// The link from a node that isn't its tree's root.
-pub fn Forests.link(edit self, forest: Size, node: Size) -> Link {
-  link = @links[@slot(forest, node)] else panic("only a root has no link")
+// The link from a node, or none if it's the root of its tree.
+pub fn Forests.link(edit self, forest: Size, node: Size) -> Link? {
+  link = try @links[@slot(forest, node)]
   Link { edge: link.edge, parent: u32(@clump_of(link.parent)) }
 }
 
@@ -100,19 +98,8 @@ pub fn Forests.has_room(edit self, a: Size, b: Size) -> Bool {
 pub fn Forests.add(edit self, edge: Size) {
   (a, b) = @ends(edge)
   forest = @first_with_room(a, b)
-  tree_a = @trees.find(@slot(forest, a))
-  tree_b = @trees.find(@slot(forest, b))
-  if tree_a == tree_b { panic("an edge is only added when a forest has room for it") }
-
-  // Turning the smaller tree around takes O(n log n) steps over all of a forest's edges.
-  if @tree_sizes[tree_a] < @tree_sizes[tree_b] {
-    @hang(forest, a, Link { edge: u32(edge), parent: u32(b) })
-  } else {
-    @hang(forest, b, Link { edge: u32(edge), parent: u32(a) })
-  }
-
-  _ = @trees.union(tree_a, tree_b)
-  @tree_sizes[@trees.find(tree_a)] = @tree_sizes[tree_a] + @tree_sizes[tree_b]
+  if not @trees.union(@slot(forest, a), @slot(forest, b)) { panic("some forest has room") }
+  @join(forest, edge)
 }
 
 fn Forests.first_with_room(edit self, a: Size, b: Size) -> Size {
@@ -127,34 +114,45 @@ fn Forests.first_with_room(edit self, a: Size, b: Size) -> Size {
   low
 }
 
-// Cuts the link from the node `cut`, and joins the two pieces again by a new link from `node`,
-// which has to be at or below the cut. Each tree keeps the same nodes, so the forests stay nested.
-pub fn Forests.swap_link(edit self, forest: Size, cut: Size, node: Size, link: Link) {
-  @links[@slot(forest, cut)] = none
-  @hang(forest, node, link)
+// Puts an edge in place of one that's on the loop that it would close. Each tree keeps the same
+// nodes, so the forests stay nested. The caller finds the displaced edge another forest.
+pub fn Forests.exchange(edit self, forest: Size, leaving: Size, entering: Size) {
+  (a, b) = @ends(leaving)
+  child = if @link(forest, a) is some(link) and link.edge == leaving { a } else { b }
+  @links[@slot(forest, child)] = none
+  @join(forest, entering)
 }
 
-// Hangs a node's tree from a node of another tree.
-fn Forests.hang(edit self, forest: Size, node: Size, link: Link) {
-  @make_root(forest, node)
-  @links[@slot(forest, node)] = link
-  @forest_of[link.edge] = u32(forest)
+// Joins two trees by an edge. The end that's nearer to its root becomes a child of the other end,
+// and the links between it and that root are reversed.
+fn Forests.join(edit self, forest: Size, edge: Size) {
+  (a, b) = @ends(edge)
+  (child, parent) = if @is_no_deeper(forest, a, b) { (a, b) } else { (b, a) }
+
+  var node = child, link = Link { edge: u32(edge), parent: u32(parent) }
+  while replace(edit @links[@slot(forest, node)], link) is some(reversed) {
+    link = Link { edge: reversed.edge, parent: u32(node) }
+    node = @clump_of(reversed.parent)
+  }
+
+  @forest_of[edge] = u32(forest)
 }
 
-// Makes a node the root of its tree, by reversing the links between it and the old root.
-pub fn Forests.make_root(edit self, forest: Size, node: Size) {
-  var at = node, back: Link? = none
-  while replace(edit @links[@slot(forest, at)], back) is some(link) {
-    back = Link { edge: link.edge, parent: u32(at) }
-    at = @clump_of(link.parent)
+// Compares two nodes' depths, in only as many steps as the lesser of them.
+fn Forests.is_no_deeper(edit self, forest: Size, a: Size, b: Size) -> Bool {
+  var above_a = a, above_b = b
+  loop {
+    above_a = @link(forest, above_a)?.parent else return true
+    above_b = @link(forest, above_b)?.parent else return false
   }
 }
 
-// Merges a node into the clump at the root of its tree, and drops its link in one forest. To leave
-// a sound clump, the caller does so for the same nodes in every forest.
-pub fn Forests.merge_into_root(edit self, forest: Size, node: Size, root: Size) {
-  @links[@slot(forest, node)] = none
-  _ = @clumps.union(root, node)
+// Makes one clump of some nodes that form a subtree in every forest, given the top of each subtree.
+pub fn Forests.merge(edit self, nodes: [u32], tops: [u32]) {
+  for node in nodes { _ = @clumps.union(nodes[0], node) }
+
+  clump = @clump_of(nodes[0])
+  for forest, top in tops { @links[@slot(forest, clump)] = @links[@slot(forest, top)] }
 }
 
 // The numbers of each forest's edges, in increasing order.

@@ -19,7 +19,7 @@ test "joining two paths at their far ends leaves one root" {
   graph = Graph(6, [(0, 1), (1, 2), (3, 4), (4, 5), (2, 5)])
   var forests = Forests(graph, 1)
   for edge in 0..5 { forests.add(edge) }
-  expect forests.links.map(link => link?.parent) == [none, 0, 1, 4, 5, 2]
+  expect forests.links.map(link => link?.parent) == [1, 2, 5, 4, 5, none]
 }
 
 test "memory follows the edges, and not the number of forests" {

@@ -4,23 +4,49 @@
 // An edge that closes a loop in a forest can take the place of any edge on that loop. The displaced
 // edge can do the same in the next forest, and so on, until one is displaced that has room as it
 // is. The search for such a chain is breadth first, which is what keeps its swaps from interfering.
+//
+// The part of a forest that a search has visited is always one subtree, and its edges are queued
+// from the inside outward. So by the time that an edge is tried in the next forest, one of its ends
+// has been visited there, and the new part of its loop is the path from that subtree to its other
+// end.
 
 import ./multigraph { Graph }
-import ./nested { Forests, Link }
+import ./nested { Forests }
 
-// An edge that a chain could displace: the link from `node` in `forest`. The step at the index
-// `cause` has the edge that would take its place.
-type Step { forest: u32, node: u32, link: Link, cause: u32 }
+// An edge that a chain could displace from a forest, and the node that the search reached by it.
+// The step at the index `cause` has the edge that would take its place.
+type Step { edge: u32, forest: u32, node: u32, cause: u32 }
+
+// One link of a climb toward a root.
+type Rung { edge: u32, child: u32, parent: u32 }
 
 // Scratch space, which one search leaves for the next.
 type Search {
   // The first step stands for the edge that's being inserted, and has no cause.
   steps: List<Step> = [],
 
-  // A slot has been visited if it holds the number of the current search.
-  number: u32 = 0,
-  visited_by: List<u32>,
+  // The top of the visited subtree, in each forest that the search has come to.
+  tops: List<u32> = [],
+
+  // The two halves of a path, which climb from a subtree's top and from a node until they meet.
+  from_top: List<Rung> = [],
+  from_node: List<Rung> = [],
+
+  visited: Marks,
+  climbed: Marks,
 }
+
+// A set of slots that can be emptied in constant time. Its members hold the current stamp.
+type Marks { stamps: List<Int>, current: Int = 1 }
+
+fn Marks.new(slot_count: Size) -> Marks { Marks { stamps: List.filled(slot_count, 0) } }
+
+fn Marks.has(self, slot: Size) -> Bool { @stamps[slot] == @current }
+
+// Returns whether the slot is new to the set.
+fn Marks.add(edit self, slot: Size) -> Bool { replace(edit @stamps[slot], @current) != @current }
+
+fn Marks.clear(edit self) { @current += 1 }
 
 // Returns `count` forests that hold as many of the graph's edges as any such forests can. Each edge
 // that's left out is inside one of their clumps.
@@ -28,7 +54,7 @@ pub fn fill(graph: Graph, count: Size) -> Forests {
   require count > 0
 
   var forests = Forests(graph, count)
-  var search = Search { visited_by: List.filled(forests.slot_count(), u32(0)) }
+  var search = Search { visited: Marks(forests.slot_count()), climbed: Marks(forests.slot_count()) }
   for edge in 0..graph.edges.size { search.insert(edit forests, edge) }
   forests
 }
@@ -44,67 +70,108 @@ fn Search.insert(edit self, edit forests: Forests, edge: Size) {
     @apply_chain(edit forests, last)
   } else {
     // A search only runs out once it has visited the same nodes in every forest.
-    for step in @steps[1..] { forests.merge_into_root(step.forest, step.node, a) }
+    forests.merge(@steps.map(step => step.node) + [u32(a)], @tops)
   }
 }
 
-// Looks for a chain that makes room for an edge between `root` and `other`, and returns its last
+// Looks for a chain that makes room for an edge between `start` and `end`, and returns its last
 // step.
-//
-// Each forest is turned to have the same root, so that the part of it that's been visited is a
-// subtree around that root. Steps are queued from the root outward, so by the time that a step is
-// tried in the next forest, its parent has been visited there. The new part of the loop that it
-// closes is then just the way up from its node.
 fn Search.find_chain(
   edit self,
   edit forests: Forests,
   edge: Size,
-  root: Size,
-  other: Size,
+  start: Size,
+  end: Size,
 ) -> Step? {
-  @number += 1
+  @visited.clear()
+  @tops.clear()
   @steps.clear()
-  link = Link { edge: u32(edge), parent: u32(root) }
-  @steps.push(Step { forest: u32(forests.count - 1), node: u32(other), link, cause: 0 })
+  @steps.push(Step { edge: u32(edge), forest: u32(forests.count - 1), node: u32(end), cause: 0 })
 
   var cause = 0
   while cause < @steps.size {
     forest = (@steps[cause].forest + 1) % forests.count
-    if @visit(forests.slot(forest, root)) { forests.make_root(forest, root) }
+    if @visited.add(forests.slot(forest, start)) { @tops.push(u32(start)) }
 
     first_new = @steps.size
-    var node = @steps[cause].node
-    while @visit(forests.slot(forest, node)) {
-      step = Step { forest: u32(forest), node, link: forests.link(forest, node), cause: u32(cause) }
-      if forests.has_room(node, step.link.parent) { return step }
-      @steps.push(step)
-      node = step.link.parent
+    @queue_loop(edit forests, forest, cause)
+    for step in @steps[first_new..] {
+      // The last forest connects `start` to every node before this one, such as the edge's other
+      // end.
+      if forests.has_room(start, step.node) { return step }
+      _ = @visited.add(forests.slot(forest, step.node))
     }
 
-    @steps[first_new..].reverse()
     cause += 1
   }
 
   none
 }
 
-// Marks a slot, and returns whether it's new to this search.
-fn Search.visit(edit self, slot: Size) -> Bool {
-  replace(edit @visited_by[slot], @number) != @number
+// Queues a step for each new edge on the loop that the edge of the step `cause` would close.
+fn Search.queue_loop(edit self, edit forests: Forests, forest: Size, cause: Size) {
+  node = @steps[cause].node
+  if @visited.has(forests.slot(forest, node)) { return }
+
+  @find_path(edit forests, forest, node)
+  for rung in @from_top {
+    @steps.push(Step { edge: rung.edge, forest: u32(forest), node: rung.parent, cause: u32(cause) })
+    @tops[forest] = rung.parent
+  }
+
+  for rung in reverse @from_node {
+    @steps.push(Step { edge: rung.edge, forest: u32(forest), node: rung.child, cause: u32(cause) })
+  }
 }
 
-// Makes a chain's swaps. They go from last to first, since a swap only turns links that the search
-// came to after those of the swaps before it.
+// Finds the path from a forest's visited subtree to another node of the same tree. The two climbs
+// take turns, so the cost follows the path's length, however deep the tree is.
+fn Search.find_path(edit self, edit forests: Forests, forest: Size, node: u32) {
+  var top_side = @tops[forest], node_side = node
+  @from_top.clear()
+  @from_node.clear()
+  @climbed.clear()
+  _ = @climbed.add(forests.slot(forest, node))
+
+  loop {
+    if climb(edit forests, forest, edit node_side, edit @from_node) {
+      slot = forests.slot(forest, node_side)
+      if @visited.has(slot) { return @from_top.clear() }
+      if not @climbed.add(slot) { return cut_at(edit @from_top, node_side) }
+    }
+
+    if climb(edit forests, forest, edit top_side, edit @from_top) {
+      slot = forests.slot(forest, top_side)
+      if not @climbed.add(slot) { return cut_at(edit @from_node, top_side) }
+    }
+  }
+}
+
+// Moves up by one link and records it. Returns false at a root.
+fn climb(edit forests: Forests, forest: Size, edit node: u32, edit rungs: List<Rung>) -> Bool {
+  link = forests.link(forest, node) else return false
+  rungs.push(Rung { edge: link.edge, child: node, parent: link.parent })
+  node = link.parent
+  true
+}
+
+// Drops the part of a climb that went past a node.
+fn cut_at(edit rungs: List<Rung>, node: u32) {
+  if rungs.find_where(rung => rung.child == node) is some(at) { rungs.truncate(at) }
+}
+
+// Makes a chain's swaps. They go from last to first, because the search came to each displaced edge
+// after all the loops before it, so no swap breaks a loop that's still to be used.
 fn Search.apply_chain(self, edit forests: Forests, last: Step) {
   var leaving = last
   loop {
     decreases leaving.cause
 
     entering = @steps[leaving.cause]
-    forests.swap_link(leaving.forest, leaving.node, entering.node, entering.link)
+    forests.exchange(leaving.forest, leaving.edge, entering.edge)
     if leaving.cause == 0 { break }
     leaving = entering
   }
 
-  forests.add(last.link.edge)
+  forests.add(last.edge)
 }
