@@ -30,7 +30,7 @@ test "two cliques have only as many trees as the edges between them" {
 }
 
 test "parallel edges go in different trees" {
-  expect pack_trees(Graph(2, [(0, 1), (1, 0), (0, 1)])).trees == [[0], [1], [2]]
+  expect pack_trees(Graph(2, [(0, 1), (1, 0), (0, 1)])).trees.sorted() == [[0], [1], [2]]
 }
 
 test "a graph that isn't connected has no trees" {
@@ -89,7 +89,8 @@ test "the densest part of a sparse graph sets the number of layers" {
 }
 
 test "parallel edges go in different layers" {
-  expect split_into_layers(Graph(9, [(7, 8), (8, 7), (0, 1)])).layers == [[0, 2], [1]]
+  expect split_into_layers(Graph(9, [(7, 8), (8, 7)])).layers.sorted() == [[0], [1]]
+  expect layer_count(Graph(9, [(7, 8), (8, 7), (0, 1)])) == 2
 }
 
 test "a graph with no edges has no layers" {

@@ -10,6 +10,7 @@
 // has been visited there, and the new part of its loop is the path from that subtree to its other
 // end.
 
+import random
 import ./multigraph { Graph }
 import ./nested { Forests }
 
@@ -36,6 +37,10 @@ type Search {
   climbed: Marks,
 }
 
+fn Search.new(slot_count: Size) -> Search {
+  Search { visited: Marks(slot_count), climbed: Marks(slot_count) }
+}
+
 // A set of slots that can be emptied in constant time. Its members hold the current stamp.
 type Marks { stamps: List<Int>, current: Int = 1 }
 
@@ -53,10 +58,18 @@ fn Marks.clear(edit self) { @current += 1 }
 pub fn fill(graph: Graph, count: Size) -> Forests {
   require count > 0
 
-  var forests = Forests(graph, count)
-  var search = Search { visited: Marks(forests.slot_count()), climbed: Marks(forests.slot_count()) }
-  for edge in 0..graph.edges.size { search.insert(edit forests, edge) }
+  var forests = Forests(graph, count), search = Search(forests.slot_count())
+  for edge in mixed_order(graph.edges.size) { search.insert(edit forests, edge) }
   forests
+}
+
+// Any order gives as full a result, but edges often come sorted. Those of a clique would then fill
+// the forests one node at a time, and take hundreds of times as long. The seed is fixed, so that a
+// graph always gets the same answer.
+fn mixed_order(edge_count: Size) -> List<u32> {
+  var order = List.filled_by(edge_count, edge => u32(edge)), rng = random.new(0)
+  rng.shuffle(edit order)
+  order
 }
 
 // Adds an edge to the forests if there's any way to, and otherwise leaves its ends in one clump.
