@@ -2,9 +2,11 @@
 
 pub module
 
+import ./checks
 import ./layering
 import ./multigraph
 import ./packing
+import ./rules
 
 pub type Edge = multigraph.Edge
 pub type Graph = multigraph.Graph
@@ -29,6 +31,12 @@ pub fn pack_trees(graph: Graph) -> Packing fails TooFewNodes {
 // Returns the fewest loop-free layers that hold every edge, with a cluster of nodes that's too
 // dense for fewer. The number of layers is known as the graph's arboricity.
 pub fn split_into_layers(graph: Graph) -> Layering fails SelfLoop {
+  claim fails == graph.edges.any(((a, b)) => a == b)
+  claim if succeeds { rules.is_layering(graph, result.layers) }
+
   if graph.edges.find_where(((a, b)) => a == b) is some(edge) { fail SelfLoop { edge } }
-  layering.search(graph)
+
+  found = layering.search(graph)
+  if not checks.confirm_layers(graph, found.layers) { panic("the search found bad layers") }
+  found
 }

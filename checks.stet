@@ -1,0 +1,84 @@
+// Checks an answer before it's returned. The checks share no code with the search, and each is
+// proved to pass only what the definitions in rules.stet allow.
+
+import graph { UnionFind }
+import ./multigraph { Edge, Graph }
+import ./rules { connects, edges_of, has_no_loop, is_forest, is_layering, times_used }
+
+pub fn confirm_layers(graph: Graph, layers: [List<Size>]) -> Bool {
+  claim if result { is_layering(graph, layers) }
+
+  confirm_forests(graph, layers) and count_uses(graph, layers).all(count => count == 1)
+}
+
+fn confirm_forests(graph: Graph, forests: [List<Size>]) -> Bool {
+  claim if result {
+    every forest in forests { is_forest(graph, forest) }
+  }
+
+  var names = List.filled(graph.node_count, u32(0))
+  for forest in forests {
+    if forest.size > graph.edges.size or forest.any(edge => edge >= graph.edges.size) {
+      return false
+    }
+
+    // Naming the nodes afresh keeps the cost of a small forest from growing with the graph.
+    edges = forest.map(edge => graph.edges[edge])
+    for at, (a, b) in edges {
+      names[a] = u32(2 * at)
+      names[b] = u32(2 * at + 1)
+    }
+
+    prove edges == edges_of(graph, forest)
+    if not confirm_no_loop(edges, names) { return false }
+  }
+
+  true
+}
+
+// Two nodes that shared a name could only make it see a loop that isn't there.
+fn confirm_no_loop(edges: [Edge], names: [u32]) -> Bool {
+  proved require every (a, b) in edges { 0 <= a < names.size and 0 <= b < names.size }
+  claim if result { has_no_loop(edges) }
+
+  var sets = UnionFind()
+  for at, (a, b) in edges {
+    invariant has_no_loop(edges[..at])
+    invariant every x in 0..names.size {
+      every y in 0..names.size {
+        if connects(edges[..at], x, y) {
+          sets.smallest_in_set(names[x]) == sets.smallest_in_set(names[y])
+        }
+      }
+    }
+
+    if not sets.union(names[a], names[b]) { return false }
+  }
+
+  true
+}
+
+fn count_uses(graph: Graph, forests: [List<Size>]) -> List<Int> {
+  proved require every forest in forests {
+    every edge in forest { edge < graph.edges.size }
+  }
+
+  claim result.size == graph.edges.size
+  claim every edge in 0..result.size { result[edge] == times_used(forests, edge) }
+
+  var counts = List.filled(graph.edges.size, 0)
+  for done, forest in forests {
+    invariant every edge in 0..counts.size { counts[edge] == times_used(forests[..done], edge) }
+
+    for at, number in forest {
+      invariant every edge in 0..counts.size {
+        counts[edge]
+          == times_used(forests[..done], edge) + forest[..at].count(other => other == edge)
+      }
+
+      counts[number] += 1
+    }
+  }
+
+  counts
+}

@@ -1,0 +1,22 @@
+import ./model
+
+// A triangle whose first side is doubled.
+fn triangle() -> Graph { Graph(3, [(0, 1), (1, 2), (2, 0), (1, 0)]) }
+
+test "layers have to hold each edge once, with no loop" {
+  expect confirm_layers(triangle(), [[0, 1], [2, 3]])
+  expect not confirm_layers(triangle(), [[0, 1], [2]])
+  expect not confirm_layers(triangle(), [[0, 1], [2, 3], [1]])
+  expect not confirm_layers(triangle(), [[0, 1], [2, 3], [4]])
+  expect not confirm_layers(triangle(), [[0, 1, 2], [3]])
+  expect not confirm_layers(triangle(), [[0, 3], [1, 2]])
+}
+
+test "the check for loops agrees with the model" (
+  edges: model.SmallEdges,
+  forests: List<List<model.SmallNode>>,
+) {
+  graph = model.small_graph(edges)
+  chosen = forests.map(forest => forest.filter(edge => edge < edges.size).map(edge => Size(edge)))
+  expect confirm_forests(graph, chosen) == chosen.all(forest => model.has_no_loop(graph, forest))
+}

@@ -1,0 +1,49 @@
+// What it means for an answer to be right. These definitions are only for claims, and never run.
+
+import ./multigraph { Edge, Graph }
+
+// Whether some path along the edges leads from one node to another. It either does without the last
+// edge, or crosses it in one direction or the other.
+pub spec fn connects(edges: [Edge], from: Int, to: Int) -> Bool {
+  (a, b) = edges.last() else return from == to
+  earlier = edges[..edges.size - 1]
+  connects(earlier, from, to)
+    or (connects(earlier, from, a) and connects(earlier, b, to))
+    or (connects(earlier, from, b) and connects(earlier, a, to))
+}
+
+// No edge closes a loop, by joining nodes that the edges before it already connect.
+pub spec fn has_no_loop(edges: [Edge]) -> Bool {
+  (a, b) = edges.last() else return true
+  earlier = edges[..edges.size - 1]
+  has_no_loop(earlier) and not connects(earlier, a, b)
+}
+
+// The graph's edges that have the given numbers. `is_forest` rules out any other number.
+pub spec fn edges_of(graph: Graph, numbers: [Size]) -> [Edge] {
+  numbers.map(number => graph.edges.get(number) else (0, 0))
+}
+
+pub spec fn is_forest(graph: Graph, numbers: [Size]) -> Bool {
+  (every number in numbers { number < graph.edges.size }) and has_no_loop(edges_of(graph, numbers))
+}
+
+pub spec fn reaches_every_node(graph: Graph, numbers: [Size]) -> Bool {
+  every node in 0..graph.node_count { connects(edges_of(graph, numbers), 0, node) }
+}
+
+pub spec fn times_used(forests: [List<Size>], edge: Int) -> Int {
+  forests.sum(forest => forest.count(number => number == edge))
+}
+
+// Spanning trees that share no edge.
+pub spec fn is_packing(graph: Graph, trees: [List<Size>]) -> Bool {
+  (every tree in trees { is_forest(graph, tree) and reaches_every_node(graph, tree) })
+    and every edge in 0..graph.edges.size { times_used(trees, edge) <= 1 }
+}
+
+// Loop-free layers that hold each edge exactly once.
+pub spec fn is_layering(graph: Graph, layers: [List<Size>]) -> Bool {
+  (every layer in layers { is_forest(graph, layer) })
+    and every edge in 0..graph.edges.size { times_used(layers, edge) == 1 }
+}
