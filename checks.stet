@@ -2,8 +2,24 @@
 // proved to pass only what the definitions in rules.stet allow.
 
 import graph { UnionFind }
+import ./counting
 import ./multigraph { Edge, Graph }
-import ./rules { connects, edges_of, has_no_loop, is_forest, is_layering, times_used }
+import ./rules {
+  connects, edges_of, has_no_loop, is_forest, is_layering, is_packing, reaches_every_node,
+  times_used,
+}
+
+pub fn confirm_trees(graph: Graph, trees: [List<Size>]) -> Bool {
+  claim if result { is_packing(graph, trees) }
+
+  if not confirm_forests(graph, trees) { return false }
+  if trees.any(tree => tree.size != graph.node_count - 1) { return false }
+  prove every tree in trees { reaches_every_node(graph, tree) } by {
+    counting.full_forest_spans(graph, tree)
+  }
+
+  count_uses(graph, trees).all(count => count <= 1)
+}
 
 pub fn confirm_layers(graph: Graph, layers: [List<Size>]) -> Bool {
   claim if result { is_layering(graph, layers) }

@@ -3,6 +3,15 @@ import ./model
 // A triangle whose first side is doubled.
 fn triangle() -> Graph { Graph(3, [(0, 1), (1, 2), (2, 0), (1, 0)]) }
 
+test "trees have to reach every node, with no loop and no shared edge" {
+  expect confirm_trees(triangle(), [[0, 1], [2, 3]]) and confirm_trees(triangle(), [[1, 3]])
+  expect not confirm_trees(triangle(), [[0, 1], [2]])
+  expect not confirm_trees(triangle(), [[0, 1], [1, 2]])
+  expect not confirm_trees(triangle(), [[0, 3]])
+  expect not confirm_trees(triangle(), [[0, 0]])
+  expect not confirm_trees(triangle(), [[0, 4]])
+}
+
 test "layers have to hold each edge once, with no loop" {
   expect confirm_layers(triangle(), [[0, 1], [2, 3]])
   expect not confirm_layers(triangle(), [[0, 1], [2]])

@@ -24,8 +24,14 @@ pub type SelfLoop = layering.SelfLoop
 // Returns the most spanning trees that share no edge, with a partition of the nodes that has too
 // few crossing edges for another. A graph that isn't connected has no trees.
 pub fn pack_trees(graph: Graph) -> Packing fails TooFewNodes {
+  claim fails == (graph.node_count < 2)
+  claim if succeeds { rules.is_packing(graph, result.trees) }
+
   if graph.node_count < 2 { fail TooFewNodes {} }
-  packing.search(graph)
+
+  found = packing.search(graph)
+  if not checks.confirm_trees(graph, found.trees) { panic("the search found bad trees") }
+  found
 }
 
 // Returns the fewest loop-free layers that hold every edge, with a cluster of nodes that's too

@@ -47,3 +47,8 @@ pub spec fn is_layering(graph: Graph, layers: [List<Size>]) -> Bool {
   (every layer in layers { is_forest(graph, layer) })
     and every edge in 0..graph.edges.size { times_used(layers, edge) == 1 }
 }
+
+// The number of edges that have both ends among some nodes.
+pub spec fn inner_count(edges: [Edge], nodes: [Int]) -> Int {
+  edges.count(((a, b)) => nodes.has(a) and nodes.has(b))
+}
