@@ -3,18 +3,16 @@
 
 import graph { UnionFind }
 import ./counting
+import ./layering { Cluster }
 import ./multigraph { Edge, Graph }
-import ./rules {
-  connects, edges_of, has_no_loop, is_forest, is_layering, is_packing, reaches_every_node,
-  times_used,
-}
+import ./rules { connects, edges_of, has_no_loop, is_forest, times_used }
 
 pub fn confirm_trees(graph: Graph, trees: [List<Size>]) -> Bool {
-  claim if result { is_packing(graph, trees) }
+  claim if result { rules.is_packing(graph, trees) }
 
   if not confirm_forests(graph, trees) { return false }
   if trees.any(tree => tree.size != graph.node_count - 1) { return false }
-  prove every tree in trees { reaches_every_node(graph, tree) } by {
+  prove every tree in trees { rules.reaches_every_node(graph, tree) } by {
     counting.full_forest_spans(graph, tree)
   }
 
@@ -22,9 +20,31 @@ pub fn confirm_trees(graph: Graph, trees: [List<Size>]) -> Bool {
 }
 
 pub fn confirm_layers(graph: Graph, layers: [List<Size>]) -> Bool {
-  claim if result { is_layering(graph, layers) }
+  claim if result { rules.is_layering(graph, layers) }
 
   confirm_forests(graph, layers) and count_uses(graph, layers).all(count => count == 1)
+}
+
+pub fn confirm_cluster(graph: Graph, cluster: Cluster, layer_count: Size) -> Bool {
+  claim result == rules.is_too_dense(graph, cluster, layer_count)
+
+  nodes = cluster.nodes
+  if nodes.size < 2 or not nodes.all(node => 0 <= node < graph.node_count) { return false }
+  for at in 1..nodes.size {
+    invariant every before in 1..at { nodes[before - 1] < nodes[before] }
+
+    if nodes[at - 1] >= nodes[at] { return false }
+  }
+
+  var is_inside = List.filled(graph.node_count, false)
+  for at, node in nodes {
+    invariant every other in 0..is_inside.size { is_inside[other] == nodes[..at].has(other) }
+
+    is_inside[node] = true
+  }
+
+  cluster.edge_count == graph.edges.count(((a, b)) => is_inside[a] and is_inside[b])
+    and cluster.edge_count > i128(layer_count - 1) * (nodes.size - 1)
 }
 
 fn confirm_forests(graph: Graph, forests: [List<Size>]) -> Bool {

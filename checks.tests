@@ -21,6 +21,16 @@ test "layers have to hold each edge once, with no loop" {
   expect not confirm_layers(triangle(), [[0, 3], [1, 2]])
 }
 
+test "a cluster has to be counted truly, and be too dense for one layer fewer" {
+  expect confirm_cluster(triangle(), Cluster { nodes: [0, 1], edge_count: 2 }, 2)
+  expect not confirm_cluster(triangle(), Cluster { nodes: [0, 1], edge_count: 2 }, 3)
+  expect not confirm_cluster(triangle(), Cluster { nodes: [1, 2], edge_count: 2 }, 2)
+  expect not confirm_cluster(triangle(), Cluster { nodes: [0, 1, 2], edge_count: 4 }, 3)
+
+  nodes: List<Int> = each([], [0], [0, 0, 1], [0, 1, 3], [-1, 0, 1])
+  expect not confirm_cluster(triangle(), Cluster { nodes, edge_count: 2 }, 1)
+}
+
 test "the check for loops agrees with the model" (
   edges: model.SmallEdges,
   forests: List<List<model.SmallNode>>,

@@ -2,6 +2,7 @@
 
 pub module
 
+import ./best
 import ./checks
 import ./layering
 import ./multigraph
@@ -39,10 +40,36 @@ pub fn pack_trees(graph: Graph) -> Packing fails TooFewNodes {
 pub fn split_into_layers(graph: Graph) -> Layering fails SelfLoop {
   claim fails == graph.edges.any(((a, b)) => a == b)
   claim if succeeds { rules.is_layering(graph, result.layers) }
+  claim if succeeds {
+    match result.cluster {
+      some(cluster) => rules.is_too_dense(graph, cluster, result.layers.size)
+      none => result.layers.is_empty()
+    }
+  }
+
+  // Nobody can do with fewer layers.
+  claim if succeeds {
+    every rival: List<List<Size>> {
+      if rules.is_layering(graph, rival) { rival.size >= result.layers.size }
+    }
+  }
 
   if graph.edges.find_where(((a, b)) => a == b) is some(edge) { fail SelfLoop { edge } }
 
   found = layering.search(graph)
   if not checks.confirm_layers(graph, found.layers) { panic("the search found bad layers") }
+  if found.layers.is_empty() { return Layering { layers: [], cluster: none } }
+
+  cluster = found.cluster else panic("the search found no cluster")
+  if not checks.confirm_cluster(graph, cluster, found.layers.size) {
+    panic("the search found a bad cluster")
+  }
+
+  prove every rival: List<List<Size>> {
+    if rules.is_layering(graph, rival) { rival.size >= found.layers.size }
+  } by {
+    best.cluster_needs_layers(graph, cluster.nodes, rival)
+  }
+
   found
 }

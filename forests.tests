@@ -68,7 +68,7 @@ fn layer_count(graph: Graph) -> Int {
   expect (cluster is none) == layers.is_empty()
   if cluster is some(Cluster { nodes, edge_count }) {
     expect nodes.size >= 2 and nodes.is_sorted() and Set.of(nodes).size == nodes.size
-    expect edge_count == model.inner_count(graph, nodes.map(node => Int(node)))
+    expect edge_count == model.inner_count(graph, nodes)
     expect edge_count > (layers.size - 1) * (nodes.size - 1)
   }
 

@@ -9,7 +9,7 @@ pub data Layering { layers: List<List<Size>>, cluster: Cluster? }
 
 // Two or more nodes, in increasing order. A layer can hold at most `nodes.size - 1` of the
 // `edge_count` edges that have both ends among them.
-pub data Cluster { nodes: List<Size>, edge_count: Size }
+pub data Cluster { nodes: List<Int>, edge_count: Size }
 
 // An edge from a node to itself is a loop, so no layer can hold it.
 pub data SelfLoop { edge: Size }
@@ -28,7 +28,7 @@ pub fn search(graph: Graph) -> Layering {
   if graph.edges.is_empty() { return Layering { layers: [], cluster: none } }
 
   var cluster = Cluster {
-    nodes: List<Size>.filled_by(graph.node_count, node => node),
+    nodes: List.filled_by(graph.node_count, node => node),
     edge_count: graph.edges.size,
   }
 
@@ -60,7 +60,7 @@ fn densest_clump(graph: Graph, clump_of: [Size]) -> Cluster {
   densest = clump_of.max_by(clump => layers_for(edge_counts[clump], node_counts[clump]))
     else panic("a graph with edges has nodes")
 
-  var nodes = List<Size>()
+  var nodes = List<Int>()
   for node, clump in clump_of {
     if clump == densest { nodes.push(node) }
   }

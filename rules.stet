@@ -1,5 +1,6 @@
 // What it means for an answer to be right. These definitions are only for claims, and never run.
 
+import ./layering { Cluster }
 import ./multigraph { Edge, Graph }
 
 // Whether some path along the edges leads from one node to another. It either does without the last
@@ -51,4 +52,15 @@ pub spec fn is_layering(graph: Graph, layers: [List<Size>]) -> Bool {
 // The number of edges that have both ends among some nodes.
 pub spec fn inner_count(edges: [Edge], nodes: [Int]) -> Int {
   edges.count(((a, b)) => nodes.has(a) and nodes.has(b))
+}
+
+// The cluster lists nodes of the graph once each, its count is true, and it has more edges than one
+// layer fewer could hold.
+pub spec fn is_too_dense(graph: Graph, cluster: Cluster, layer_count: Int) -> Bool {
+  nodes = cluster.nodes
+  nodes.size >= 2
+    and (every node in nodes { 0 <= node < graph.node_count })
+    and (every at in 1..nodes.size { nodes[at - 1] < nodes[at] })
+    and cluster.edge_count == inner_count(graph.edges, nodes)
+    and cluster.edge_count > (layer_count - 1) * (nodes.size - 1)
 }
