@@ -2,7 +2,29 @@
 
 import ./counting
 import ./multigraph { Edge, Graph }
-import ./rules { edges_of, inner_count, is_layering, times_used }
+import ./rules {
+  crossing_count, edges_of, has_parts, inner_count, is_layering, is_packing, times_used,
+}
+
+// Each tree has at least `part_count - 1` of the edges that cross a partition, and no two share
+// one.
+pub proof fn trees_need_crossings(
+  graph: Graph,
+  part_of: [Int],
+  part_count: Int,
+  trees: [List<Size>],
+) {
+  require is_packing(graph, trees), part_of.size == graph.node_count, has_parts(part_of, part_count)
+  claim crossing_count(graph.edges, part_of) >= trees.size * (part_count - 1)
+
+  prove every tree in trees {
+    crossing_count(edges_of(graph, tree), part_of) >= part_count - 1
+  } by {
+    counting.spanning_edges_cross(edges_of(graph, tree), part_of, part_count)
+  }
+
+  count_by_forest(graph, trees, ((a, b)) => part_of.get(a) != part_of.get(b))
+}
 
 // Each layer holds at most `nodes.size - 1` of the edges inside a cluster, and some layer holds
 // each.

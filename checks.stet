@@ -5,6 +5,7 @@ import graph { UnionFind }
 import ./counting
 import ./layering { Cluster }
 import ./multigraph { Edge, Graph }
+import ./packing { Partition }
 import ./rules { connects, edges_of, has_no_loop, is_forest, times_used }
 
 pub fn confirm_trees(graph: Graph, trees: [List<Size>]) -> Bool {
@@ -25,6 +26,34 @@ pub fn confirm_layers(graph: Graph, layers: [List<Size>]) -> Bool {
   confirm_forests(graph, layers) and count_uses(graph, layers).all(count => count == 1)
 }
 
+pub fn confirm_partition(graph: Graph, partition: Partition, tree_count: Size) -> Bool {
+  claim if result { rules.is_too_sparse(graph, partition, tree_count) }
+
+  Partition { part_of, part_count, crossing_count } = partition
+  if part_of.size != graph.node_count or not 2 <= part_count <= part_of.size { return false }
+  if not part_of.all(part => 0 <= part < part_count) { return false }
+
+  members(part_of, part_count).all(is_used => is_used)
+    and crossing_count == graph.edges.count(((a, b)) => part_of[a] != part_of[b])
+    and crossing_count < i128(tree_count + 1) * (part_count - 1)
+}
+
+// For each number below `limit`, whether the list has it.
+fn members(numbers: [Int], limit: Size) -> List<Bool> {
+  proved require every number in numbers { 0 <= number < limit }
+  claim result.size == limit
+  claim every number in 0..limit { result[number] == numbers.has(number) }
+
+  var flags = List.filled(limit, false)
+  for at, number in numbers {
+    invariant every other in 0..limit { flags[other] == numbers[..at].has(other) }
+
+    flags[number] = true
+  }
+
+  flags
+}
+
 pub fn confirm_cluster(graph: Graph, cluster: Cluster, layer_count: Size) -> Bool {
   claim result == rules.is_too_dense(graph, cluster, layer_count)
 
@@ -36,13 +65,7 @@ pub fn confirm_cluster(graph: Graph, cluster: Cluster, layer_count: Size) -> Boo
     if nodes[at - 1] >= nodes[at] { return false }
   }
 
-  var is_inside = List.filled(graph.node_count, false)
-  for at, node in nodes {
-    invariant every other in 0..is_inside.size { is_inside[other] == nodes[..at].has(other) }
-
-    is_inside[node] = true
-  }
-
+  is_inside = members(nodes, graph.node_count)
   cluster.edge_count == graph.edges.count(((a, b)) => is_inside[a] and is_inside[b])
     and cluster.edge_count > i128(layer_count - 1) * (nodes.size - 1)
 }

@@ -21,6 +21,19 @@ test "layers have to hold each edge once, with no loop" {
   expect not confirm_layers(triangle(), [[0, 3], [1, 2]])
 }
 
+test "a partition has to be counted truly, and be too sparse for one more tree" {
+  apart = Partition { part_of: [0, 0, 1], part_count: 2, crossing_count: 2 }
+  expect confirm_partition(triangle(), apart, 2)
+  expect not confirm_partition(triangle(), apart, 1)
+  expect not confirm_partition(triangle(), Partition { ..apart, crossing_count: 1 }, 2)
+
+  // An empty part would make a tree seem to need more edges than it does.
+  expect not confirm_partition(triangle(), Partition { ..apart, part_count: 3 }, 1)
+
+  part_of: List<Int> = each([0, 1], [0, 0, 1, 1], [0, 0, 2], [0, 0, -1])
+  expect not confirm_partition(triangle(), Partition { ..apart, part_of }, 2)
+}
+
 test "a cluster has to be counted truly, and be too dense for one layer fewer" {
   expect confirm_cluster(triangle(), Cluster { nodes: [0, 1], edge_count: 2 }, 2)
   expect not confirm_cluster(triangle(), Cluster { nodes: [0, 1], edge_count: 2 }, 3)

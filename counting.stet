@@ -1,7 +1,10 @@
 // Lemmas on how many edges a forest can have.
 
-import ./multigraph { Edge, Graph }
-import ./rules { connects, edges_of, has_no_loop, inner_count, is_forest, reaches_every_node }
+import ./multigraph { Edge, Graph, has_ends_below }
+import ./rules {
+  connects, crossing_count, edges_of, has_no_loop, has_parts, inner_count, is_forest,
+  reaches_every_node,
+}
 
 // One node from the piece that a node is in. Comparing these shows that `connects` is an
 // equivalence.
@@ -75,4 +78,66 @@ pub proof fn full_forest_spans(graph: Graph, tree: [Size]) {
   prove every node in 0..graph.node_count { connects(edges, 0, node) } by {
     if not connects(edges, 0, node) { split_forest_is_sparser(edges, nodes, 0, node) }
   }
+}
+
+// Edges that connect every node include at least `part_count - 1` that cross a partition. One of
+// them leaves the last part, and merging the two parts that it joins leaves a part and a crossing
+// fewer.
+pub proof fn spanning_edges_cross(edges: [Edge], part_of: [Int], part_count: Int) {
+  require every edge in edges { has_ends_below(edge, part_of.size) }
+  require every node in 0..part_of.size { connects(edges, 0, node) }
+  require has_parts(part_of, part_count)
+  decreases part_count
+  claim crossing_count(edges, part_of) >= part_count - 1
+
+  if part_count <= 1 { return }
+  last = part_count - 1
+  if edges.find_where(((a, b)) => (part_of.get(a) == last) != (part_of.get(b) == last))
+      is some(at) {
+    (a, b) = edges[at]
+    other = if part_of[a] == last { part_of[b] } else { part_of[a] }
+    merged = part_of.map(part => if part == last { other } else { part })
+    prove every part in 0..last { merged.has(part) } by {
+      if part_of.find(part) is some(node) { prove merged[node] == part }
+    }
+
+    spanning_edges_cross(edges, merged, last)
+    prove every (x, y) in edges {
+      if merged.get(x) != merged.get(y) { part_of.get(x) != part_of.get(y) }
+    }
+
+    prove merged.get(a) == merged.get(b) and part_of.get(a) != part_of.get(b)
+    fewer_cross(edges, merged, part_of, at)
+  } else {
+    prove part_of.has(0) and part_of.has(last)
+    if part_of.find(0) is some(outside) and part_of.find(last) is some(inside) {
+      paths_stay_in_part(edges, part_of, last, 0, outside)
+      paths_stay_in_part(edges, part_of, last, 0, inside)
+    }
+  }
+}
+
+proof fn fewer_cross(edges: [Edge], merged: [Int], part_of: [Int], at: Int) {
+  require every (a, b) in edges {
+    if merged.get(a) != merged.get(b) { part_of.get(a) != part_of.get(b) }
+  }
+
+  require 0 <= at < edges.size
+  require merged.get(edges[at].0) == merged.get(edges[at].1)
+  require part_of.get(edges[at].0) != part_of.get(edges[at].1)
+  claim crossing_count(edges, merged) < crossing_count(edges, part_of)
+}
+
+// If no edge leaves a part, then no path does.
+proof fn paths_stay_in_part(edges: [Edge], part_of: [Int], part: Int, x: Int, y: Int) {
+  require every (a, b) in edges { (part_of.get(a) == part) == (part_of.get(b) == part) }
+  claim if connects(edges, x, y) { (part_of.get(x) == part) == (part_of.get(y) == part) }
+
+  (a, b) = edges.last() else return
+  earlier = edges[..edges.size - 1]
+  paths_stay_in_part(earlier, part_of, part, x, y)
+  paths_stay_in_part(earlier, part_of, part, x, a)
+  paths_stay_in_part(earlier, part_of, part, x, b)
+  paths_stay_in_part(earlier, part_of, part, a, y)
+  paths_stay_in_part(earlier, part_of, part, b, y)
 }

@@ -27,11 +27,31 @@ pub type SelfLoop = layering.SelfLoop
 pub fn pack_trees(graph: Graph) -> Packing fails TooFewNodes {
   claim fails == (graph.node_count < 2)
   claim if succeeds { rules.is_packing(graph, result.trees) }
+  claim if succeeds {
+    rules.is_too_sparse(graph, result.partition, result.trees.size)
+  }
+
+  // Nobody can pack more trees.
+  claim if succeeds {
+    every rival: List<List<Size>> {
+      if rules.is_packing(graph, rival) { rival.size <= result.trees.size }
+    }
+  }
 
   if graph.node_count < 2 { fail TooFewNodes {} }
 
   found = packing.search(graph)
   if not checks.confirm_trees(graph, found.trees) { panic("the search found bad trees") }
+  if not checks.confirm_partition(graph, found.partition, found.trees.size) {
+    panic("the search found a bad partition")
+  }
+
+  prove every rival: List<List<Size>> {
+    if rules.is_packing(graph, rival) { rival.size <= found.trees.size }
+  } by {
+    best.trees_need_crossings(graph, found.partition.part_of, found.partition.part_count, rival)
+  }
+
   found
 }
 

@@ -10,7 +10,7 @@ fn tree_count(graph: Graph) -> Int {
     expect tree.is_sorted()
   }
 
-  part_of = partition.part_of.map(part => Int(part))
+  part_of = partition.part_of
   expect part_of.size == graph.node_count
   expect Set.of(part_of).keys() == List.filled_by(partition.part_count, part => part)
   expect partition.crossing_count == model.crossing_count(graph, part_of)

@@ -10,7 +10,7 @@ pub data Packing { trees: List<List<Size>>, partition: Partition }
 // A division of the nodes into two or more parts, which are numbered in order of their lowest
 // nodes. A spanning tree needs `part_count - 1` of the `crossing_count` edges that join different
 // parts.
-pub data Partition { part_of: List<Size>, part_count: Size, crossing_count: Size }
+pub data Partition { part_of: List<Int>, part_count: Size, crossing_count: Size }
 
 // With fewer than two nodes, a tree needs no edges, so there would be no end to the trees.
 pub data TooFewNodes {}
@@ -42,7 +42,7 @@ fn Partition.most_trees(self) -> Size { @crossing_count / (@part_count - 1) }
 
 // Makes a part of each clump, given the lowest node in every node's clump.
 fn partition_by(graph: Graph, clump_of: [Size]) -> Partition {
-  var part_of = List<Size>(), part_count = 0
+  var part_of = List<Int>(), part_count = 0
   for node, lowest in clump_of {
     if lowest == node {
       part_of.push(part_count)

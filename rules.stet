@@ -2,6 +2,7 @@
 
 import ./layering { Cluster }
 import ./multigraph { Edge, Graph }
+import ./packing { Partition }
 
 // Whether some path along the edges leads from one node to another. It either does without the last
 // edge, or crosses it in one direction or the other.
@@ -63,4 +64,25 @@ pub spec fn is_too_dense(graph: Graph, cluster: Cluster, layer_count: Int) -> Bo
     and (every at in 1..nodes.size { nodes[at - 1] < nodes[at] })
     and cluster.edge_count == inner_count(graph.edges, nodes)
     and cluster.edge_count > (layer_count - 1) * (nodes.size - 1)
+}
+
+// The number of edges whose ends are in different parts.
+pub spec fn crossing_count(edges: [Edge], part_of: [Int]) -> Int {
+  edges.count(((a, b)) => part_of.get(a) != part_of.get(b))
+}
+
+// The parts are numbered `0..part_count`, and none of them is empty.
+pub spec fn has_parts(part_of: [Int], part_count: Int) -> Bool {
+  (every part in part_of { 0 <= part < part_count })
+    and every part in 0..part_count { part_of.has(part) }
+}
+
+// The partition puts each node in a part, its count is true, and it has fewer crossing edges than
+// one more tree would need.
+pub spec fn is_too_sparse(graph: Graph, partition: Partition, tree_count: Int) -> Bool {
+  partition.part_of.size == graph.node_count
+    and partition.part_count >= 2
+    and has_parts(partition.part_of, partition.part_count)
+    and partition.crossing_count == crossing_count(graph.edges, partition.part_of)
+    and partition.crossing_count < (tree_count + 1) * (partition.part_count - 1)
 }
