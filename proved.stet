@@ -1,0 +1,100 @@
+// The harms that an answer must never allow, each worded another way than the rule in rules.stet
+// that prevents it, so that a slip in one of those would show. Nothing imports this file.
+
+import ./counting
+import ./multigraph { Edge, Graph }
+import ./rules
+
+// Whether some of a forest's edges, each used once, lead around a ring of nodes and back to the
+// start.
+spec fn goes_around(graph: Graph, forest: [Size], stops: [Int], hops: [Int]) -> Bool {
+  hops.size == stops.size
+    and hops.size > 0
+    and hops.all_distinct(hop => hop)
+    and every at, hop in hops {
+      next = if at + 1 < stops.size { stops[at + 1] } else { stops[0] }
+      forest.get(hop) is some(edge)
+        and (graph.edges.get(edge) == (stops[at], next)
+          or graph.edges.get(edge) == (next, stops[at]))
+    }
+}
+
+// A message that's passed along a tree or a layer never comes back to where it started.
+pub proof fn nothing_circles(graph: Graph, forest: [Size], stops: [Int], hops: [Int]) {
+  require rules.is_forest(graph, forest)
+  claim not goes_around(graph, forest, stops, hops)
+
+  if not goes_around(graph, forest, stops, hops) { return }
+  edges = rules.edges_of(graph, forest)
+  counting.forest_is_sparse(edges, stops)
+  prove every hop in hops {
+    0 <= hop < edges.size and stops.has(edges[hop].0) and stops.has(edges[hop].1)
+  }
+
+  distinct_inner_edges(edges, stops, hops)
+}
+
+proof fn distinct_inner_edges(edges: [Edge], nodes: [Int], positions: [Int]) {
+  require positions.all_distinct(at => at)
+  require every at in positions {
+    0 <= at < edges.size and nodes.has(edges[at].0) and nodes.has(edges[at].1)
+  }
+
+  claim rules.inner_count(edges, nodes) >= positions.size
+
+  inner = inner_positions(edges, nodes)
+  pigeonhole(positions, at => at, inner)
+}
+
+spec fn inner_positions(edges: [Edge], nodes: [Int]) -> [Int] {
+  claim result.size == rules.inner_count(edges, nodes)
+  claim every at, (a, b) in edges {
+    if nodes.has(a) and nodes.has(b) { result.has(at) }
+  }
+
+  (a, b) = edges.last() else return []
+  inner_positions(edges[..edges.size - 1], nodes)
+    + if nodes.has(a) and nodes.has(b) { [edges.size - 1] } else { [] }
+}
+
+// One edge that fails never takes down two trees.
+pub proof fn a_failure_breaks_one_tree(
+  graph: Graph,
+  trees: [List<Size>],
+  edge: Size,
+  first: Int,
+  second: Int,
+) {
+  require rules.is_packing(graph, trees), 0 <= first < second < trees.size
+  claim not (trees[first].has(edge) and trees[second].has(edge))
+
+  if not (trees[first].has(edge) and trees[second].has(edge)) { return }
+  prove rules.is_forest(graph, trees[first]) and edge < graph.edges.size
+  prove trees[..second][first] == trees[first] and trees[second..][0] == trees[second]
+  held_edge_is_used(trees[..second], edge, first)
+  held_edge_is_used(trees[second..], edge, 0)
+  prove rules.times_used(trees, edge)
+    == rules.times_used(trees[..second], edge) + rules.times_used(trees[second..], edge)
+}
+
+proof fn held_edge_is_used(forests: [List<Size>], edge: Size, at: Int) {
+  require 0 <= at < forests.size, forests[at].has(edge)
+  claim rules.times_used(forests, edge) >= 1
+}
+
+// No edge is left out of the layers.
+pub proof fn no_edge_is_lost(graph: Graph, layers: [List<Size>], edge: Size) {
+  require rules.is_layering(graph, layers), edge < graph.edges.size
+  claim any layer in layers { layer.has(edge) }
+}
+
+// However the nodes are split in two, each tree has an edge between the halves, so nobody is cut
+// off.
+pub proof fn nobody_is_cut_off(graph: Graph, tree: [Size], side_of: [Int]) {
+  require rules.is_forest(graph, tree), rules.reaches_every_node(graph, tree)
+  require side_of.size == graph.node_count, side_of.has(0), side_of.has(1)
+  require every side in side_of { side == 0 or side == 1 }
+  claim any edge in tree { side_of[graph.edges[edge].0] != side_of[graph.edges[edge].1] }
+
+  counting.spanning_edges_cross(rules.edges_of(graph, tree), side_of, 2)
+}
