@@ -1,0 +1,141 @@
+// Large graphs, of shapes that are hard for the search in different ways.
+
+import forests { Edge, Graph }
+import random
+
+pub type Shape =
+  | sparse
+  | dense
+  | hubs
+  | clique
+  | torus
+  | mesh
+  | strip
+  | cliques
+  | bundles
+  | triangle
+  | trunks
+
+// A graph of some shape, with about `size` edges.
+pub fn Shape.graph(self, size: Int) -> Graph { graph_of(edges_of(self, size)) }
+
+fn edges_of(shape: Shape, size: Int) -> List<Edge> {
+  match shape {
+    :sparse => ring_with_chords(size / 4, size)
+    :dense => ring_with_chords(size.isqrt() * 4, size)
+    :hubs => hubs(size / 5, 5)
+    :clique => clique(0, (size * 2).isqrt())
+    :torus => torus((size / 2).isqrt())
+    :mesh => mesh((size / 3).isqrt())
+    :strip => strip(size / 3, 3)
+    :cliques => chain_of_cliques(size)
+    :bundles => bundles(size / 2)
+    :triangle => [(0, 1), (1, 2), (0, 2)].flat_map(edge => List.filled(size / 3, edge))
+    :trunks => trunks(40, size)
+  }
+}
+
+fn ring_with_chords(node_count: Int, size: Int) -> List<Edge> {
+  var rng = random.new(1)
+  List.filled_by(size, edge => {
+    a = edge % node_count
+    step = if edge < node_count { 1 } else { rng.between(1, node_count - 1) }
+    (a, (a + step) % node_count)
+  })
+}
+
+// Each new node joins earlier ones, and favors those that already have many edges.
+fn hubs(node_count: Int, degree: Int) -> List<Edge> {
+  var rng = random.new(1), edges: List<Edge> = [(0, 1)]
+  for node in 2..node_count {
+    known = edges.size
+    for _ in 0..rng.between(2, degree * 2 - 2) {
+      (a, b) = edges[rng.below(known)]
+      edges.push((if rng.chance(0.5) { a } else { b }, node))
+    }
+  }
+
+  edges
+}
+
+fn clique(from: Int, to: Int) -> List<Edge> {
+  var edges = List<Edge>()
+  for a in from..to {
+    for b in a + 1..to { edges.push((a, b)) }
+  }
+
+  edges
+}
+
+// A grid whose sides wrap around. It has two trees, with only two edges to spare.
+fn torus(side: Int) -> List<Edge> {
+  var edges = List<Edge>()
+  for row in 0..side {
+    for column in 0..side {
+      edges.push((row * side + column, row * side + (column + 1) % side))
+      edges.push((row * side + column, (row + 1) % side * side + column))
+    }
+  }
+
+  edges
+}
+
+// A grid of triangles, which nearly fills three layers.
+fn mesh(side: Int) -> List<Edge> {
+  var edges = List<Edge>()
+  for node in 0..side * side {
+    has_right = node % side < side - 1
+    has_below = node / side < side - 1
+    if has_right { edges.push((node, node + 1)) }
+    if has_below { edges.push((node, node + side)) }
+    if has_right and has_below { edges.push((node, node + side + 1)) }
+  }
+
+  edges
+}
+
+// Each node joins the few before it, so every tree is deep.
+fn strip(node_count: Int, width: Int) -> List<Edge> {
+  var edges = List<Edge>()
+  for b in 0..node_count {
+    for a in max(b - width, 0)..b { edges.push((a, b)) }
+  }
+
+  edges
+}
+
+// Ever larger cliques, each joined to the last by a few edges, so the first guess is far off.
+fn chain_of_cliques(size: Int) -> List<Edge> {
+  var edges = clique(0, 8), start = 8, width = 9
+  while edges.size < size {
+    edges.append(clique(start, start + width))
+    for offset in 0..3 { edges.push((start - 1 - offset, start + offset)) }
+    start += width
+    width += 1
+  }
+
+  edges
+}
+
+// A long path, with as many parallel edges at one end, which makes for many nodes and many layers.
+fn bundles(length: Int) -> List<Edge> { strip(length, 1) + List.filled(length, (0, 1)) }
+
+// A ring of a few nodes with some chords, where each pair has its own large number of edges.
+fn trunks(node_count: Int, size: Int) -> List<Edge> {
+  var rng = random.new(3)
+  pairs = ring_with_chords(node_count, node_count * 2)
+  pairs.flat_map(pair => List.filled(rng.between(1, size / node_count), pair))
+}
+
+fn graph_of(edges: [Edge]) -> Graph {
+  Graph(edges.map(((a, b)) => max(a, b) + 1).max() else 0, edges)
+}
+
+// The same graph, with its nodes renumbered and its edges in another order.
+pub fn shuffled(graph: Graph) -> Graph {
+  var rng = random.new(2), names = List.filled_by(graph.node_count, node => node)
+  rng.shuffle(edit names)
+  var edges = graph.edges.map(((a, b)) => (names[a], names[b]))
+  rng.shuffle(edit edges)
+  graph_of(edges)
+}
