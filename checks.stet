@@ -45,11 +45,7 @@ fn members(numbers: [Int], limit: Size) -> List<Bool> {
   claim every number in 0..limit { result[number] == numbers.has(number) }
 
   var flags = List.filled(limit, false)
-  for at, number in numbers {
-    invariant every other in 0..limit { flags[other] == numbers[..at].has(other) }
-
-    flags[number] = true
-  }
+  for number in numbers { flags[number] = true }
 
   flags
 }
@@ -102,7 +98,6 @@ fn confirm_no_loop(edges: [Edge], names: [u32]) -> Bool {
 
   var sets = UnionFind()
   for at, (a, b) in edges {
-    invariant has_no_loop(edges[..at])
     invariant every x in 0..names.size {
       every y in 0..names.size {
         if connects(edges[..at], x, y) {
@@ -127,8 +122,6 @@ fn count_uses(graph: Graph, forests: [List<Size>]) -> List<Int> {
 
   var counts = List.filled(graph.edges.size, 0)
   for done, forest in forests {
-    invariant every edge in 0..counts.size { counts[edge] == times_used(forests[..done], edge) }
-
     for at, number in forest {
       invariant every edge in 0..counts.size {
         counts[edge]

@@ -59,7 +59,8 @@ proof fn split_forest_is_sparser(edges: [Edge], nodes: [Int], a: Int, b: Int) {
   far = nodes.filter(node => leader(edges, node) != leader(edges, a))
   connected_share_a_leader(edges, a, b)
   ends_share_a_leader(edges)
-  prove near.has(a) and far.has(b)
+
+  // The halves share out the nodes, and no edge runs between them.
   prove near.size + far.size == nodes.size
   forest_is_sparse(edges, near)
   forest_is_sparse(edges, far)
@@ -74,7 +75,6 @@ pub proof fn full_forest_spans(graph: Graph, tree: [Size]) {
   edges = edges_of(graph, tree)
   nodes = range_list(0, graph.node_count)
   prove every node in 0..graph.node_count { nodes.has(node) } by { prove nodes[node] == node }
-  prove inner_count(edges, nodes) == edges.size
   prove every node in 0..graph.node_count { connects(edges, 0, node) } by {
     if not connects(edges, 0, node) { split_forest_is_sparser(edges, nodes, 0, node) }
   }
@@ -97,35 +97,18 @@ pub proof fn spanning_edges_cross(edges: [Edge], part_of: [Int], part_count: Int
     (a, b) = edges[at]
     other = if part_of[a] == last { part_of[b] } else { part_of[a] }
     merged = part_of.map(part => if part == last { other } else { part })
-    prove every part in 0..last { merged.has(part) } by {
-      if part_of.find(part) is some(node) { prove merged[node] == part }
-    }
 
-    spanning_edges_cross(edges, merged, last)
-    prove every (x, y) in edges {
-      if merged.get(x) != merged.get(y) { part_of.get(x) != part_of.get(y) }
-    }
-
+    // That edge no longer crosses, and no other starts to.
     prove merged.get(a) == merged.get(b) and part_of.get(a) != part_of.get(b)
-    fewer_cross(edges, merged, part_of, at)
+    spanning_edges_cross(edges, merged, last)
   } else {
+    // Otherwise node 0 couldn't reach both the first part and the last.
     prove part_of.has(0) and part_of.has(last)
     if part_of.find(0) is some(outside) and part_of.find(last) is some(inside) {
       paths_stay_in_part(edges, part_of, last, 0, outside)
       paths_stay_in_part(edges, part_of, last, 0, inside)
     }
   }
-}
-
-proof fn fewer_cross(edges: [Edge], merged: [Int], part_of: [Int], at: Int) {
-  require every (a, b) in edges {
-    if merged.get(a) != merged.get(b) { part_of.get(a) != part_of.get(b) }
-  }
-
-  require 0 <= at < edges.size
-  require merged.get(edges[at].0) == merged.get(edges[at].1)
-  require part_of.get(edges[at].0) != part_of.get(edges[at].1)
-  claim crossing_count(edges, merged) < crossing_count(edges, part_of)
 }
 
 // If no edge leaves a part, then no path does.

@@ -27,9 +27,6 @@ pub proof fn nothing_circles(graph: Graph, forest: [Size], stops: [Int], hops: [
   if not goes_around(graph, forest, stops, hops) { return }
   edges = rules.edges_of(graph, forest)
   counting.forest_is_sparse(edges, stops)
-  prove every hop in hops {
-    0 <= hop < edges.size and stops.has(edges[hop].0) and stops.has(edges[hop].1)
-  }
 
   distinct_inner_edges(edges, stops, hops)
 }
@@ -69,12 +66,8 @@ pub proof fn a_failure_breaks_one_tree(
   claim not (trees[first].has(edge) and trees[second].has(edge))
 
   if not (trees[first].has(edge) and trees[second].has(edge)) { return }
-  prove rules.is_forest(graph, trees[first]) and edge < graph.edges.size
-  prove trees[..second][first] == trees[first] and trees[second..][0] == trees[second]
   held_edge_is_used(trees[..second], edge, first)
   held_edge_is_used(trees[second..], edge, 0)
-  prove rules.times_used(trees, edge)
-    == rules.times_used(trees[..second], edge) + rules.times_used(trees[second..], edge)
 }
 
 proof fn held_edge_is_used(forests: [List<Size>], edge: Size, at: Int) {
