@@ -1,4 +1,4 @@
-// Checks an answer before it's returned. The checks share no code with the search, and each is
+// Checks an answer before it's returned. The checks assume nothing about the search, and each is
 // proved to pass only what the definitions in rules.stet allow.
 
 import graph { UnionFind }

@@ -36,6 +36,8 @@ pub type Forests {
 }
 
 pub fn Forests.new(graph: Graph, count: Size) -> Forests {
+  require count > 0
+
   var first_slot: List<u32> = [0], slot_count = 0
   for degree in graph.degrees() {
     slot_count += min(degree, count)
@@ -89,9 +91,7 @@ fn Forests.connects(edit self, forest: Size, a: Size, b: Size) -> Bool {
 }
 
 // Whether some forest could take an edge between two nodes without closing a loop.
-pub fn Forests.has_room(edit self, a: Size, b: Size) -> Bool {
-  @count > 0 and not @connects(@count - 1, a, b)
-}
+pub fn Forests.has_room(edit self, a: Size, b: Size) -> Bool { not @connects(@count - 1, a, b) }
 
 // Adds an edge to the first forest that has room for it, which keeps the forests nested. Some
 // forest has to have room.

@@ -56,8 +56,6 @@ fn Marks.clear(edit self) { @current += 1 }
 // Returns `count` forests that hold as many of the graph's edges as any such forests can. Each edge
 // that's left out is inside one of their clumps.
 pub fn fill(graph: Graph, count: Size) -> Forests {
-  require count > 0
-
   var forests = Forests(graph, count), search = Search(forests.slot_count())
   for edge in mixed_order(graph.edges.size) { search.insert(edit forests, edge) }
   forests
