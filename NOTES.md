@@ -11,4 +11,10 @@
 4. A layering includes every edge.
 5. Nobody can pack more trees, and counting the edges that cross the partition shows it.
 6. Nobody can use fewer layers, and counting the edges inside the cluster shows it.
-7. Every graph gets an answer, apart from the two kinds above.
+7. Every graph gets an answer, apart from the two kinds above and those with more than 2^30 nodes or edges.
+
+## Other rules
+- Where there are several best answers, or several partitions or clusters that would do as evidence, any of them may be returned. The cluster isn't always the densest or the smallest.
+- The layers aren't balanced, and the last may hold a single edge.
+- A partition's parts are numbered in order of their lowest nodes, and a cluster's nodes are in increasing order.
+- If several edges are at fault, a failure names the first.
