@@ -74,6 +74,13 @@ pub fn split_into_layers(graph: Graph) -> Layering fails SelfLoop {
     }
   }
 
+  // A failure names the first edge at fault.
+  claim if fails SelfLoop { edge } {
+    graph.edges.get(edge) is some((a, b))
+      and a == b
+      and every (from, to) in graph.edges[..edge] { from != to }
+  }
+
   if graph.edges.find_where(((a, b)) => a == b) is some(edge) { fail SelfLoop { edge } }
 
   found = layering.search(graph)

@@ -101,6 +101,11 @@ test "no layer can hold an edge from a node to itself" {
   expect split_into_layers(Graph(2, [(0, 1), (1, 1), (0, 0)])) fails SelfLoop { edge: 1 }
 }
 
+test "a refusal's message says what's wrong" {
+  expect SelfLoop { edge: 3 }.text() == "edge 3 joins a node to itself, so no layer can hold it"
+  expect TooFewNodes {}.text() == "trees can only be packed in a graph of two or more nodes"
+}
+
 test "layering needs as few layers as the model" (edges: model.SmallEdges) {
   graph = model.small_graph(edges.filter(((a, b)) => a != b))
   expect layer_count(graph) == model.fewest_layers(graph)

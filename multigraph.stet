@@ -39,6 +39,16 @@ pub fn Graph.new(node_count: Size, edges: [Edge]) -> Graph fails NoSuchNode | To
       and edges.size <= max_count
       and every edge in edges { has_ends_below(edge, node_count) })
 
+  claim (fails TooLarge) == (node_count > max_count or edges.size > max_count)
+
+  // A failure names the first edge at fault, and an end of it that isn't in the graph.
+  claim if fails NoSuchNode { edge, node } {
+    edges.get(edge) is some((a, b))
+      and (node == a or node == b)
+      and not 0 <= node < node_count
+      and every earlier in edges[..edge] { has_ends_below(earlier, node_count) }
+  }
+
   if node_count > max_count or edges.size > max_count { fail TooLarge {} }
   for edge, (a, b) in edges {
     if not 0 <= a < node_count { fail NoSuchNode { edge, node: a } }
