@@ -72,4 +72,4 @@ The package inserts edges one at a time, making room by chains of swaps between 
 | A network with hubs | 0.3 s | 30 s |
 | A random graph with just enough edges for 4 trees | 0.5 s | 130 s |
 
-To time it yourself, build the benchmark with `stet build bench/main.stet -o tmp/bench`, and run `tmp/bench 100000`.
+test/speed.stet fails if a call takes more than five times the time for 100,000 edges, allowing for a slower machine, and slow/million.stet does the same for a million. To time it yourself, build the benchmark with `stet build bench/main.stet -o tmp/bench`, and run `tmp/bench 100000`.

@@ -1,0 +1,23 @@
+// Fails if a search takes several times as long as README.md says, at 100,000 edges.
+
+import ../bench/budget { Budget }
+
+const budgets: List<Budget> = [
+  Budget { shape: :clique, time: 40ms },
+  Budget { shape: :triangle, time: 40ms },
+  Budget { shape: :mesh, time: 50ms },
+  Budget { shape: :torus, time: 140ms },
+  Budget { shape: :hubs, time: 300ms },
+  Budget { shape: :sparse, time: 500ms },
+
+  // README.md doesn't list these.
+  Budget { shape: :dense, time: 40ms },
+  Budget { shape: :strip, time: 40ms },
+  Budget { shape: :bundles, time: 40ms },
+  Budget { shape: :cliques, time: 60ms },
+  Budget { shape: :trunks, time: 140ms },
+]
+
+fn main() -> u8 {
+  if budget.check(100_000, budgets) { 0 } else { 1 }
+}
