@@ -80,6 +80,42 @@ pub proof fn full_forest_spans(graph: Graph, tree: [Size]) {
   }
 }
 
+pub proof fn forest_is_small(graph: Graph, forest: [Size]) {
+  require is_forest(graph, forest)
+  claim forest.size <= max(graph.node_count - 1, 0)
+
+  if forest.is_empty() { return }
+  nodes = range_list(0, graph.node_count)
+  prove every node in 0..graph.node_count { nodes.has(node) } by { prove nodes[node] == node }
+  prove has_ends_below(graph.edges[forest[0]], graph.node_count)
+  forest_is_sparse(edges_of(graph, forest), nodes)
+}
+
+pub proof fn spanning_tree_is_full(graph: Graph, tree: [Size]) {
+  require is_forest(graph, tree), reaches_every_node(graph, tree), graph.node_count > 0
+  claim tree.size == graph.node_count - 1
+
+  nodes = range_list(0, graph.node_count)
+  prove every node in 0..graph.node_count { nodes.has(node) } by { prove nodes[node] == node }
+  spanning_edges_cross(edges_of(graph, tree), nodes, graph.node_count)
+  forest_is_small(graph, tree)
+}
+
+// More edges never undo a loop.
+pub proof fn a_loop_stays(edges: [Edge], size: Int) {
+  require 0 <= size <= edges.size
+  claim if has_no_loop(edges) { has_no_loop(edges[..size]) }
+
+  if size < edges.size { a_loop_stays(edges[..edges.size - 1], size) }
+}
+
+pub proof fn parts_need_nodes(part_of: [Int], part_count: Int) {
+  require has_parts(part_of, part_count)
+  claim part_count <= part_of.size
+
+  if part_count > 0 { pigeonhole(range_list(0, part_count), part => part, part_of) }
+}
+
 // Edges that connect every node include at least `part_count - 1` that cross a partition. One of
 // them leaves the last part, and merging the two parts that it joins leaves a part and a crossing
 // fewer.
