@@ -58,10 +58,21 @@ pub fn Graph.new(node_count: Size, edges: [Edge]) -> Graph fails NoSuchNode | To
   Graph { node_count, edges: copy edges }
 }
 
-// For each node, the number of edges that join it to other nodes.
+pub spec fn leads_from(edge: Edge, node: Int) -> Bool { (edge.0 == node) != (edge.1 == node) }
+
+// The number of edges that join a node to other nodes.
+pub spec fn degree(edges: [Edge], node: Int) -> Int { edges.count(edge => leads_from(edge, node)) }
+
 pub fn Graph.degrees(self) -> List<Size> {
+  claim result.size == @node_count and result.sum() <= 2 * @edges.size
+  claim every node in 0..@node_count { result[node] == degree(@edges, node) }
+  claim never panics
+
   var degrees = List<Size>.filled(@node_count, 0)
-  for (a, b) in @edges {
+  for at, (a, b) in @edges {
+    invariant degrees.size == @node_count and degrees.sum() <= 2 * at
+    invariant every node in 0..@node_count { degrees[node] == degree(@edges[..at], node) }
+
     if a == b { continue }
     degrees[a] += 1
     degrees[b] += 1

@@ -2,8 +2,7 @@
 // connects are connected in every earlier forest too.
 //
 // Nesting has two uses. The first forest with room for an edge can be found by binary search. And a
-// node with d edges can only appear in the first d forests, so it only needs a slot in those. That
-// keeps memory linear in the graph's size, even when parallel edges call for many forests.
+// node only needs a slot in as many forests as it has edges (slots.stet).
 //
 // A clump is a set of nodes that every forest connects by edges inside the set. No swap can make
 // room there, so its edges stay where they are, and from then on the whole clump is treated as one
@@ -11,6 +10,7 @@
 
 import graph { UnionFind }
 import ./multigraph { Graph }
+import ./slots { Slots }
 
 // The way from a node toward the root of its tree.
 pub data Link { edge: u32, parent: u32 }
@@ -22,8 +22,7 @@ pub type Forests {
   // The forest that holds each edge, if any does.
   pub readonly forest_of: List<u32?>,
 
-  // A slot stands for one node in one forest. A node's slots run from its entry to the next one's.
-  first_slot: List<u32>,
+  pub readonly slots: Slots,
 
   // Each slot's link, or none at a root.
   links: List<Link?>,
@@ -38,18 +37,13 @@ pub type Forests {
 pub fn Forests.new(graph: Graph, count: Size) -> Forests {
   require count > 0
 
-  var first_slot: List<u32> = [0], slot_count = 0
-  for degree in graph.degrees() {
-    slot_count += min(degree, count)
-    first_slot.push(u32(slot_count))
-  }
-
+  slots = Slots(graph, count)
   Forests {
     graph,
     count,
     forest_of: List<u32?>.filled(graph.edges.size, none),
-    first_slot,
-    links: List<Link?>.filled(slot_count, none),
+    links: List<Link?>.filled(slots.size(), none),
+    slots,
     trees: UnionFind(),
     clumps: UnionFind(),
   }
@@ -67,27 +61,16 @@ pub fn Forests.ends(edit self, edge: Size) -> (Size, Size) {
   (@clump_of(a), @clump_of(b))
 }
 
-// The number of forests that a node can appear in.
-fn Forests.slots_of(self, node: Size) -> Size { Int(@first_slot[node + 1]) - @first_slot[node] }
-
-pub fn Forests.slot(self, forest: Size, node: Size) -> Size {
-  require forest < @slots_of(node)
-
-  @first_slot[node] + forest
-}
-
-pub fn Forests.slot_count(self) -> Size { @links.size }
-
 // The link from a node, or none if it's the root of its tree.
 pub fn Forests.link(edit self, forest: Size, node: Size) -> Link? {
-  link = try @links[@slot(forest, node)]
+  link = try @links[@slots.of(forest, node)]
   Link { edge: link.edge, parent: u32(@clump_of(link.parent)) }
 }
 
 fn Forests.connects(edit self, forest: Size, a: Size, b: Size) -> Bool {
   if a == b { return true }
-  if forest >= min(@slots_of(a), @slots_of(b)) { return false }
-  @trees.find(@slot(forest, a)) == @trees.find(@slot(forest, b))
+  if forest >= min(@slots.count_for(a), @slots.count_for(b)) { return false }
+  @trees.find(@slots.of(forest, a)) == @trees.find(@slots.of(forest, b))
 }
 
 // Whether some forest could take an edge between two nodes without closing a loop.
@@ -98,12 +81,12 @@ pub fn Forests.has_room(edit self, a: Size, b: Size) -> Bool { not @connects(@co
 pub fn Forests.add(edit self, edge: Size) {
   (a, b) = @ends(edge)
   forest = @first_with_room(a, b)
-  if not @trees.union(@slot(forest, a), @slot(forest, b)) { panic("some forest has room") }
+  if not @trees.union(@slots.of(forest, a), @slots.of(forest, b)) { panic("some forest has room") }
   @join(forest, edge)
 }
 
 fn Forests.first_with_room(edit self, a: Size, b: Size) -> Size {
-  var low = 0, high = min(@slots_of(a), @slots_of(b)) - 1
+  var low = 0, high = min(@slots.count_for(a), @slots.count_for(b)) - 1
   while low < high {
     decreases high - low
 
@@ -119,7 +102,7 @@ fn Forests.first_with_room(edit self, a: Size, b: Size) -> Size {
 pub fn Forests.exchange(edit self, forest: Size, leaving: Size, entering: Size) {
   (a, b) = @ends(leaving)
   child = if @link(forest, a) is some(link) and link.edge == leaving { a } else { b }
-  @links[@slot(forest, child)] = none
+  @links[@slots.of(forest, child)] = none
   @join(forest, entering)
 }
 
@@ -130,7 +113,7 @@ fn Forests.join(edit self, forest: Size, edge: Size) {
   (child, parent) = if @is_no_deeper(forest, a, b) { (a, b) } else { (b, a) }
 
   var node = child, link = Link { edge: u32(edge), parent: u32(parent) }
-  while replace(edit @links[@slot(forest, node)], link) is some(reversed) {
+  while replace(edit @links[@slots.of(forest, node)], link) is some(reversed) {
     link = Link { edge: reversed.edge, parent: u32(node) }
     node = @clump_of(reversed.parent)
   }
@@ -152,7 +135,9 @@ pub fn Forests.merge(edit self, nodes: [u32], tops: [u32]) {
   for node in nodes { _ = @clumps.union(nodes[0], node) }
 
   clump = @clump_of(nodes[0])
-  for forest, top in tops { @links[@slot(forest, clump)] = @links[@slot(forest, top)] }
+  for forest, top in tops {
+    @links[@slots.of(forest, clump)] = @links[@slots.of(forest, top)]
+  }
 }
 
 // The numbers of each forest's edges, in increasing order.

@@ -56,7 +56,7 @@ fn Marks.clear(edit self) { @current += 1 }
 // Returns `count` forests that hold as many of the graph's edges as any such forests can. Each edge
 // that's left out is inside one of their clumps.
 pub fn fill(graph: Graph, count: Size) -> Forests {
-  var forests = Forests(graph, count), search = Search(forests.slot_count())
+  var forests = Forests(graph, count), search = Search(forests.slots.size())
   for edge in mixed_order(graph.edges.size) { search.insert(edit forests, edge) }
   forests
 }
@@ -102,7 +102,7 @@ fn Search.find_chain(
   var cause = 0
   while cause < @steps.size {
     forest = (@steps[cause].forest + 1) % forests.count
-    if @visited.add(forests.slot(forest, start)) { @tops.push(u32(start)) }
+    if @visited.add(forests.slots.of(forest, start)) { @tops.push(u32(start)) }
 
     first_new = @steps.size
     @queue_loop(edit forests, forest, cause)
@@ -110,7 +110,7 @@ fn Search.find_chain(
       // The last forest connects `start` to every node before this one, such as the edge's other
       // end.
       if forests.has_room(start, step.node) { return step }
-      _ = @visited.add(forests.slot(forest, step.node))
+      _ = @visited.add(forests.slots.of(forest, step.node))
     }
 
     cause += 1
@@ -122,7 +122,7 @@ fn Search.find_chain(
 // Queues a step for each new edge on the loop that the edge of the step `cause` would close.
 fn Search.queue_loop(edit self, edit forests: Forests, forest: Size, cause: Size) {
   node = @steps[cause].node
-  if @visited.has(forests.slot(forest, node)) { return }
+  if @visited.has(forests.slots.of(forest, node)) { return }
 
   @find_path(edit forests, forest, node)
   for rung in @from_top {
@@ -142,17 +142,17 @@ fn Search.find_path(edit self, edit forests: Forests, forest: Size, node: u32) {
   @from_top.clear()
   @from_node.clear()
   @climbed.clear()
-  _ = @climbed.add(forests.slot(forest, node))
+  _ = @climbed.add(forests.slots.of(forest, node))
 
   loop {
     if climb(edit forests, forest, edit node_side, edit @from_node) {
-      slot = forests.slot(forest, node_side)
+      slot = forests.slots.of(forest, node_side)
       if @visited.has(slot) { return @from_top.clear() }
       if not @climbed.add(slot) { return cut_at(edit @from_top, node_side) }
     }
 
     if climb(edit forests, forest, edit top_side, edit @from_top) {
-      slot = forests.slot(forest, top_side)
+      slot = forests.slots.of(forest, top_side)
       if not @climbed.add(slot) { return cut_at(edit @from_node, top_side) }
     }
   }
