@@ -109,12 +109,26 @@ pub proof fn connected_nodes_have_slots(state: State, forest: Int, node: Int, ot
   degree_by_number(state.graph.edges, node)
 }
 
+pub proof fn ends_have_slots(state: State, branch: Int) {
+  spec forest = state.holder(branch)
+
+  require state.is_sound(), state.is_nested(), state.is_branch(branch)
+
+  claim state.slots.has(forest, state.ends(branch).0)
+    and state.slots.has(forest, state.ends(branch).1)
+
+  (a, b) = state.ends(branch)
+  ends_are_connected(state, branch, a, b)
+  connected_nodes_have_slots(state, forest, a, b)
+  connected_nodes_have_slots(state, forest, b, a)
+}
+
 proof fn degree_by_number(edges: [Edge], node: Int) {
   claim degree(edges, node) == range_list(0, edges.size).count(at => leads_from(edges[at], node))
 }
 
 // An edge that no forest holds yet leaves its ends a slot in the first forest that has room.
-pub proof fn a_new_edge_has_slots(state: State, forest: Int, edge: Int, node: Int, other: Int) {
+proof fn a_new_edge_has_slots(state: State, forest: Int, edge: Int, node: Int, other: Int) {
   require state.is_sound(), state.is_nested(), 0 <= forest < state.count
   require state.holder(edge) == nothing, state.joins(edge, node, other), node != other
   require forest == 0 or state.connects(forest - 1, node, other)
@@ -130,6 +144,25 @@ pub proof fn a_new_edge_has_slots(state: State, forest: Int, edge: Int, node: In
   } else {
     clump_is_connected(state, forest, end)
     connected_nodes_have_slots(state, forest, node, end)
+  }
+}
+
+pub proof fn room_comes_before_the_slots_end(state: State, a: Int, b: Int) {
+  spec width = min(state.slots.width(a), state.slots.width(b))
+
+  require state.is_sound(), state.is_nested(), state.has_room(a, b)
+  require any edge in 0..state.graph.edges.size {
+    state.joins(edge, a, b) and not state.is_held(edge)
+  }
+
+  claim 0 < width <= state.count and not state.connects(width - 1, a, b)
+
+  edge = range_list(0, state.graph.edges.size)
+      .first_where(at => state.joins(at, a, b) and not state.is_held(at))
+    else return
+  if width < state.count and (width == 0 or state.connects(width - 1, a, b)) {
+    a_new_edge_has_slots(state, width, edge, a, b)
+    a_new_edge_has_slots(state, width, edge, b, a)
   }
 }
 

@@ -119,6 +119,14 @@ pub spec fn State.is_linked(self, edge: Int) -> Bool {
 
 pub spec fn State.clump(self, node: Int) -> Int { @clump_of.get(node) else nothing }
 
+// Only the forests' edges can differ between the two.
+pub spec fn State.has_same_clumps(self, other: State) -> Bool {
+  @graph == other.graph
+    and @count == other.count
+    and @slots == other.slots
+    and @clump_of == other.clump_of
+}
+
 // Whether a node stands for its clump.
 pub spec fn State.is_clump(self, node: Int) -> Bool {
   0 <= node < @graph.node_count and @clump(node) == node
@@ -141,6 +149,8 @@ pub spec fn State.is_inner(self, edge: Int) -> Bool { @ends(edge).0 == @ends(edg
 pub spec fn State.holder(self, edge: Int) -> Int {
   if @forest_of.get(edge) is some(some(forest)) { forest } else { nothing }
 }
+
+pub spec fn State.is_held(self, edge: Int) -> Bool { @holder(edge) != nothing }
 
 // Whether an edge is in a forest, and between two clumps.
 pub spec fn State.is_branch(self, edge: Int) -> Bool {
@@ -203,6 +213,8 @@ pub spec fn State.connects(self, forest: Int, a: Int, b: Int) -> Bool {
 pub spec fn State.side(self, edge: Int, node: Int) -> Int {
   pieces.piece(without(@held(@holder(edge)), edge), node)
 }
+
+pub spec fn State.has_room(self, a: Int, b: Int) -> Bool { not @connects(@count - 1, a, b) }
 
 // Links
 
