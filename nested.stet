@@ -204,11 +204,26 @@ fn Forests.first_with_room(edit self, a: Size, b: Size) -> Size {
 
 // Puts an edge in place of one that's on the loop that it would close. Each tree keeps the same
 // nodes, so the forests stay nested. The caller finds the displaced edge another forest.
-pub fn Forests.exchange(edit self, forest: Size, leaving: Size, entering: Size) {
+pub fn Forests.exchange(edit self, leaving: Size, entering: Size) {
+  spec before = (old self).state()
+
+  proved require @state().is_valid(), @state().can_swap(leaving, entering)
+  claim @state().is_valid() and @state().is_swap_of(before, leaving, entering)
+  claim never panics
+  claim terminates
+
+  forest = @forest_of[leaving] else panic("a forest holds the edge that leaves")
   (a, b) = @ends(leaving)
-  child = if @link(forest, a) is some(link) and link.edge == leaving { a } else { b }
+  proof {
+    shape.ends_have_slots(before, leaving)
+    shape.a_branch_has_a_child(before, leaving)
+  }
+
+  child = if @links[@slots.of(forest, a)]?.edge == u32(leaving) { a } else { b }
   @links[@slots.of(forest, child)] = none
-  @forest_of[entering] = u32(forest)
+  @forest_of[leaving] = none
+  @forest_of[entering] = forest
+  proof changes.swapping_keeps_rules(before, @state(), leaving, entering, child)
   @join(forest, entering)
 }
 

@@ -78,22 +78,22 @@ fn Search.insert(edit self, edit forests: Forests, edge: Size) {
   if forests.has_room(a, b) {
     forests.add(edge)
   } else if @find_chain(edit forests, edge, a, b) is some(last) {
-    @apply_chain(edit forests, last)
+    apply_chain(edit forests, @chain_to(last))
   } else {
     // A search only runs out once it has visited the same nodes in every forest.
     forests.merge(@steps.map(step => step.node) + [u32(a)], @tops)
   }
 }
 
-// Looks for a chain that makes room for an edge between `start` and `end`, and returns its last
-// step.
+// Looks for a chain that makes room for an edge between `start` and `end`, and returns the index
+// of its last step.
 fn Search.find_chain(
   edit self,
   edit forests: Forests,
   edge: Size,
   start: Size,
   end: Size,
-) -> Step? {
+) -> Size? {
   @visited.clear()
   @tops.clear()
   @steps.clear()
@@ -106,10 +106,12 @@ fn Search.find_chain(
 
     first_new = @steps.size
     @queue_loop(edit forests, forest, cause)
-    for step in @steps[first_new..] {
+    for at in first_new..@steps.size {
+      step = @steps[at]
+
       // The last forest connects `start` to every node before this one, such as the edge's other
       // end.
-      if forests.has_room(start, step.node) { return step }
+      if forests.has_room(start, step.node) { return at }
       _ = @visited.add(forests.slots.of(forest, step.node))
     }
 
@@ -171,18 +173,22 @@ fn cut_at(edit rungs: List<Rung>, node: u32) {
   if rungs.find_where(rung => rung.child == node) is some(at) { rungs.truncate(at) }
 }
 
-// Makes a chain's swaps. They go from last to first, because the search came to each displaced edge
-// after all the loops before it, so no swap breaks a loop that's still to be used.
-fn Search.apply_chain(self, edit forests: Forests, last: Step) {
-  var leaving = last
-  loop {
-    decreases leaving.cause
+// The edges of the chain that ends at a step, from the one that's being inserted to that step's.
+fn Search.chain_to(self, last: Size) -> List<u32> {
+  var chain: List<u32> = [@steps[last].edge], at = last
+  while at > 0 {
+    decreases at
 
-    entering = @steps[leaving.cause]
-    forests.exchange(leaving.forest, leaving.edge, entering.edge)
-    if leaving.cause == 0 { break }
-    leaving = entering
+    at = @steps[at].cause
+    chain.push(@steps[at].edge)
   }
 
-  forests.add(last.edge)
+  chain.reverse()
+  chain
+}
+
+// Puts each edge of a chain in the place of the next, and adds the last where it has room.
+fn apply_chain(edit forests: Forests, chain: [u32]) {
+  for at in 1..chain.size { forests.exchange(chain[at], chain[at - 1]) }
+  forests.add(chain[chain.size - 1])
 }

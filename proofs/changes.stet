@@ -177,6 +177,124 @@ proof fn merging_keeps_trees(before: State, after: State, merger: Int, a: Int, b
   }
 }
 
+// Swapping two edges
+
+pub proof fn swapping_keeps_pieces(before: State, after: State, leaving: Int, entering: Int) {
+  require before.is_valid(), before.can_swap(leaving, entering)
+  require after.is_swap_of(before, leaving, entering)
+  claim every forest in 0..before.count {
+    every node in 0..before.graph.node_count {
+      after.piece(forest, node) == before.piece(forest, node)
+    }
+  }
+
+  swapped = before.holder(leaving)
+  entering_closes_a_loop(before, leaving, entering)
+  prove without(after.held(swapped), entering) == without(before.held(swapped), leaving)
+  prove every forest in 0..before.count {
+    forest == swapped or after.held(forest) == before.held(forest)
+  }
+
+  prove every node in 0..before.graph.node_count {
+    after.piece(swapped, node) == before.piece(swapped, node)
+  } by {
+    pieces.a_swap_keeps_pieces(before.held(swapped), after.held(swapped), leaving, entering, node)
+  }
+}
+
+// What `can_swap` says of the entering edge's clumps is true of its own two nodes.
+proof fn entering_closes_a_loop(state: State, leaving: Int, entering: Int) {
+  spec a = state.graph.edges[entering].0
+  spec b = state.graph.edges[entering].1
+
+  require state.is_valid(), state.can_swap(leaving, entering)
+
+  claim state.connects(state.holder(leaving), a, b)
+  claim state.side(leaving, a) != state.side(leaving, b)
+
+  forest = state.holder(leaving)
+  shape.earlier_forests_connect(state, forest, state.count - 1, state.clump(a), state.clump(b))
+  shape.clump_is_connected(state, forest, a)
+  shape.clump_is_connected(state, forest, b)
+  shape.clump_is_on_one_side(state, leaving, a)
+  shape.clump_is_on_one_side(state, leaving, b)
+}
+
+// A swap leaves another branch its sides, unless the entering edge runs between them.
+pub proof fn swapping_keeps_sides(
+  before: State,
+  after: State,
+  leaving: Int,
+  entering: Int,
+  branch: Int,
+  node: Int,
+) {
+  require before.is_valid(), before.can_swap(leaving, entering)
+  require after.is_swap_of(before, leaving, entering), before.is_branch(branch), branch != leaving
+  require before.holder(branch) != before.holder(leaving) or not before.crosses(entering, branch)
+  claim after.side(branch, node) == before.side(branch, node)
+
+  forest = before.holder(branch)
+  prove after.holder(branch) == forest
+  if forest != before.holder(leaving) {
+    prove after.held(forest) == before.held(forest)
+    return
+  }
+
+  (a, b) = before.graph.edges[entering]
+  cut = without(before.held(forest), branch)
+  entering_closes_a_loop(before, leaving, entering)
+  shape.clump_is_on_one_side(before, branch, a)
+  shape.clump_is_on_one_side(before, branch, b)
+  pieces.more_edges_join_more(without(cut, leaving), without(before.held(forest), leaving), a)
+  pieces.more_edges_join_more(without(cut, leaving), without(before.held(forest), leaving), b)
+  prove without(without(after.held(forest), branch), entering) == without(cut, leaving)
+  pieces.a_swap_keeps_pieces(cut, without(after.held(forest), branch), leaving, entering, node)
+}
+
+// `after` has made the swap and dropped the link from `child`, but has no new link yet.
+pub proof fn swapping_keeps_rules(
+  before: State,
+  after: State,
+  leaving: Int,
+  entering: Int,
+  child: Int,
+) {
+  spec swapped = before.holder(leaving)
+
+  require before.is_valid(), before.can_swap(leaving, entering)
+  require before.is_clump(child), before.edge_up(swapped, child) == leaving
+  require after.is_swap_of(before, leaving, entering), after.tree_of == before.tree_of
+  require after.links == with_link(before, swapped, child, none).links
+
+  claim after.is_sound()
+    and after.is_nested()
+    and after.trees_agree()
+    and after.links_agree(entering)
+
+  (a, b) = before.graph.edges[entering]
+  prove after.is_laid_out()
+  entering_closes_a_loop(before, leaving, entering)
+  prove without(after.held(swapped), entering) == without(before.held(swapped), leaving)
+  prove every forest in 0..before.count {
+    forest == swapped or after.held(forest) == before.held(forest)
+  }
+
+  prove every forest in 0..before.count { after.inner(forest) == before.inner(forest) }
+  pieces.fewer_edges_stay_loop_free(without(before.held(swapped), leaving), before.held(swapped))
+  pieces.a_bridge_stays_loop_free(after.held(swapped), entering, a, b)
+  prove after.is_sound()
+
+  swapping_keeps_pieces(before, after, leaving, entering)
+  prove before.has_true_link(swapped, child)
+  prove every forest in 0..before.count {
+    every node in 0..before.graph.node_count {
+      after.link(forest, node)
+        == if forest == swapped and node == child { none } else { before.link(forest, node) }
+    }
+  }
+}
+
 // Moving links
 
 pub spec fn with_link(state: State, forest: Int, node: Int, link: Link?) -> State {

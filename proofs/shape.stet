@@ -259,6 +259,12 @@ pub proof fn links_lead_up(state: State, forest: Int, node: Int, loose: Int) {
   )
 }
 
+// A branch is the link from one of its ends.
+pub proof fn a_branch_has_a_child(state: State, branch: Int) {
+  require state.is_valid(), state.is_branch(branch)
+  claim state.is_linked(branch)
+}
+
 spec fn root_above(state: State, forest: Int, node: Int) -> Int {
   decreases depth(state, forest, node)
 

@@ -216,6 +216,36 @@ pub spec fn State.side(self, edge: Int, node: Int) -> Int {
 
 pub spec fn State.has_room(self, a: Int, b: Int) -> Bool { not @connects(@count - 1, a, b) }
 
+// Whether every forest connects an edge's ends.
+pub spec fn State.is_blocked(self, edge: Int) -> Bool {
+  not @has_room(@ends(edge).0, @ends(edge).1)
+}
+
+// Whether an edge runs between a branch's two sides. If their forest connects the edge's ends, the
+// branch is then on the loop that the edge would close.
+pub spec fn State.crosses(self, edge: Int, branch: Int) -> Bool {
+  @side(branch, @ends(edge).0) != @side(branch, @ends(edge).1)
+}
+
+pub spec fn State.can_swap(self, leaving: Int, entering: Int) -> Bool {
+  @is_branch(leaving)
+    and 0 <= entering < @graph.edges.size
+    and not @is_held(entering)
+    and @is_blocked(entering)
+    and @crosses(entering, leaving)
+}
+
+// Whether this is `before`, with one edge in the place of another.
+pub spec fn State.is_swap_of(self, before: State, leaving: Int, entering: Int) -> Bool {
+  @has_same_clumps(before)
+    and @forest_of.size == before.forest_of.size
+    and @holder(leaving) == nothing
+    and @holder(entering) == before.holder(leaving)
+    and every edge in 0..@graph.edges.size {
+      edge == leaving or edge == entering or @holder(edge) == before.holder(edge)
+    }
+}
+
 // Links
 
 pub spec fn State.link(self, forest: Int, node: Int) -> Link? {
