@@ -11,6 +11,7 @@
 import graph { UnionFind }
 import ./multigraph { Graph, max_count }
 import ./proofs/changes
+import ./proofs/merging { is_among }
 import ./proofs/shape
 import ./proofs/state { State, nothing }
 import ./slots { Slots }
@@ -305,12 +306,45 @@ fn Forests.is_no_deeper(edit self, forest: Size, a: Size, b: Size, loose: ProofO
 
 // Makes one clump of some nodes that form a subtree in every forest, given the top of each subtree.
 pub fn Forests.merge(edit self, nodes: [u32], tops: [u32]) {
-  for node in nodes { _ = @clumps.union(nodes[0], node) }
+  spec before = (old self).state()
+
+  proved require @state().is_valid(), merging.can_merge(@state(), nodes, tops)
+  claim @state().is_valid()
+    and merging.has_merged(before, @state(), nodes, @state().clump(nodes[0]))
+  claim never panics
+  claim terminates
+
+  prove nodes.size > 0 and (every node in nodes { before.is_clump(node) }) by {
+    prove shape.is_subtree(before, 0, tops[0], x => is_among(nodes, x))
+  }
+
+  for at in 1..nodes.size {
+    invariant @links == before.links
+    invariant merging.has_merged(before, @state(), nodes[..at], @state().clump(nodes[0]))
+
+    spec earlier = @state()
+    _ = @clumps.union(nodes[0], nodes[at])
+    proof merging.one_more_node(before, earlier, @state(), nodes, at)
+  }
 
   clump = @clump_of(nodes[0])
+  spec merged = @state()
   for forest, top in tops {
+    invariant @state() == State { ..merged, links: @links } and @links.size == before.links.size
+    invariant every other, its_top in tops {
+      every node in 0..@graph.node_count {
+        @state().link(other, node)
+          == before.link(other, if node == clump and other < forest { its_top } else { node })
+      }
+    }
+
+    prove shape.is_subtree(before, forest, top, x => is_among(nodes, x))
+    prove @slots.has(forest, top) and @slots.has(forest, clump)
+    prove @state().link(forest, top) == before.link(forest, top)
     @links[@slots.of(forest, clump)] = @links[@slots.of(forest, top)]
   }
+
+  proof merging.merging_keeps_rules(before, @state(), nodes, tops, clump)
 }
 
 // The numbers of each forest's edges, in increasing order.

@@ -306,3 +306,47 @@ proof fn ends_share_a_root(state: State, edge: Int) {
   (a, b) = state.ends(edge)
   links_lead_up(state, forest, if state.edge_up(forest, a) == edge { a } else { b }, nothing)
 }
+
+// Subtrees
+
+// From each member, the links lead through other members to `top`.
+pub spec fn is_subtree(state: State, forest: Int, top: Int, has: fn(Int) -> Bool) -> Bool {
+  0 <= top < state.graph.node_count and has(top) and every node in 0..state.graph.node_count {
+    if has(node) {
+      state.is_clump(node)
+        and state.slots.has(forest, node)
+        and (node == top or (not state.is_root(forest, node) and has(state.parent(forest, node))))
+    }
+  }
+}
+
+pub proof fn a_subtree_shares_a_label(
+  state: State,
+  forest: Int,
+  top: Int,
+  has: fn(Int) -> Bool,
+  label: fn(Int) -> Int,
+  node: Int,
+) {
+  require state.is_valid(), 0 <= forest < state.count, is_subtree(state, forest, top, has)
+  require 0 <= node < state.graph.node_count, has(node)
+  require every x in 0..state.graph.node_count {
+    if has(x) and x != top { label(x) == label(state.parent(forest, x)) }
+  }
+
+  decreases depth(state, forest, node)
+  claim label(node) == label(top) and depth(state, forest, top) <= depth(state, forest, node)
+
+  if node == top { return }
+  links_lead_up(state, forest, node, nothing)
+  a_subtree_shares_a_label(state, forest, top, has, label, state.parent(forest, node))
+}
+
+pub proof fn the_top_leads_out(state: State, forest: Int, top: Int, has: fn(Int) -> Bool) {
+  require state.is_valid(), 0 <= forest < state.count, is_subtree(state, forest, top, has)
+  claim state.is_root(forest, top) or not has(state.parent(forest, top))
+
+  if state.is_root(forest, top) or not has(state.parent(forest, top)) { return }
+  links_lead_up(state, forest, top, nothing)
+  a_subtree_shares_a_label(state, forest, top, has, _ => 0, state.parent(forest, top))
+}
