@@ -11,15 +11,14 @@
 // end.
 
 import random
+import ./marks { Marks }
 import ./multigraph { Graph }
 import ./nested { Forests }
+import ./paths { Path }
 
 // An edge that a chain could displace from a forest, and the node that the search reached by it.
 // The step at the index `cause` has the edge that would take its place.
 type Step { edge: u32, forest: u32, node: u32, cause: u32 }
-
-// One link of a climb toward a root.
-type Rung { edge: u32, child: u32, parent: u32 }
 
 // Scratch space, which one search leaves for the next.
 type Search {
@@ -29,29 +28,13 @@ type Search {
   // The top of the visited subtree, in each forest that the search has come to.
   tops: List<u32> = [],
 
-  // The two halves of a path, which climb from a subtree's top and from a node until they meet.
-  from_top: List<Rung> = [],
-  from_node: List<Rung> = [],
-
   visited: Marks,
-  climbed: Marks,
+  path: Path,
 }
 
 fn Search.new(slot_count: Size) -> Search {
-  Search { visited: Marks(slot_count), climbed: Marks(slot_count) }
+  Search { visited: Marks(slot_count), path: Path(slot_count) }
 }
-
-// A set of slots that can be emptied in constant time. Its members hold the current stamp.
-type Marks { stamps: List<Int>, current: Int = 1 }
-
-fn Marks.new(slot_count: Size) -> Marks { Marks { stamps: List.filled(slot_count, 0) } }
-
-fn Marks.has(self, slot: Size) -> Bool { @stamps[slot] == @current }
-
-// Returns whether the slot is new to the set.
-fn Marks.add(edit self, slot: Size) -> Bool { replace(edit @stamps[slot], @current) != @current }
-
-fn Marks.clear(edit self) { @current += 1 }
 
 // Returns `count` forests that hold as many of the graph's edges as any such forests can. Each edge
 // that's left out is inside one of their clumps.
@@ -126,51 +109,15 @@ fn Search.queue_loop(edit self, edit forests: Forests, forest: Size, cause: Size
   node = @steps[cause].node
   if @visited.has(forests.slots.of(forest, node)) { return }
 
-  @find_path(edit forests, forest, node)
-  for rung in @from_top {
+  @path.find(edit forests, forest, @visited, @tops[forest], node)
+  for rung in @path.from_top {
     @steps.push(Step { edge: rung.edge, forest: u32(forest), node: rung.parent, cause: u32(cause) })
     @tops[forest] = rung.parent
   }
 
-  for rung in reverse @from_node {
+  for rung in reverse @path.from_node {
     @steps.push(Step { edge: rung.edge, forest: u32(forest), node: rung.child, cause: u32(cause) })
   }
-}
-
-// Finds the path from a forest's visited subtree to another node of the same tree. The two climbs
-// take turns, so the cost follows the path's length, however deep the tree is.
-fn Search.find_path(edit self, edit forests: Forests, forest: Size, node: u32) {
-  var top_side = @tops[forest], node_side = node
-  @from_top.clear()
-  @from_node.clear()
-  @climbed.clear()
-  _ = @climbed.add(forests.slots.of(forest, node))
-
-  loop {
-    if climb(edit forests, forest, edit node_side, edit @from_node) {
-      slot = forests.slots.of(forest, node_side)
-      if @visited.has(slot) { return @from_top.clear() }
-      if not @climbed.add(slot) { return cut_at(edit @from_top, node_side) }
-    }
-
-    if climb(edit forests, forest, edit top_side, edit @from_top) {
-      slot = forests.slots.of(forest, top_side)
-      if not @climbed.add(slot) { return cut_at(edit @from_node, top_side) }
-    }
-  }
-}
-
-// Moves up by one link and records it. Returns false at a root.
-fn climb(edit forests: Forests, forest: Size, edit node: u32, edit rungs: List<Rung>) -> Bool {
-  link = forests.link(forest, node) else return false
-  rungs.push(Rung { edge: link.edge, child: node, parent: link.parent })
-  node = link.parent
-  true
-}
-
-// Drops the part of a climb that went past a node.
-fn cut_at(edit rungs: List<Rung>, node: u32) {
-  if rungs.find_where(rung => rung.child == node) is some(at) { rungs.truncate(at) }
 }
 
 // The edges of the chain that ends at a step, from the one that's being inserted to that step's.

@@ -259,6 +259,27 @@ pub proof fn links_lead_up(state: State, forest: Int, node: Int, loose: Int) {
   )
 }
 
+// A node is on the same side as its parent, of any other node's link.
+pub proof fn a_link_keeps_its_side(state: State, forest: Int, node: Int, other: Int) {
+  spec branch = state.edge_up(forest, other)
+
+  require state.is_valid(), 0 <= forest < state.count, node != other
+  require state.is_clump(node), not state.is_root(forest, node)
+  require state.is_clump(other), not state.is_root(forest, other)
+
+  claim state.side(branch, node) == state.side(branch, state.parent(forest, node))
+
+  links_lead_up(state, forest, node, nothing)
+  links_lead_up(state, forest, other, nothing)
+  only_a_branch_crosses(
+    state,
+    branch,
+    state.edge_up(forest, node),
+    node,
+    state.parent(forest, node),
+  )
+}
+
 // A branch is the link from one of its ends.
 pub proof fn a_branch_has_a_child(state: State, branch: Int) {
   require state.is_valid(), state.is_branch(branch)

@@ -261,3 +261,10 @@ pub spec fn State.edge_up(self, forest: Int, node: Int) -> Int {
 pub spec fn State.parent(self, forest: Int, node: Int) -> Int {
   if @link(forest, node) is some(link) { @clump(link.parent) } else { nothing }
 }
+
+// Marks
+
+// Whether a node's slot is among those that are flagged.
+pub spec fn State.is_marked(self, flags: [Bool], forest: Int, node: Int) -> Bool {
+  @slots.has(forest, node) and flags.get(@slots.index(forest, node)) == true
+}
