@@ -96,7 +96,7 @@ pub fn Queue.try_step(edit self, edit forests: Forests, edit path: Path, cause: 
   @follow(forests, path, forest, cause)
 }
 
-spec fn Queue.extends(self, earlier: Queue) -> Bool {
+pub spec fn Queue.extends(self, earlier: Queue) -> Bool {
   @start == earlier.start and earlier.steps.is_prefix_of(@steps)
 }
 

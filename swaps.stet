@@ -6,23 +6,49 @@
 // is. The search for such a chain is breadth first, which is what keeps its swaps from interfering.
 
 import random
-import ./multigraph { Graph }
+import ./multigraph { Graph, max_count }
 import ./nested { Forests }
 import ./paths { Path }
+import ./proofs/endings
+import ./proofs/merging { is_among }
+import ./proofs/progress
+import ./proofs/state { State }
 import ./queue { Queue }
 
 // Scratch space, which one search leaves for the next.
 type Search { queue: Queue, path: Path }
 
 fn Search.new(slot_count: Size) -> Search {
+  proved require slot_count <= 2 * max_count
+  claim result.queue.slot_count() == slot_count and result.path.slot_count() == slot_count
+
   Search { queue: Queue(slot_count), path: Path(slot_count) }
+}
+
+spec fn Search.suits(self, state: State) -> Bool {
+  @queue.slot_count() == state.slots.total() and @path.slot_count() == state.slots.total()
 }
 
 // Returns `count` forests that hold as many of the graph's edges as any such forests can. Each edge
 // that's left out is inside one of their clumps.
 pub fn fill(graph: Graph, count: Size) -> Forests {
+  proved require 0 < count <= max_count
+  claim result.state().is_full() and result.state().graph == graph and result.count == count
+  claim never panics
+  claim terminates
+
   var forests = Forests(graph, count), search = Search(forests.slots.size())
-  for edge in mixed_order(graph.edges.size) { search.insert(edit forests, edge) }
+  order = mixed_order(graph.edges.size)
+  for done, edge in order {
+    invariant forests.state().is_valid() and search.suits(forests.state())
+    invariant forests.state().graph == graph and forests.count == count
+    invariant every at, other in order {
+      if at < done { forests.state().is_settled(other) } else { not forests.state().is_held(other) }
+    }
+
+    search.insert(edit forests, edge)
+  }
+
   forests
 }
 
@@ -30,23 +56,47 @@ pub fn fill(graph: Graph, count: Size) -> Forests {
 // the forests one node at a time, and take hundreds of times as long. The seed is fixed, so that a
 // graph always gets the same answer.
 fn mixed_order(edge_count: Size) -> List<u32> {
+  proved require edge_count <= max_count
+  claim result.all_distinct(edge => edge) and every edge in result { edge < edge_count }
+  claim every edge in 0..edge_count { is_among(result, edge) }
+  claim never panics
+
   var order = List.filled_by(edge_count, edge => u32(edge)), rng = random.new(0)
+  spec sorted = order
   rng.shuffle(edit order)
+  prove every edge in 0..edge_count { is_among(order, edge) } by { prove sorted[edge] == edge }
   order
 }
 
 // Adds an edge to the forests if there's any way to, and otherwise leaves its ends in one clump.
 fn Search.insert(edit self, edit forests: Forests, edge: Size) {
+  spec before = (old forests).state()
+
+  proved require forests.state().is_valid(), @suits(forests.state())
+  proved require edge < forests.state().graph.edges.size, not forests.state().is_held(edge)
+  claim forests.state().is_valid() and @suits(forests.state())
+  claim forests.state().graph == before.graph and forests.count == before.count
+  claim forests.state().is_settled(edge)
+  claim every other in 0..before.graph.edges.size {
+    (other == edge or forests.state().is_held(other) == before.is_held(other))
+      and if before.is_inner(other) { forests.state().is_inner(other) }
+  }
+
+  claim never panics
+  claim terminates
+
   (a, b) = forests.ends(edge)
   if a == b { return }
 
   if forests.has_room(a, b) {
     forests.add(edge)
   } else if @find_chain(edit forests, edge, a, b) is some(last) {
-    apply_chain(edit forests, @chain_to(last))
+    apply_chain(edit forests, @chain_to(last, proof_only(before)))
   } else {
-    // A search only runs out once it has visited the same nodes in every forest.
-    forests.merge(@queue.steps.map(step => step.node) + [u32(a)], @queue.tops)
+    nodes = @queue.steps.map(step => step.node) + [u32(a)]
+    proof endings.a_dead_end_is_a_clump(@queue.progress(before), nodes)
+    prove nodes[0] == b and nodes[nodes.size - 1] == a
+    forests.merge(nodes, @queue.tops)
   }
 }
 
@@ -59,15 +109,41 @@ fn Search.find_chain(
   start: Size,
   end: Size,
 ) -> Size? {
+  spec state = (old forests).state()
+
+  proved require forests.state().is_valid(),
+    @suits(forests.state()),
+    not forests.state().is_held(edge)
+  proved require forests.state().joins(edge, start, end),
+    start != end,
+    not forests.state().has_room(start, end)
+  claim forests.state() == state and @suits(state) and @queue.progress(state).is_sound()
+  claim @queue.start == start and @queue.steps[0].edge == edge and @queue.steps[0].node == end
+  claim match result {
+    some(last) => endings.finds_room(@queue.progress(state), last)
+    none => @queue.progress(state).is_valid(@queue.steps.size)
+  }
+
+  claim never panics
+  claim terminates
+
   @queue.restart(forests, edge, start, end)
 
   var cause = 0
   while cause < @queue.steps.size {
+    invariant forests.state() == state and @suits(state) and @queue.progress(state).is_valid(cause)
+    invariant @queue.start == start and @queue.steps[0].edge == edge and @queue.steps[0].node == end
+    invariant @queue.progress(state).is_blocked(@queue.steps.size)
+    decreases state.slots.total() + 1 - cause
+
     first_new = @queue.steps.size
     @queue.try_step(edit forests, edit @path, cause)
     for at in first_new..@queue.steps.size {
+      invariant forests.state() == state and @queue.progress(state).is_blocked(at)
+
       // The last forest connects `start` to every node before this one, such as the edge's other
       // end.
+      proof progress.steps_are_true(@queue.progress(state), at)
       if forests.has_room(start, @queue.steps[at].node) { return at }
     }
 
@@ -78,21 +154,61 @@ fn Search.find_chain(
 }
 
 // The edges of the chain that ends at a step, from the one that's being inserted to that step's.
-fn Search.chain_to(self, last: Size) -> List<u32> {
-  var chain: List<u32> = [@queue.steps[last].edge], at = last
-  while at > 0 {
-    decreases at
+fn Search.chain_to(self, last: Size, state: ProofOnly<State>) -> List<u32> {
+  proved require @queue.progress(state).is_sound(), endings.finds_room(@queue.progress(state), last)
+  claim endings.is_chain(state, result, 0) and result[0] == @queue.steps[0].edge
+  claim never panics
+  claim terminates
 
-    at = @queue.steps[at].cause
-    chain.push(@queue.steps[at].edge)
+  steps = @queue.steps
+  var indexes: List<Size> = [last], index = last
+  while index > 0 {
+    invariant indexes.first() == last
+      and indexes.last() == index
+      and every each in indexes { each < steps.size }
+    invariant every at in 1..indexes.size {
+      indexes[at - 1] > 0 and indexes[at] == steps[indexes[at - 1]].cause
+    }
+
+    decreases index
+
+    proof progress.steps_are_true(@queue.progress(state), index)
+    index = steps[index].cause
+    indexes.push(index)
   }
 
-  chain.reverse()
+  indexes.reverse()
+  chain = indexes.map(at => steps[at].edge)
+  proof endings.a_descent_is_a_chain(@queue.progress(state), indexes, chain)
   chain
 }
 
-// Puts each edge of a chain in the place of the next, and adds the last where it has room.
+// Puts each edge of a chain in the place of the next, and adds the last where it has room. The
+// search is breadth first, so no swap disturbs a loop that's still to be used.
 fn apply_chain(edit forests: Forests, chain: [u32]) {
-  for at in 1..chain.size { forests.exchange(chain[at], chain[at - 1]) }
+  spec before = (old forests).state()
+
+  proved require forests.state().is_valid(), endings.is_chain(forests.state(), chain, 0)
+  claim forests.state().is_valid() and forests.state().has_same_clumps(before)
+  claim every edge in 0..before.graph.edges.size {
+    forests.state().is_held(edge) == (edge == chain[0] or before.is_held(edge))
+  }
+
+  claim never panics
+  claim terminates
+
+  for at in 1..chain.size {
+    invariant forests.state().is_valid() and forests.state().has_same_clumps(before)
+    invariant endings.is_chain(forests.state(), chain, at - 1)
+    invariant every edge in 0..before.graph.edges.size {
+      (edge == chain[at - 1] or forests.state().is_held(edge))
+        == (edge == chain[0] or before.is_held(edge))
+    }
+
+    spec earlier = forests.state()
+    forests.exchange(chain[at], chain[at - 1])
+    proof endings.a_swap_shortens_a_chain(earlier, forests.state(), chain, at - 1)
+  }
+
   forests.add(chain[chain.size - 1])
 }

@@ -25,6 +25,13 @@ pub spec fn State.is_valid(self) -> Bool {
   @is_sound() and @is_nested() and @trees_agree() and @links_agree(nothing)
 }
 
+// Each edge that's left out is inside a clump, where no swap could make room for it.
+pub spec fn State.is_full(self) -> Bool {
+  @is_valid() and every edge in 0..@graph.edges.size { @is_settled(edge) }
+}
+
+pub spec fn State.is_settled(self, edge: Int) -> Bool { @is_held(edge) or @is_inner(edge) }
+
 // The rules that also hold while the links are being moved.
 pub spec fn State.is_sound(self) -> Bool { @is_laid_out() and @has_no_loops() and @clumps_agree() }
 
