@@ -14,6 +14,7 @@ import ./proofs/changes
 import ./proofs/merging { is_among }
 import ./proofs/shape
 import ./proofs/state { State, nothing }
+import ./proofs/tallies
 import ./slots { Slots }
 
 // The way from a node toward the root of its tree.
@@ -349,8 +350,18 @@ pub fn Forests.merge(edit self, nodes: [u32], tops: [u32]) {
 
 // The numbers of each forest's edges, in increasing order.
 pub fn Forests.edge_lists(self) -> List<List<Size>> {
+  spec state = @state()
+
+  proved require state.is_valid()
+  claim tallies.are_lists_of(state, result)
+  claim never panics
+
   var lists = List.filled(@count, List<Size>())
   for edge, holder in @forest_of {
+    invariant lists.size == @count
+    invariant every forest, list in lists { list == tallies.numbers_in(state, forest, edge) }
+
+    prove state.holder(edge) < @count
     if holder is some(forest) { lists[forest].push(edge) }
   }
 

@@ -34,6 +34,10 @@ pub spec fn reaches_every_node(graph: Graph, numbers: [Size]) -> Bool {
   every node in 0..graph.node_count { connects(edges_of(graph, numbers), 0, node) }
 }
 
+pub spec fn is_increasing(numbers: [Size]) -> Bool {
+  every at in 1..numbers.size { numbers[at - 1] < numbers[at] }
+}
+
 pub spec fn times_used(forests: [List<Size>], edge: Int) -> Int {
   forests.sum(forest => forest.count(number => number == edge))
 }
