@@ -1,6 +1,10 @@
 // Finds the most spanning trees that share no edge.
 
+import ./counting
 import ./multigraph { Graph }
+import ./proofs/shape
+import ./proofs/tallies { clump_count }
+import ./rules
 import ./swaps
 
 // The trees, and a partition that has too few crossing edges for one more. Each tree is the numbers
@@ -23,16 +27,36 @@ TooFewNodes is Shown {
 // are a partition that allows fewer. This is Newton's method, and takes O(log edges) rounds.
 pub fn search(graph: Graph) -> Packing {
   require graph.node_count >= 2
+  claim rules.is_packing(graph, result.trees)
+    and every tree in result.trees { rules.is_increasing(tree) }
+  claim rules.is_too_sparse(graph, result.partition, result.trees.size)
+  claim rules.is_numbered_in_order(result.partition.part_of)
+  claim never panics
+  claim terminates
 
   var partition = partition_by(graph, List<Size>.filled_by(graph.node_count, node => node))
   while partition.most_trees() > 0 {
+    invariant partition.is_of(graph) and partition.part_count >= 2
+    decreases partition.crossing_count / (partition.part_count - 1)
+
     forests = swaps.fill(graph, partition.most_trees())
     trees = forests.edge_lists()
-    if trees.all(tree => tree.size == graph.node_count - 1) { return Packing { trees, partition } }
+    proof tallies.lists_are_forests(forests.state(), trees)
+    if trees.all(tree => tree.size == graph.node_count - 1) {
+      prove every tree in trees { rules.reaches_every_node(graph, tree) } by {
+        counting.full_forest_spans(graph, tree)
+      }
 
-    tighter = partition_by(graph, forests.clump_list())
-    if tighter.most_trees() >= trees.size { panic("the clumps show why the trees didn't fit") }
-    partition = tighter
+      return Packing { trees, partition }
+    }
+
+    proof {
+      tallies.a_short_tree_shows_a_partition(forests.state(), trees)
+      shape.clumps_go_by_their_lowest(forests.state())
+    }
+
+    partition = partition_by(graph, forests.clump_list())
+    prove partition.crossing_count < trees.size * (partition.part_count - 1)
   }
 
   Packing { trees: [], partition }
@@ -40,10 +64,31 @@ pub fn search(graph: Graph) -> Packing {
 
 fn Partition.most_trees(self) -> Size { @crossing_count / (@part_count - 1) }
 
+// Its parts and its counts are true of the graph.
+spec fn Partition.is_of(self, graph: Graph) -> Bool {
+  @part_of.size == graph.node_count
+    and rules.has_parts(@part_of, @part_count)
+    and rules.is_numbered_in_order(@part_of)
+    and @crossing_count == rules.crossing_count(graph.edges, @part_of)
+}
+
 // Makes a part of each clump, given the lowest node in every node's clump.
 fn partition_by(graph: Graph, clump_of: [Size]) -> Partition {
+  proved require clump_of.size == graph.node_count
+  proved require every node, lowest in clump_of { lowest <= node and clump_of[lowest] == lowest }
+  claim result.is_of(graph) and result.part_count == clump_count(clump_of)
+  claim result.crossing_count == rules.crossing_count(graph.edges, clump_of)
+  claim never panics
+
   var part_of = List<Int>(), part_count = 0
   for node, lowest in clump_of {
+    invariant part_of.size == node
+      and part_count == range_list(0, node).count(x => clump_of[x] == x)
+    invariant rules.has_parts(part_of, part_count) and rules.is_numbered_in_order(part_of)
+    invariant every a in 0..node {
+      every b in 0..node { (part_of[a] == part_of[b]) == (clump_of[a] == clump_of[b]) }
+    }
+
     if lowest == node {
       part_of.push(part_count)
       part_count += 1

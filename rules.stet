@@ -81,6 +81,11 @@ pub spec fn has_parts(part_of: [Int], part_count: Int) -> Bool {
     and every part in 0..part_count { part_of.has(part) }
 }
 
+// The parts are numbered in order of their lowest nodes.
+pub spec fn is_numbered_in_order(part_of: [Int]) -> Bool {
+  every node, part in part_of { part == 0 or part_of[..node].has(part - 1) }
+}
+
 // The partition puts each node in a part, its count is true, and it has fewer crossing edges than
 // one more tree would need.
 pub spec fn is_too_sparse(graph: Graph, partition: Partition, tree_count: Int) -> Bool {

@@ -14,6 +14,15 @@ pub proof fn piece_is_a_node(state: State, forest: Int, node: Int) {
   pieces.more_edges_join_more(state.held(forest), state.held(forest), node)
 }
 
+pub proof fn clumps_go_by_their_lowest(state: State) {
+  require state.is_sound()
+  claim every node, lowest in state.clump_of {
+    0 <= lowest <= node and state.clump_of[lowest] == lowest
+  }
+
+  prove every node in 0..state.graph.node_count { piece(state.inner(0), node) == state.clump(node) }
+}
+
 pub proof fn clump_is_connected(state: State, forest: Int, node: Int) {
   require state.is_sound(), 0 <= forest < state.count, 0 <= node < state.graph.node_count
   claim state.connects(forest, state.clump(node), node)
