@@ -1,6 +1,8 @@
 // Finds the fewest loop-free layers that hold every edge.
 
 import ./multigraph { Graph }
+import ./proofs/tallies { edges_in, nodes_in }
+import ./rules
 import ./swaps
 
 // The layers, and a cluster that's too dense for fewer. Each layer is the numbers of its edges, in
@@ -24,6 +26,16 @@ SelfLoop is Shown {
 // that needs more. This is Newton's method, and takes O(log edges) rounds.
 pub fn search(graph: Graph) -> Layering {
   require graph.edges.all(((a, b)) => a != b)
+  claim rules.is_layering(graph, result.layers)
+    and every layer in result.layers { rules.is_increasing(layer) }
+  claim match result.cluster {
+    some(cluster) => rules.is_too_dense(graph, cluster, result.layers.size)
+    none => result.layers.is_empty()
+  }
+
+  claim result.layers.is_empty() == graph.edges.is_empty()
+  claim never panics
+  claim terminates
 
   if graph.edges.is_empty() { return Layering { layers: [], cluster: none } }
 
@@ -32,16 +44,39 @@ pub fn search(graph: Graph) -> Layering {
     edge_count: graph.edges.size,
   }
 
-  loop {
-    forests = swaps.fill(graph, cluster.fewest_layers())
-    if not forests.forest_of.has(none) { return Layering { layers: forests.edge_lists(), cluster } }
+  prove graph.edges[0].0 != graph.edges[0].1 and graph.node_count >= 2
+  prove every node in 0..graph.node_count { cluster.nodes.has(node) } by {
+    prove cluster.nodes[node] == node
+  }
 
-    cluster = densest_clump(graph, forests.clump_list())
-    if cluster.fewest_layers() <= forests.count { panic("a clump shows why an edge didn't fit") }
+  loop {
+    invariant cluster.is_of(graph) and cluster.nodes.size >= 2 and cluster.edge_count > 0
+    decreases graph.edges.size - cluster.fewest_layers()
+
+    forests = swaps.fill(graph, cluster.fewest_layers())
+    spare = forests.forest_of.find(none) else {
+      layers = forests.edge_lists()
+      proof tallies.lists_are_forests(forests.state(), layers)
+      return Layering { layers, cluster }
+    }
+
+    clump_of = forests.clump_list()
+    spec clump = forests.state().ends(spare).0
+    proof tallies.a_spare_edge_is_in_a_cluster(forests.state(), spare)
+    cluster = densest_clump(graph, clump_of)
+    prove clump_of[clump] == clump
+    prove cluster.fewest_layers() > forests.count
   }
 }
 
 fn Cluster.fewest_layers(self) -> Size { layers_for(@edge_count, @nodes.size) }
+
+// It lists nodes of the graph in increasing order, and its count is true.
+spec fn Cluster.is_of(self, graph: Graph) -> Bool {
+  (every node in @nodes { 0 <= node < graph.node_count })
+    and (every at in 1..@nodes.size { @nodes[at - 1] < @nodes[at] })
+    and @edge_count == rules.inner_count(graph.edges, @nodes)
+}
 
 fn layers_for(edge_count: Size, node_count: Size) -> Size {
   if edge_count == 0 { 0 } else { edge_count.ceil_div(node_count - 1) }
@@ -49,12 +84,37 @@ fn layers_for(edge_count: Size, node_count: Size) -> Size {
 
 // The clump that needs the most layers, given every node's clump.
 fn densest_clump(graph: Graph, clump_of: [Size]) -> Cluster {
+  proved require clump_of.size == graph.node_count, graph.node_count > 0
+  proved require every clump in clump_of { clump < graph.node_count }
+  proved require every (a, b) in graph.edges { a != b }
+  claim result.is_of(graph) and (result.edge_count == 0 or result.nodes.size >= 2)
+  claim every clump in clump_of {
+    edges_in(graph.edges, clump_of, clump)
+      <= result.fewest_layers() * (nodes_in(clump_of, clump) - 1)
+  }
+
+  claim never panics
+
   var node_counts = List<Size>.filled(graph.node_count, 0)
-  for clump in clump_of { node_counts[clump] += 1 }
+  for node, its_clump in clump_of {
+    invariant node_counts.size == graph.node_count
+    invariant every clump, count in node_counts { count == nodes_in(clump_of[..node], clump) }
+
+    node_counts[its_clump] += 1
+  }
 
   var edge_counts = List<Size>.filled(graph.node_count, 0)
-  for (a, b) in graph.edges {
+  for edge, (a, b) in graph.edges {
+    invariant edge_counts.size == graph.node_count
+    invariant every clump, count in edge_counts {
+      count == edges_in(graph.edges[..edge], clump_of, clump)
+    }
+
     if clump_of[a] == clump_of[b] { edge_counts[clump_of[a]] += 1 }
+  }
+
+  prove every clump, count in edge_counts { count == 0 or node_counts[clump] >= 2 } by {
+    tallies.an_edge_takes_two_nodes(graph.edges, clump_of, clump)
   }
 
   densest = clump_of.max_by(clump => layers_for(edge_counts[clump], node_counts[clump]))
@@ -62,6 +122,11 @@ fn densest_clump(graph: Graph, clump_of: [Size]) -> Cluster {
 
   var nodes = List<Int>()
   for node, clump in clump_of {
+    invariant nodes.size == nodes_in(clump_of[..node], densest)
+    invariant every member in nodes { 0 <= member < node and clump_of[member] == densest }
+    invariant every at in 1..nodes.size { nodes[at - 1] < nodes[at] }
+    invariant every done in 0..node { clump_of[done] != densest or nodes.has(done) }
+
     if clump == densest { nodes.push(node) }
   }
 

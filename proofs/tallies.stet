@@ -193,6 +193,16 @@ pub spec fn edges_in(edges: [Edge], clump_of: [Int], clump: Int) -> Int {
   edges.count(((a, b)) => clump_of.get(a) == clump and clump_of.get(b) == clump)
 }
 
+pub proof fn an_edge_takes_two_nodes(edges: [Edge], clump_of: [Int], clump: Int) {
+  require every (a, b) in edges { a != b }
+  claim edges_in(edges, clump_of, clump) == 0 or nodes_in(clump_of, clump) >= 2
+
+  (a, b) =
+    edges.first_where(((a, b)) => clump_of.get(a) == clump and clump_of.get(b) == clump) else return
+  prove clump_of[..max(a, b)].count(each => each == clump) >= 1
+  prove clump_of[max(a, b)..].count(each => each == clump) >= 1
+}
+
 // The clump around an edge that's left out is too dense for the forests.
 pub proof fn a_spare_edge_is_in_a_cluster(state: State, spare: Int) {
   spec clump = state.ends(spare).0
