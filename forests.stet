@@ -38,6 +38,15 @@ pub fn pack_trees(graph: Graph) -> Packing fails TooFewNodes {
     }
   }
 
+  claim if succeeds {
+    (every tree in result.trees { rules.is_increasing(tree) })
+      and rules.is_numbered_in_order(result.partition.part_of)
+  }
+
+  // Every other graph gets an answer.
+  claim never panics
+  claim terminates
+
   if graph.node_count < 2 { fail TooFewNodes {} }
 
   found = packing.search(graph)
@@ -80,6 +89,15 @@ pub fn split_into_layers(graph: Graph) -> Layering fails SelfLoop {
       and a == b
       and every (from, to) in graph.edges[..edge] { from != to }
   }
+
+  claim if succeeds {
+    (every layer in result.layers { rules.is_increasing(layer) })
+      and (result.cluster is none) == graph.edges.is_empty()
+  }
+
+  // Every other graph gets an answer.
+  claim never panics
+  claim terminates
 
   if graph.edges.find_where(((a, b)) => a == b) is some(edge) { fail SelfLoop { edge } }
 

@@ -49,6 +49,9 @@ pub fn Graph.new(node_count: Size, edges: [Edge]) -> Graph fails NoSuchNode | To
       and every earlier in edges[..edge] { has_ends_below(earlier, node_count) }
   }
 
+  claim never panics
+  claim terminates
+
   if node_count > max_count or edges.size > max_count { fail TooLarge {} }
   for edge, (a, b) in edges {
     if not 0 <= a < node_count { fail NoSuchNode { edge, node: a } }
