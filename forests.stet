@@ -2,6 +2,9 @@
 
 pub module
 
+must not panic
+must terminate
+
 import ./best
 import ./checks
 import ./layering
@@ -49,6 +52,8 @@ pub fn pack_trees(graph: Graph) -> Packing fails TooFewNodes {
 
   if graph.node_count < 2 { fail TooFewNodes {} }
 
+  // The search is proved. Its answer is confirmed all the same, in case of a fault below the
+  // proofs.
   found = packing.search(graph)
   if not checks.confirm_trees(graph, found.trees) { panic("the search found bad trees") }
   if not checks.confirm_partition(graph, found.partition, found.trees.size) {

@@ -69,7 +69,11 @@ pub fn search(graph: Graph) -> Layering {
   }
 }
 
-fn Cluster.fewest_layers(self) -> Size { layers_for(@edge_count, @nodes.size) }
+fn Cluster.fewest_layers(self) -> Size {
+  require @edge_count == 0 or @nodes.size >= 2
+
+  layers_for(@edge_count, @nodes.size)
+}
 
 // It lists nodes of the graph in increasing order, and its count is true.
 spec fn Cluster.is_of(self, graph: Graph) -> Bool {
@@ -79,6 +83,8 @@ spec fn Cluster.is_of(self, graph: Graph) -> Bool {
 }
 
 fn layers_for(edge_count: Size, node_count: Size) -> Size {
+  require edge_count == 0 or node_count >= 2
+
   if edge_count == 0 { 0 } else { edge_count.ceil_div(node_count - 1) }
 }
 
@@ -117,8 +123,7 @@ fn densest_clump(graph: Graph, clump_of: [Size]) -> Cluster {
     tallies.an_edge_takes_two_nodes(graph.edges, clump_of, clump)
   }
 
-  densest = clump_of.max_by(clump => layers_for(edge_counts[clump], node_counts[clump]))
-    else panic("a graph with edges has nodes")
+  densest = clump_of.max_by(clump => layers_for(edge_counts[clump], node_counts[clump])) else never
 
   var nodes = List<Int>()
   for node, clump in clump_of {

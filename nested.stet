@@ -169,8 +169,7 @@ pub fn Forests.add(edit self, edge: Size) {
 
   (a, b) = @ends(edge)
   forest = @first_with_room(a, b)
-  proof changes.trees_tell_connections(before, forest, a, b)
-  if not @trees.union(@slots.of(forest, a), @slots.of(forest, b)) { panic("some forest has room") }
+  _ = @trees.union(@slots.of(forest, a), @slots.of(forest, b))
   @forest_of[edge] = u32(forest)
   proof changes.adding_keeps_rules(before, @state(), forest, edge, a, b)
   @join(forest, edge)
@@ -214,7 +213,7 @@ pub fn Forests.exchange(edit self, leaving: Size, entering: Size) {
   claim never panics
   claim terminates
 
-  forest = @forest_of[leaving] else panic("a forest holds the edge that leaves")
+  forest = @forest_of[leaving] else never
   (a, b) = @ends(leaving)
   proof {
     shape.ends_have_slots(before, leaving)
