@@ -88,7 +88,6 @@ fn confirm_forests(graph: Graph, forests: [List<Size>]) -> Bool {
 
   var names = List.filled(graph.node_count, u32(0))
   for done, forest in forests {
-    invariant names.size == graph.node_count
     invariant every seen in forests[..done] { is_forest(graph, seen) }
 
     proof if is_forest(graph, forest) { counting.forest_is_small(graph, forest) }
@@ -100,7 +99,6 @@ fn confirm_forests(graph: Graph, forests: [List<Size>]) -> Bool {
     edges = forest.map(edge => graph.edges[edge])
     name_ends(edges, edit names)
 
-    prove edges == edges_of(graph, forest)
     if not confirm_no_loop(edges, names) { return false }
   }
 
@@ -121,10 +119,6 @@ fn name_ends(edges: [Edge], edit names: [u32]) {
   claim never panics
 
   for at, (a, b) in edges {
-    invariant every before in 0..at {
-      is_named(edges, names, edges[before].0) and is_named(edges, names, edges[before].1)
-    }
-
     names[a] = u32(2 * at)
     names[b] = u32(2 * at + 1)
   }
@@ -137,7 +131,6 @@ fn confirm_no_loop(edges: [Edge], names: [u32]) -> Bool {
 
   var sets = UnionFind()
   for at, (a, b) in edges {
-    invariant has_no_loop(edges[..at])
     invariant every x in 0..names.size {
       every y in 0..names.size {
         if is_named(edges, names, x) and is_named(edges, names, y) {
@@ -166,10 +159,6 @@ fn count_uses(graph: Graph, forests: [List<Size>]) -> List<Int> {
 
   var counts = List.filled(graph.edges.size, 0)
   for done, forest in forests {
-    invariant every edge in 0..counts.size {
-      counts[edge] == min(times_used(forests[..done], edge), 2)
-    }
-
     for at, number in forest {
       invariant every edge in 0..counts.size {
         counts[edge]

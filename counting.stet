@@ -87,7 +87,6 @@ pub proof fn forest_is_small(graph: Graph, forest: [Size]) {
   if forest.is_empty() { return }
   nodes = range_list(0, graph.node_count)
   prove every node in 0..graph.node_count { nodes.has(node) } by { prove nodes[node] == node }
-  prove has_ends_below(graph.edges[forest[0]], graph.node_count)
   forest_is_sparse(edges_of(graph, forest), nodes)
 }
 
@@ -96,7 +95,6 @@ pub proof fn spanning_tree_is_full(graph: Graph, tree: [Size]) {
   claim tree.size == graph.node_count - 1
 
   nodes = range_list(0, graph.node_count)
-  prove every node in 0..graph.node_count { nodes.has(node) } by { prove nodes[node] == node }
   spanning_edges_cross(edges_of(graph, tree), nodes, graph.node_count)
   forest_is_small(graph, tree)
 }

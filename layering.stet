@@ -103,7 +103,6 @@ fn densest_clump(graph: Graph, clump_of: [Size]) -> Cluster {
 
   var node_counts = List<Size>.filled(graph.node_count, 0)
   for node, its_clump in clump_of {
-    invariant node_counts.size == graph.node_count
     invariant every clump, count in node_counts { count == nodes_in(clump_of[..node], clump) }
 
     node_counts[its_clump] += 1
@@ -111,7 +110,6 @@ fn densest_clump(graph: Graph, clump_of: [Size]) -> Cluster {
 
   var edge_counts = List<Size>.filled(graph.node_count, 0)
   for edge, (a, b) in graph.edges {
-    invariant edge_counts.size == graph.node_count
     invariant every clump, count in edge_counts {
       count == edges_in(graph.edges[..edge], clump_of, clump)
     }
@@ -119,9 +117,7 @@ fn densest_clump(graph: Graph, clump_of: [Size]) -> Cluster {
     if clump_of[a] == clump_of[b] { edge_counts[clump_of[a]] += 1 }
   }
 
-  prove every clump, count in edge_counts { count == 0 or node_counts[clump] >= 2 } by {
-    tallies.an_edge_takes_two_nodes(graph.edges, clump_of, clump)
-  }
+  prove every clump, count in edge_counts { count == 0 or node_counts[clump] >= 2 }
 
   densest = clump_of.max_by(clump => layers_for(edge_counts[clump], node_counts[clump])) else never
 

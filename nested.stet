@@ -357,10 +357,8 @@ pub fn Forests.edge_lists(self) -> List<List<Size>> {
 
   var lists = List.filled(@count, List<Size>())
   for edge, holder in @forest_of {
-    invariant lists.size == @count
     invariant every forest, list in lists { list == tallies.numbers_in(state, forest, edge) }
 
-    prove state.holder(edge) < @count
     if holder is some(forest) { lists[forest].push(edge) }
   }
 

@@ -56,6 +56,8 @@ pub fn search(graph: Graph) -> Packing {
     }
 
     partition = partition_by(graph, forests.clump_list())
+
+    // The clumps allow fewer trees than were tried.
     prove partition.crossing_count < trees.size * (partition.part_count - 1)
   }
 

@@ -60,9 +60,9 @@ pub fn Path.find(
 
   loop {
     invariant forests.state() == state and @slot_count() == state.slots.total()
+
+    // Each side is at the end of its climb, in the same tree, and the climbs haven't met.
     invariant top_side == end_of(top, @from_top) and node_side == end_of(node, @from_node)
-    invariant state.is_clump(top_side) and state.is_clump(node_side)
-    invariant state.slots.has(forest, top_side) and state.slots.has(forest, node_side)
     invariant state.connects(forest, top_side, node_side)
     invariant climbs.are_apart(
       state,
@@ -146,7 +146,6 @@ fn climb(
   proof shape.ends_are_connected(state, link.edge, node, link.parent)
   rungs.push(Rung { edge: link.edge, child: node, parent: link.parent })
   node = link.parent
-  prove rungs[..rungs.size - 1] == old rungs and rungs[rungs.size - 1].parent == node
   proof climbs.a_climb_never_returns(state, forest, start, rungs)
   true
 }

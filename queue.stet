@@ -127,9 +127,6 @@ fn Queue.follow(edit self, forests: Forests, path: Path, forest: Size, cause: Si
   for at, rung in path.from_top {
     invariant @progress(state).is_valid(cause) and @extends(old self) and forest < @tops.size
     invariant @tops[forest] == stop(top, path.from_top, at)
-    invariant every node in 0..state.graph.node_count {
-      if before.has(forest, node) { @progress(state).has(forest, node) }
-    }
 
     invariant every later in path.from_node { not @progress(state).has(forest, later.child) }
 

@@ -21,16 +21,11 @@ pub fn Slots.new(graph: Graph, forest_count: Size) -> Slots {
   for node, degree in degrees {
     invariant first.size == node + 1 and first[node] == slot_count
     invariant 0 <= slot_count <= degrees[..node].sum()
-    invariant every start in first { start <= slot_count }
-    invariant every later in 0..first.size {
-      every earlier in 0..later { first[earlier] <= first[later] }
-    }
 
     invariant every done in 0..node {
       Int(first[done + 1]) - first[done] == min(degrees[done], forest_count)
     }
 
-    prove degrees[..node + 1].sum() <= degrees.sum()
     slot_count += min(degree, forest_count)
     first.push(u32(slot_count))
   }

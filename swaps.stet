@@ -40,8 +40,8 @@ pub fn fill(graph: Graph, count: Size) -> Forests {
   var forests = Forests(graph, count), search = Search(forests.slots.size())
   order = mixed_order(graph.edges.size)
   for done, edge in order {
+    // The forests keep their rules, and an edge that's settled stays so.
     invariant forests.state().is_valid() and search.suits(forests.state())
-    invariant forests.state().graph == graph and forests.count == count
     invariant every at, other in order {
       if at < done { forests.state().is_settled(other) } else { not forests.state().is_held(other) }
     }
@@ -62,9 +62,7 @@ fn mixed_order(edge_count: Size) -> List<u32> {
   claim never panics
 
   var order = List.filled_by(edge_count, edge => u32(edge)), rng = random.new(0)
-  spec sorted = order
   rng.shuffle(edit order)
-  prove every edge in 0..edge_count { is_among(order, edge) } by { prove sorted[edge] == edge }
   order
 }
 
@@ -95,7 +93,6 @@ fn Search.insert(edit self, edit forests: Forests, edge: Size) {
   } else {
     nodes = @queue.steps.map(step => step.node) + [u32(a)]
     proof endings.a_dead_end_is_a_clump(@queue.progress(before), nodes)
-    prove nodes[0] == b and nodes[nodes.size - 1] == a
     forests.merge(nodes, @queue.tops)
   }
 }
@@ -132,7 +129,6 @@ fn Search.find_chain(
   var cause = 0
   while cause < @queue.steps.size {
     invariant forests.state() == state and @suits(state) and @queue.progress(state).is_valid(cause)
-    invariant @queue.start == start and @queue.steps[0].edge == edge and @queue.steps[0].node == end
     invariant @queue.progress(state).is_blocked(@queue.steps.size)
     decreases state.slots.total() + 1 - cause
 
@@ -166,9 +162,6 @@ fn Search.chain_to(self, last: Size, state: ProofOnly<State>) -> List<u32> {
     invariant indexes.first() == last
       and indexes.last() == index
       and every each in indexes { each < steps.size }
-    invariant every at in 1..indexes.size {
-      indexes[at - 1] > 0 and indexes[at] == steps[indexes[at - 1]].cause
-    }
 
     decreases index
 
@@ -198,7 +191,7 @@ fn apply_chain(edit forests: Forests, chain: [u32]) {
   claim terminates
 
   for at in 1..chain.size {
-    invariant forests.state().is_valid() and forests.state().has_same_clumps(before)
+    // The rest is still a chain, and begins with the one edge that's out of the forests.
     invariant endings.is_chain(forests.state(), chain, at - 1)
     invariant every edge in 0..before.graph.edges.size {
       (edge == chain[at - 1] or forests.state().is_held(edge))

@@ -20,7 +20,6 @@ pub proof fn empty_forests_are_valid(state: State) {
     }
   } by {
     pieces.piece_shares_a_label(state.held(forest), x => x, node)
-    pieces.piece_shares_a_label(state.inner(forest), x => x, node)
   }
 }
 
@@ -37,9 +36,7 @@ pub proof fn trees_tell_connections(state: State, forest: Int, a: Int, b: Int) {
       and state.tree_of[slots.index(forest, a)] == state.tree_of[slots.index(forest, b)])
 
   shape.connected_nodes_have_slots(state, forest, a, b)
-  shape.connected_nodes_have_slots(state, forest, b, a)
   piece_has_a_slot(state, forest, a)
-  piece_has_a_slot(state, forest, b)
 }
 
 proof fn piece_has_a_slot(state: State, forest: Int, node: Int) {
@@ -47,7 +44,6 @@ proof fn piece_has_a_slot(state: State, forest: Int, node: Int) {
   claim state.slots.has(forest, state.piece(forest, node)) == state.slots.has(forest, node)
 
   shape.piece_is_a_node(state, forest, node)
-  shape.connected_nodes_have_slots(state, forest, state.piece(forest, node), node)
   shape.connected_nodes_have_slots(state, forest, node, state.piece(forest, node))
 }
 
@@ -137,13 +133,6 @@ proof fn merging_keeps_nesting(before: State, after: State, merger: Int, from: I
     }
   } by {
     shape.earlier_forests_connect(before, earlier, forest, a, b)
-    if forest == merger {
-      shape.earlier_forests_connect(before, earlier, merger - 1, from, to)
-      shape.earlier_forests_connect(before, earlier, forest, a, from)
-      shape.earlier_forests_connect(before, earlier, forest, a, to)
-      shape.earlier_forests_connect(before, earlier, forest, b, from)
-      shape.earlier_forests_connect(before, earlier, forest, b, to)
-    }
   }
 }
 
@@ -163,7 +152,6 @@ proof fn merging_keeps_trees(before: State, after: State, merger: Int, a: Int, b
   claim after.trees_agree()
 
   piece_has_a_slot(before, merger, a)
-  piece_has_a_slot(before, merger, b)
   numbering.lower_nodes_come_first(slots, merger, before.piece(merger, a), before.piece(merger, b))
   prove every forest in 0..after.count {
     every node in 0..after.graph.node_count {
@@ -172,8 +160,6 @@ proof fn merging_keeps_trees(before: State, after: State, merger: Int, a: Int, b
           == slots.index(forest, after.piece(forest, node))
       }
     }
-  } by {
-    piece_has_a_slot(before, forest, node)
   }
 }
 
@@ -213,11 +199,9 @@ proof fn entering_closes_a_loop(state: State, leaving: Int, entering: Int) {
   claim state.side(leaving, a) != state.side(leaving, b)
 
   forest = state.holder(leaving)
-  shape.earlier_forests_connect(state, forest, state.count - 1, state.clump(a), state.clump(b))
   shape.clump_is_connected(state, forest, a)
   shape.clump_is_connected(state, forest, b)
   shape.clump_is_on_one_side(state, leaving, a)
-  shape.clump_is_on_one_side(state, leaving, b)
 }
 
 // A swap leaves another branch its sides, unless the entering edge runs between them.
@@ -247,7 +231,6 @@ pub proof fn swapping_keeps_sides(
   shape.clump_is_on_one_side(before, branch, a)
   shape.clump_is_on_one_side(before, branch, b)
   pieces.more_edges_join_more(without(cut, leaving), without(before.held(forest), leaving), a)
-  pieces.more_edges_join_more(without(cut, leaving), without(before.held(forest), leaving), b)
   prove without(without(after.held(forest), branch), entering) == without(cut, leaving)
   pieces.a_swap_keeps_pieces(cut, without(after.held(forest), branch), leaving, entering, node)
 }
@@ -287,12 +270,6 @@ pub proof fn swapping_keeps_rules(
 
   swapping_keeps_pieces(before, after, leaving, entering)
   prove before.has_true_link(swapped, child)
-  prove every forest in 0..before.count {
-    every node in 0..before.graph.node_count {
-      after.link(forest, node)
-        == if forest == swapped and node == child { none } else { before.link(forest, node) }
-    }
-  }
 }
 
 // Moving links

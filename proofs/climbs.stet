@@ -76,10 +76,6 @@ pub proof fn a_climb_never_returns(state: State, forest: Int, start: Int, rungs:
     a_climb_rises(state, forest, start, rungs, from, to)
   }
 
-  prove every at, rung in rungs {
-    rung.parent == stop(start, rungs, at + 1) and rung.child == stop(start, rungs, at)
-  }
-
   prove start == stop(start, rungs, 0)
 }
 
@@ -99,7 +95,6 @@ pub proof fn a_climb_can_stop(state: State, forest: Int, start: Int, rungs: [Run
     if passes(start, kept, x) { passes(start, rungs, x) }
   }
 
-  prove every at, rung in rungs { at + 1 == rungs.size or rung.parent == rungs[at + 1].child }
   prove rungs.is_empty() or rungs[0].child == start
 }
 
@@ -144,7 +139,6 @@ pub proof fn going_up_leads_toward(
   claim state.side(from_top[at].edge, from_top[at].parent) == state.side(from_top[at].edge, node)
 
   child = from_top[at].child
-  prove passes(top, from_top, child)
   a_climb_never_returns(state, forest, top, from_top)
   a_climb_keeps_its_side(state, forest, top, from_top, at + 1, from_top.size, child)
   a_climb_keeps_its_side(state, forest, node, from_node, 0, from_node.size, child)

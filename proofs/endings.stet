@@ -33,15 +33,6 @@ pub spec fn is_descent(progress: Progress, indexes: [Size]) -> Bool {
     }
 }
 
-proof fn a_descent_moves_on(progress: Progress, indexes: [Size], from: Int, to: Int) {
-  require progress.is_sound(), is_descent(progress, indexes), 0 <= from < to < indexes.size
-  decreases to
-  claim indexes[from] < indexes[to]
-
-  steps_are_true(progress, indexes[to])
-  if from < to - 1 { a_descent_moves_on(progress, indexes, from, to - 1) }
-}
-
 // Whether a step is the first whose node the start has room to.
 pub spec fn finds_room(progress: Progress, at: Int) -> Bool {
   progress.steps.get(at) is some(step)
@@ -61,8 +52,6 @@ pub proof fn a_descent_is_a_chain(progress: Progress, indexes: [Size], chain: [u
   last = indexes[indexes.size - 1]
   prove every to in 0..indexes.size {
     every from in 0..to { indexes[from] < indexes[to] }
-  } by {
-    a_descent_moves_on(progress, indexes, from, to)
   }
 
   prove every at, edge in chain {
@@ -71,9 +60,7 @@ pub proof fn a_descent_is_a_chain(progress: Progress, indexes: [Size], chain: [u
     room_is_at_the_far_end(progress, indexes[at], last)
   }
 
-  prove every at in 1..chain.size { progress.is_true_step(indexes[at]) } by {
-    steps_are_true(progress, indexes[at])
-  }
+  prove every at in 1..chain.size { progress.is_true_step(indexes[at]) }
 
   prove every at in 1..chain.size {
     every before in 1..at {
@@ -95,9 +82,6 @@ proof fn room_is_at_the_far_end(progress: Progress, at: Int, limit: Int) {
   claim step.edge < progress.state.graph.edges.size
   claim progress.state.is_blocked(step.edge)
     == not progress.state.has_room(progress.start, step.node)
-
-  steps_are_true(progress, at)
-  prove not progress.state.has_room(progress.start, progress.near_end(step))
 }
 
 // Making a chain's first swap leaves the rest of it a chain.
@@ -108,14 +92,8 @@ pub proof fn a_swap_shortens_a_chain(before: State, after: State, chain: [u32], 
 
   entering = chain[first]
   leaving = chain[first + 1]
-  prove before.can_swap(leaving, entering)
   changes.swapping_keeps_pieces(before, after, leaving, entering)
   prove every edge in chain { after.is_blocked(edge) == before.is_blocked(edge) }
-  prove every at in first + 2..chain.size {
-    before.is_branch(chain[at])
-      and (before.holder(chain[at]) != before.holder(leaving)
-        or not before.crosses(entering, chain[at]))
-  }
 
   prove every at in first + 2..chain.size { after.holder(chain[at]) == before.holder(chain[at]) }
   prove every at in first + 2..chain.size {
@@ -149,7 +127,6 @@ proof fn steps_visit_every_forest(progress: Progress, at: Int, forest: Int) {
   claim progress.has(forest, progress.steps[at].node)
 
   step = progress.steps[at]
-  steps_are_true(progress, at)
   visits_spread(progress, progress.next_forest(step), progress.state.count - 1, step.node)
   visits_spread(progress, 0, forest, step.node)
 }
@@ -172,12 +149,5 @@ pub proof fn a_dead_end_is_a_clump(progress: Progress, nodes: [u32]) {
 
   prove every forest in 0..state.count {
     every node in 0..state.graph.node_count { progress.has(forest, node) == is_among(nodes, node) }
-  }
-
-  prove every node in nodes { progress.has(0, node) }
-  prove every forest, top in progress.tops {
-    shape.is_subtree(state, forest, top, x => is_among(nodes, x))
-  } by {
-    prove shape.is_subtree(state, forest, top, x => progress.has(forest, x))
   }
 }

@@ -42,11 +42,6 @@ pub proof fn one_more_node(before: State, earlier: State, later: State, nodes: [
   }
 
   claim has_merged(before, later, nodes[..at + 1], later.clump(nodes[0]))
-
-  prove is_among(nodes[..at], nodes[0])
-  prove every node in 0..before.graph.node_count {
-    is_among(nodes[..at + 1], node) == (is_among(nodes[..at], node) or node == nodes[at])
-  }
 }
 
 pub proof fn merging_keeps_rules(
@@ -66,10 +61,6 @@ pub proof fn merging_keeps_rules(
   }
 
   claim after.is_valid()
-
-  prove before.is_clump(lowest) by {
-    prove shape.is_subtree(before, 0, tops[0], x => is_among(nodes, x))
-  }
 
   prove after.is_laid_out()
   prove every forest in 0..after.count {
@@ -147,7 +138,6 @@ proof fn the_clump_is_connected(
   // And it isn't connected to a lower one.
   pieces.piece_shares_a_label(inner, x => after.clump(x), node)
   prove 0 <= piece(inner, node) < before.graph.node_count
-  prove piece(before.inner(forest), piece(inner, node)) == before.clump(piece(inner, node))
 }
 
 proof fn clumps_only_grow(
@@ -161,8 +151,6 @@ proof fn clumps_only_grow(
   require before.is_valid(), has_merged(before, after, nodes, lowest)
   require 0 <= forest < before.count, 0 <= node < before.graph.node_count
   claim piece(after.inner(forest), before.clump(node)) == piece(after.inner(forest), node)
-
-  prove piece(before.inner(forest), node) == before.clump(node)
 
   pieces.more_edges_join_more(before.inner(forest), after.inner(forest), node)
 }
@@ -188,8 +176,6 @@ proof fn a_link_comes_inside(
   shape.links_lead_up(before, forest, node, nothing)
   edge = before.edge_up(forest, node)
   (a, b) = before.graph.edges[edge]
-  prove after.clump(a) == lowest and after.clump(b) == lowest
-  prove after.inner(forest)[edge] == (a, b)
   pieces.ends_share_a_piece(after.inner(forest))
   clumps_only_grow(before, after, nodes, lowest, forest, a)
   clumps_only_grow(before, after, nodes, lowest, forest, b)
@@ -241,9 +227,7 @@ proof fn branches_stay_linked(
 
   claim after.is_linked(edge)
 
-  shape.a_branch_has_a_child(before, edge)
   (a, b) = before.ends(edge)
   child = if before.edge_up(forest, a) == edge { a } else { b }
   shape.links_lead_up(before, forest, child, nothing)
-  prove child == top or not is_among(nodes, child)
 }

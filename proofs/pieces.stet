@@ -75,9 +75,6 @@ pub spec fn is_within(smaller: [Edge?], larger: [Edge?]) -> Bool {
 pub proof fn more_edges_join_more(smaller: [Edge?], larger: [Edge?], node: Int) {
   require is_within(smaller, larger)
   claim piece(larger, piece(smaller, node)) == piece(larger, node)
-
-  ends_share_a_piece(larger)
-  piece_shares_a_label(smaller, x => piece(larger, x), node)
 }
 
 // An edge merges the pieces at its ends, wherever it is in the list.
@@ -92,8 +89,6 @@ pub proof fn an_edge_merges(edges: [Edge?], at: Int, a: Int, b: Int, node: Int) 
   ends_share_a_piece(edges)
   piece_shares_a_label(edges, x => merged(piece(rest, x), piece(rest, a), piece(rest, b)), node)
   more_edges_join_more(rest, edges, node)
-  more_edges_join_more(rest, edges, a)
-  more_edges_join_more(rest, edges, b)
 }
 
 pub proof fn fewer_edges_stay_loop_free(smaller: [Edge?], larger: [Edge?]) {
@@ -107,7 +102,6 @@ pub proof fn fewer_edges_stay_loop_free(smaller: [Edge?], larger: [Edge?]) {
   } by {
     if edge is some((a, b)) {
       more_edges_join_more(without(smaller, at), without(larger, at), a)
-      more_edges_join_more(without(smaller, at), without(larger, at), b)
     }
   }
 }
@@ -126,7 +120,6 @@ pub proof fn a_bridge_stays_loop_free(edges: [Edge?], bridge: Int, from: Int, to
   } by {
     if at != bridge and edge is some((a, b)) {
       prove without(without(edges, at), bridge) == without(rest, at)
-      prove piece(without(rest, at), a) != piece(without(rest, at), b)
       an_edge_merges(without(edges, at), bridge, from, to, a)
       an_edge_merges(without(edges, at), bridge, from, to, b)
       an_edge_merges(rest, at, a, b, from)
@@ -168,7 +161,4 @@ pub proof fn a_lone_node_stays_alone(edges: [Edge?], lone: Int, node: Int) {
   }
 
   claim (piece(edges, node) == piece(edges, lone)) == (node == lone)
-
-  piece_shares_a_label(edges, x => Int(x == lone), node)
-  piece_shares_a_label(edges, x => Int(x == lone), lone)
 }

@@ -132,8 +132,6 @@ pub proof fn steps_are_true(progress: Progress, at: Int) {
   claim progress.state.is_clump(step.node) and step.node != progress.start
   claim progress.state.joins(step.edge, progress.near_end(step), step.node)
   claim step.forest < progress.state.count and progress.next_forest(step) <= progress.tops.size
-
-  prove at == 0 or progress.is_true_step(at)
 }
 
 // The search can come to the forest that a step is to be tried in.
@@ -147,9 +145,6 @@ pub proof fn the_next_forest_connects(progress: Progress, at: Int) {
   claim state.connects(forest, progress.start, step.node)
   claim state.slots.has(forest, progress.start) and state.slots.has(forest, step.node)
 
-  steps_are_true(progress, at)
-  shape.earlier_forests_connect(state, forest, state.count - 1, progress.start, step.node)
-  shape.connected_nodes_have_slots(state, forest, progress.start, step.node)
   shape.connected_nodes_have_slots(state, forest, step.node, progress.start)
 }
 
@@ -164,14 +159,11 @@ pub proof fn the_top_is_visited(progress: Progress, forest: Int) {
     and state.connects(forest, top, progress.start)
   claim state.is_root(forest, top) or not progress.has(forest, state.parent(forest, top))
 
-  prove progress.has(forest, progress.start)
-    and shape.is_subtree(state, forest, top, x => progress.has(forest, x))
   shape.the_top_leads_out(state, forest, top, x => progress.has(forest, x))
   prove every x in 0..state.graph.node_count {
     if progress.has(forest, x) and x != top { state.connects(forest, x, state.parent(forest, x)) }
   } by {
     if progress.has(forest, x) and x != top {
-      shape.links_lead_up(state, forest, x, nothing)
       shape.ends_are_connected(state, state.edge_up(forest, x), x, state.parent(forest, x))
     }
   }
@@ -251,13 +243,9 @@ pub proof fn stepping_keeps_rules(before: Progress, after: Progress, step: Step,
   a_step_is_on_one_loop(before, step, from)
   prove before.has(step.forest, before.start)
     and before.has_reached(step.forest, from, before.steps.size)
-  prove every at in 1..after.steps.size { after.is_true_step(at) } by {
-    if at < before.steps.size { steps_are_true(before, at) }
-  }
+  prove every at in 1..after.steps.size { after.is_true_step(at) }
 
-  prove every at in 1..before.steps.size { before.steps[at].cause < at } by {
-    steps_are_true(before, at)
-  }
+  prove every at in 1..before.steps.size { before.steps[at].cause < at }
 
   prove after.has_no_shortcuts()
 }
@@ -281,12 +269,7 @@ proof fn stepping_keeps_subtrees(before: Progress, after: Progress, step: Step, 
   prove every forest, its_top in after.tops {
     after.has(forest, after.start)
       and shape.is_subtree(state, forest, its_top, x => after.has(forest, x))
-  } by {
-    prove before.has(forest, before.start)
-      and shape.is_subtree(state, forest, before.tops[forest], x => before.has(forest, x))
   }
-
-  prove every at, earlier in before.steps { after.steps[at] == earlier }
 }
 
 // The edges that were tried before have both ends in the subtree, and the cause's has one. The new
@@ -333,7 +316,6 @@ proof fn the_subtree_is_on_one_side(progress: Progress, step: Step, from: Int, n
 
   claim state.side(step.edge, node) == state.side(step.edge, top)
 
-  prove shape.is_subtree(state, forest, top, x => progress.has(forest, x))
   prove every x in 0..state.graph.node_count {
     if progress.has(forest, x) and x != top {
       state.side(step.edge, x) == state.side(step.edge, state.parent(forest, x))

@@ -1,6 +1,6 @@
 // What follows from the rules in state.stet, about the shape of the trees.
 
-import ../multigraph { Edge, degree, leads_from }
+import ../multigraph { leads_from }
 import ./pieces { piece, without }
 import ./state { State, nothing }
 
@@ -19,15 +19,11 @@ pub proof fn clumps_go_by_their_lowest(state: State) {
   claim every node, lowest in state.clump_of {
     0 <= lowest <= node and state.clump_of[lowest] == lowest
   }
-
-  prove every node in 0..state.graph.node_count { piece(state.inner(0), node) == state.clump(node) }
 }
 
 pub proof fn clump_is_connected(state: State, forest: Int, node: Int) {
   require state.is_sound(), 0 <= forest < state.count, 0 <= node < state.graph.node_count
   claim state.connects(forest, state.clump(node), node)
-
-  prove piece(state.inner(forest), node) == state.clump(node)
 
   pieces.more_edges_join_more(state.inner(forest), state.held(forest), node)
 }
@@ -37,7 +33,6 @@ pub proof fn clump_is_on_one_side(state: State, branch: Int, node: Int) {
   claim state.side(branch, state.clump(node)) == state.side(branch, node)
 
   forest = state.holder(branch)
-  prove piece(state.inner(forest), node) == state.clump(node)
   pieces.more_edges_join_more(state.inner(forest), without(state.held(forest), branch), node)
 }
 
@@ -48,7 +43,6 @@ pub proof fn ends_are_connected(state: State, edge: Int, a: Int, b: Int) {
   forest = state.holder(edge)
   (from, to) = state.graph.edges[edge]
   pieces.ends_share_a_piece(state.held(forest))
-  prove state.held(forest)[edge] == (from, to)
   clump_is_connected(state, forest, from)
   clump_is_connected(state, forest, to)
 }
@@ -61,14 +55,9 @@ pub proof fn only_a_branch_crosses(state: State, branch: Int, edge: Int, a: Int,
 
   held = state.held(state.holder(branch))
   (from, to) = state.graph.edges[edge]
-  prove held[edge] == (from, to) and pieces.is_loop_free(held)
-  if edge != branch {
-    pieces.ends_share_a_piece(without(held, branch))
-    prove without(held, branch)[edge] == (from, to)
-  }
+  if edge != branch { pieces.ends_share_a_piece(without(held, branch)) }
 
   clump_is_on_one_side(state, branch, from)
-  clump_is_on_one_side(state, branch, to)
 }
 
 pub proof fn earlier_forests_connect(state: State, earlier: Int, forest: Int, a: Int, b: Int) {
@@ -94,16 +83,11 @@ proof fn connections_take_edges(state: State, limit: Int, node: Int, other: Int)
   claim held_degree(state, node, limit) >= limit
 
   if limit == 0 { return }
-  if limit > 1 {
-    earlier_forests_connect(state, limit - 2, limit - 1, node, other)
-  }
 
   connections_take_edges(state, limit - 1, node, other)
 
   held = state.held(limit - 1)
-  if held.find_where(edge => edge is some(ends) and leads_from(ends, node)) is some(at) {
-    prove range_list(0, state.graph.edges.size)[at] == at and state.holder(at) == limit - 1
-  } else {
+  if held.find_where(edge => edge is some(ends) and leads_from(ends, node)) is none {
     pieces.a_lone_node_stays_alone(held, node, other)
   }
 }
@@ -115,7 +99,6 @@ pub proof fn connected_nodes_have_slots(state: State, forest: Int, node: Int, ot
 
   if node == other or not state.connects(forest, node, other) { return }
   connections_take_edges(state, forest + 1, node, other)
-  degree_by_number(state.graph.edges, node)
 }
 
 pub proof fn ends_have_slots(state: State, branch: Int) {
@@ -128,12 +111,7 @@ pub proof fn ends_have_slots(state: State, branch: Int) {
 
   (a, b) = state.ends(branch)
   ends_are_connected(state, branch, a, b)
-  connected_nodes_have_slots(state, forest, a, b)
   connected_nodes_have_slots(state, forest, b, a)
-}
-
-proof fn degree_by_number(edges: [Edge], node: Int) {
-  claim degree(edges, node) == range_list(0, edges.size).count(at => leads_from(edges[at], node))
 }
 
 // An edge that no forest holds yet leaves its ends a slot in the first forest that has room.
@@ -147,7 +125,6 @@ proof fn a_new_edge_has_slots(state: State, forest: Int, edge: Int, node: Int, o
   end = if state.clump(a) == node { a } else { b }
   if end == node {
     connections_take_edges(state, forest, node, other)
-    degree_by_number(state.graph.edges, node)
     prove range_list(0, state.graph.edges.size)[edge] == edge
     prove leads_from(state.graph.edges[edge], node)
   } else {
@@ -193,7 +170,6 @@ pub proof fn sides_shrink(state: State, first: Int, second: Int, from: Int, via:
   claim side_size(state, second, to) < side_size(state, first, via)
 
   only_a_branch_crosses(state, first, second, via, to)
-  only_a_branch_crosses(state, second, second, via, to)
   prove every x in 0..state.graph.node_count {
     if state.side(second, x) == state.side(second, to) {
       state.side(first, x) == state.side(first, via)
@@ -225,7 +201,6 @@ proof fn far_side_is_beyond(
   only_a_branch_crosses(state, second, first, from, via)
   only_a_branch_crosses(state, second, second, via, to)
   clump_is_on_one_side(state, second, a)
-  clump_is_on_one_side(state, second, b)
 
   // The first edge isn't on that side, so cutting it too leaves the side in one piece.
   rest = without(without(held, second), first)
@@ -233,7 +208,6 @@ proof fn far_side_is_beyond(
   pieces.an_edge_merges(without(held, second), first, a, b, to)
   pieces.an_edge_merges(without(held, second), first, a, b, a)
   pieces.more_edges_join_more(rest, without(held, first), node)
-  pieces.more_edges_join_more(rest, without(held, first), to)
 }
 
 // A number that falls with each link of a climb.
@@ -255,9 +229,7 @@ pub proof fn links_lead_up(state: State, forest: Int, node: Int, loose: Int) {
   claim state.has_true_link(forest, node) and state.is_clump(parent)
   claim depth(state, forest, parent) < depth(state, forest, node)
 
-  prove state.has_true_link(forest, node) and state.is_clump(parent)
   if state.is_root(forest, parent) { return }
-  prove state.has_true_link(forest, parent)
   sides_shrink(
     state,
     state.edge_up(forest, node),
@@ -278,8 +250,6 @@ pub proof fn a_link_keeps_its_side(state: State, forest: Int, node: Int, other: 
 
   claim state.side(branch, node) == state.side(branch, state.parent(forest, node))
 
-  links_lead_up(state, forest, node, nothing)
-  links_lead_up(state, forest, other, nothing)
   only_a_branch_crosses(
     state,
     branch,
@@ -332,7 +302,6 @@ proof fn ends_share_a_root(state: State, edge: Int) {
     == root_above(state, forest, state.ends(edge).1)
 
   if state.is_inner(edge) { return }
-  prove state.is_linked(edge)
   (a, b) = state.ends(edge)
   links_lead_up(state, forest, if state.edge_up(forest, a) == edge { a } else { b }, nothing)
 }

@@ -56,12 +56,8 @@ proof fn held_edges_have_no_loop(state: State, forest: Int, numbers: [Size]) {
   // The earlier edges all stay on one side of the last.
   (a, b) = state.graph.edges[last]
   rest = without(state.held(forest), last)
-  prove state.held(forest)[last] == (a, b) and pieces.is_loop_free(state.held(forest))
-  prove every number in earlier { number < last }
-  prove every number in earlier { rest[number] == state.graph.edges[number] }
   pieces.ends_share_a_piece(rest)
   paths_keep_a_label(rules.edges_of(state.graph, earlier), x => piece(rest, x), a, b)
-  prove rules.edges_of(state.graph, numbers)[..earlier.size] == rules.edges_of(state.graph, earlier)
 }
 
 proof fn paths_keep_a_label(edges: [Edge], label: fn(Int) -> Int, x: Int, y: Int) {
@@ -120,7 +116,6 @@ proof fn joining_takes_edges(edges: [Edge?], zone: fn(Int) -> Bool, node_count: 
 
   (a, b) = edges[edges.size - 1] else return
   pieces.piece_shares_a_label(earlier, x => Int(zone(x)), a)
-  pieces.piece_shares_a_label(earlier, x => Int(zone(x)), b)
 
   displaced = max(piece(earlier, a), piece(earlier, b))
   prove every x in 0..node_count {
@@ -162,7 +157,6 @@ proof fn clumps_are_full(state: State, zone: fn(Int) -> Bool, limit: Int) {
   clumps_are_full(state, zone, forest)
   joining_takes_edges(inner, x => zone(state.clump(x)), state.graph.node_count)
   prove every x in 0..state.graph.node_count { piece(inner, x) == state.clump(x) }
-  count_by_number(inner, edge => edge is some((a, _)) and zone(state.clump(a)))
   counts_add_up(
     range_list(0, inner.size),
     edge => is_held_inside(state, zone, limit, edge),
@@ -181,7 +175,7 @@ proof fn counts_add_up(
   claim items.count(whole) == items.count(first) + items.count(second)
 }
 
-pub proof fn count_by_number<T: Exact>(items: [T], counts: fn(T) -> Bool) {
+proof fn count_by_number<T: Exact>(items: [T], counts: fn(T) -> Bool) {
   claim items.count(counts) == range_list(0, items.size).count(at => counts(items[at]))
 }
 
@@ -191,16 +185,6 @@ pub spec fn nodes_in(clump_of: [Int], clump: Int) -> Int { clump_of.count(each =
 
 pub spec fn edges_in(edges: [Edge], clump_of: [Int], clump: Int) -> Int {
   edges.count(((a, b)) => clump_of.get(a) == clump and clump_of.get(b) == clump)
-}
-
-pub proof fn an_edge_takes_two_nodes(edges: [Edge], clump_of: [Int], clump: Int) {
-  require every (a, b) in edges { a != b }
-  claim edges_in(edges, clump_of, clump) == 0 or nodes_in(clump_of, clump) >= 2
-
-  (a, b) =
-    edges.first_where(((a, b)) => clump_of.get(a) == clump and clump_of.get(b) == clump) else return
-  prove clump_of[..max(a, b)].count(each => each == clump) >= 1
-  prove clump_of[max(a, b)..].count(each => each == clump) >= 1
 }
 
 // The clump around an edge that's left out is too dense for the forests.
