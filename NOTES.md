@@ -17,4 +17,4 @@
 - Where there are several best answers, or several partitions or clusters that would do as evidence, any of them may be returned. The cluster isn't always the densest or the smallest.
 - The layers aren't balanced, and the last may hold a single edge.
 - A partition's parts are numbered in order of their lowest nodes, and a cluster's nodes are in increasing order.
-- If several edges are at fault, a failure names the first.
+- If several edges are at fault, a failure names the first. A graph that's too large fails with `TooLarge`, whatever its edges are.

@@ -46,19 +46,26 @@ Nodes are numbered from 0, and an edge's number is its index in your list. Each 
 - **A `Partition`** gives each node's part in `part_of`. Count the edges whose ends are in different parts, and you get `crossing_count`, which is less than `(trees.size + 1) * (part_count - 1)`. A graph that isn't connected has no trees, and gets a partition too.
 - **A `Cluster`** lists some `nodes`. Count the edges that have both ends among them, and you get `edge_count`, which is more than `(layers.size - 1) * (nodes.size - 1)`. A graph with no edges has no layers, and its cluster is `none`.
 
-## What's checked, proved and tested
+## What's proved and tested
 
-**Checked on every call.** The search itself isn't proved. Its answer is checked before it's returned, and a wrong one would cause a panic.
-- No edge is used twice, and no tree or layer contains a loop.
-- Each tree reaches every node, and the layers include every edge.
+**Proved,** for every graph, with the search included.
+- Every call ends, and none panics. It fails exactly when the table says that it does, and otherwise returns an answer.
+- A graph holds exactly the edges that you gave it. `NoSuchNode` and `SelfLoop` name the first edge at fault.
+- No edge is used twice, and no tree or layer contains a loop. Each tree reaches every node, and the layers include every edge.
 - The evidence's counts are true, and meet the inequalities above.
+- The answer is the best: no packing has more trees, and no layering has fewer layers.
+- Each tree, layer and cluster is in increasing order, and a partition's parts are numbered in order of their lowest nodes.
 
-**Proved.**
-- An answer that passes those checks has those properties, as rules.stet defines them.
-- Such an answer is the best: no packing has more trees, and no layering has fewer layers.
-- A graph holds exactly the edges that you gave it, and a call fails exactly when the table says that it does.
+The claims are in forests.stet and multigraph.stet, and rules.stet defines their terms. To read the proof of the search, start with the forests' rules in proofs/state.stet, and then the search's in proofs/progress.stet.
 
-**Only tested.** The search ends, and its answer passes the checks. The tests compare its numbers with brute force on small graphs, and test/large.stet runs it on thousands of larger ones. The order of the edges in an answer, and what a failure reports, are also only tested.
+**Where the proofs stop.**
+- They don't say how long a call takes or how much memory it needs, so a large graph can still run out of either.
+- They rely on the claims of Stet's own libraries, such as its union-find and its shuffle.
+- `stet add` still mentions 7 loops that may not terminate, since its count doesn't go by the claims. They're proved to end, and a program that says `must terminate` and `must not panic` can use the package.
+
+**Also checked on every call.** Before an answer is returned, checks.stet confirms its trees or layers and its evidence, without relying on the search. The checks are proved to pass exactly the right answers, so they could only panic through a fault outside this package.
+
+**Only tested.** The speed, and the wording of the failures' messages. Of memory, only the number of slots (slots.stet) is tested, and the figure below was measured by hand. The tests also compare the answers with brute force on small graphs, and test/large.stet runs thousands of larger ones.
 
 ## Speed
 
