@@ -6,6 +6,7 @@ import random
 pub type Shape =
   | sparse
   | dense
+  | scattered
   | hubs
   | clique
   | torus
@@ -23,6 +24,7 @@ fn edges_of(shape: Shape, size: Int) -> List<Edge> {
   match shape {
     :sparse => ring_with_chords(size / 4, size)
     :dense => ring_with_chords(size.isqrt() * 4, size)
+    :scattered => scattered(size / 10, size, 1)
     :hubs => hubs(size / 5, 5)
     :clique => clique(0, (size * 2).isqrt())
     :torus => torus((size / 2).isqrt())
@@ -41,6 +43,15 @@ fn ring_with_chords(node_count: Int, size: Int) -> List<Edge> {
     a = edge % node_count
     step = if edge < node_count { 1 } else { rng.between(1, node_count - 1) }
     (a, (a + step) % node_count)
+  })
+}
+
+// Each edge joins two nodes at random, so some nodes have far fewer edges than others.
+fn scattered(node_count: Int, size: Int, seed: u64) -> List<Edge> {
+  var rng = random.new(seed)
+  List.filled_by(size, _ => {
+    a = rng.below(node_count)
+    (a, (a + rng.between(1, node_count - 1)) % node_count)
   })
 }
 

@@ -12,6 +12,7 @@ const budgets: List<Budget> = [
 
   // README.md doesn't list these.
   Budget { shape: :dense, time: 40ms },
+  Budget { shape: :scattered, time: 200ms },
   Budget { shape: :strip, time: 40ms },
   Budget { shape: :bundles, time: 40ms },
   Budget { shape: :cliques, time: 60ms },
