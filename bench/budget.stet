@@ -29,7 +29,7 @@ pub fn check(size: Int, budgets: [Budget]) -> Bool {
 }
 
 // A slow run is tried once more, in case something else on the machine got in its way.
-fn is_in_time(name: Str, graph: Graph, budget: Duration) -> Bool {
+pub fn is_in_time(name: Str, graph: Graph, budget: Duration) -> Bool {
   for _ in 0..2 {
     slowness = max(100, 100 * cpu_time(() => yardstick()).ms() / usual_yardstick.ms())
     limit = budget * margin * slowness / 100

@@ -32,9 +32,35 @@ fn edges_of(shape: Shape, size: Int) -> List<Edge> {
     :strip => strip(size / 3, 3)
     :cliques => chain_of_cliques(size)
     :bundles => bundles(size / 2)
-    :triangle => [(0, 1), (1, 2), (0, 2)].flat_map(edge => List.filled(size / 3, edge))
+    :triangle => bundled([(0, 1), (1, 2), (0, 2)], size / 3)
     :trunks => trunks(40, size)
   }
+}
+
+type Family = scattered | hubs | strip | mesh | two_sided
+
+// A shuffled graph with about `size` edges, and its description. Its family, its density and its
+// number of parallel edges are all drawn.
+pub fn draw(edit rng: random.Rng, size: Int) -> (Text, Graph) {
+  family = Family.all[rng.below(Family.all.size)]
+  degree = rng.between(2, 4) * rng.between(1, 5)
+  copies = if rng.chance(0.5) { 1 } else { rng.between(2, 12) }
+  pair_count = size / copies
+  node_count = pair_count / degree
+  pairs = match family {
+    :scattered => scattered(node_count, pair_count, u64(rng.below(1_000)))
+    :hubs => hubs(node_count, degree)
+    :strip => strip(node_count, degree)
+    :mesh => mesh((pair_count / 3).isqrt())
+    :two_sided => two_sided(degree * 5, node_count / 5)
+  }
+
+  graph = shuffled(graph_of(bundled(pairs, copies)))
+  ("{family.name} of {graph.node_count} nodes, in bundles of {copies}", graph)
+}
+
+fn bundled(pairs: [Edge], copies: Int) -> List<Edge> {
+  pairs.flat_map(pair => List.filled(copies, pair))
 }
 
 fn ring_with_chords(node_count: Int, size: Int) -> List<Edge> {
@@ -76,6 +102,11 @@ fn clique(from: Int, to: Int) -> List<Edge> {
   }
 
   edges
+}
+
+// Every node on one side joins every node on the other.
+fn two_sided(left: Int, right: Int) -> List<Edge> {
+  List.filled_by(left * right, edge => (edge % left, left + edge / left))
 }
 
 // A grid whose sides wrap around. It has two trees, with only two edges to spare.
@@ -142,11 +173,14 @@ fn graph_of(edges: [Edge]) -> Graph {
   Graph(edges.map(((a, b)) => max(a, b) + 1).max() else 0, edges)
 }
 
-// The same graph, with its nodes renumbered and its edges in another order.
+// The same graph, with its nodes renumbered, and its edges and their ends in another order.
 pub fn shuffled(graph: Graph) -> Graph {
   var rng = random.new(2), names = List.filled_by(graph.node_count, node => node)
   rng.shuffle(edit names)
-  var edges = graph.edges.map(((a, b)) => (names[a], names[b]))
+  var edges = graph.edges.map(((a, b)) => {
+    if rng.chance(0.5) { (names[a], names[b]) } else { (names[b], names[a]) }
+  })
+
   rng.shuffle(edit edges)
   graph_of(edges)
 }
