@@ -39,14 +39,22 @@ pub fn fill(graph: Graph, count: Size) -> Forests {
 
   var forests = Forests(graph, count), search = Search(forests.slots.size())
   order = mixed_order(graph.edges.size)
+
+  // The edges that have room as they are go in first, since each may save a search.
+  for done, edge in order {
+    invariant forests.state().is_valid() and search.suits(forests.state())
+    invariant every later in order[done..] { not forests.state().is_held(later) }
+
+    (a, b) = forests.ends(edge)
+    if forests.has_room(a, b) { forests.add(edge) }
+  }
+
   for done, edge in order {
     // The forests keep their rules, and an edge that's settled stays so.
     invariant forests.state().is_valid() and search.suits(forests.state())
-    invariant every at, other in order {
-      if at < done { forests.state().is_settled(other) } else { not forests.state().is_held(other) }
-    }
+    invariant every earlier in order[..done] { forests.state().is_settled(earlier) }
 
-    search.insert(edit forests, edge)
+    if forests.forest_of[edge] is none { search.insert(edit forests, edge) }
   }
 
   forests
