@@ -1,6 +1,7 @@
 // Finds the fewest loop-free layers that hold every edge.
 
 import ./multigraph { Graph }
+import ./ordering
 import ./proofs/tallies { edges_in, nodes_in }
 import ./rules
 import ./swaps
@@ -39,6 +40,7 @@ pub fn search(graph: Graph) -> Layering {
 
   if graph.edges.is_empty() { return Layering { layers: [], cluster: none } }
 
+  order = ordering.insertion_order(graph)
   var cluster = Cluster {
     nodes: List.filled_by(graph.node_count, node => node),
     edge_count: graph.edges.size,
@@ -53,7 +55,7 @@ pub fn search(graph: Graph) -> Layering {
     invariant cluster.is_of(graph) and cluster.nodes.size >= 2 and cluster.edge_count > 0
     decreases graph.edges.size - cluster.fewest_layers()
 
-    forests = swaps.fill(graph, cluster.fewest_layers())
+    forests = swaps.fill(graph, order, cluster.fewest_layers())
     spare = forests.forest_of.find(none) else {
       layers = forests.edge_lists()
       proof tallies.lists_are_forests(forests.state(), layers)

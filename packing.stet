@@ -2,6 +2,7 @@
 
 import ./counting
 import ./multigraph { Graph }
+import ./ordering
 import ./proofs/shape
 import ./proofs/tallies { clump_count }
 import ./rules
@@ -34,12 +35,13 @@ pub fn search(graph: Graph) -> Packing {
   claim never panics
   claim terminates
 
+  order = ordering.insertion_order(graph)
   var partition = partition_by(graph, List<Size>.filled_by(graph.node_count, node => node))
   while partition.most_trees() > 0 {
     invariant partition.is_of(graph) and partition.part_count >= 2
     decreases partition.crossing_count / (partition.part_count - 1)
 
-    forests = swaps.fill(graph, partition.most_trees())
+    forests = swaps.fill(graph, order, partition.most_trees())
     trees = forests.edge_lists()
     proof tallies.lists_are_forests(forests.state(), trees)
     if trees.all(tree => tree.size == graph.node_count - 1) {

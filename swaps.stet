@@ -5,12 +5,11 @@
 // edge can do the same in the next forest, and so on, until one is displaced that has room as it
 // is. The search for such a chain is breadth first, which is what keeps its swaps from interfering.
 
-import random
 import ./multigraph { Graph, max_count }
 import ./nested { Forests }
+import ./ordering
 import ./paths { Path }
 import ./proofs/endings
-import ./proofs/merging { is_among }
 import ./proofs/progress
 import ./proofs/state { State }
 import ./queue { Queue }
@@ -31,14 +30,13 @@ spec fn Search.suits(self, state: State) -> Bool {
 
 // Returns `count` forests that hold as many of the graph's edges as any such forests can. Each edge
 // that's left out is inside one of their clumps.
-pub fn fill(graph: Graph, count: Size) -> Forests {
-  proved require 0 < count <= max_count
+pub fn fill(graph: Graph, order: [u32], count: Size) -> Forests {
+  proved require ordering.is_order_of(graph, order), 0 < count <= max_count
   claim result.state().is_full() and result.state().graph == graph and result.count == count
   claim never panics
   claim terminates
 
   var forests = Forests(graph, count), search = Search(forests.slots.size())
-  order = mixed_order(graph.edges.size)
 
   // The edges that have room as they are go in first, since each may save a search.
   for done, edge in order {
@@ -58,20 +56,6 @@ pub fn fill(graph: Graph, count: Size) -> Forests {
   }
 
   forests
-}
-
-// Any order gives as full a result, but edges often come sorted. Those of a clique would then fill
-// the forests one node at a time, and take hundreds of times as long. The seed is fixed, so that a
-// graph always gets the same answer.
-fn mixed_order(edge_count: Size) -> List<u32> {
-  proved require edge_count <= max_count
-  claim result.all_distinct(edge => edge) and every edge in result { edge < edge_count }
-  claim every edge in 0..edge_count { is_among(result, edge) }
-  claim never panics
-
-  var order = List.filled_by(edge_count, edge => u32(edge)), rng = random.new(0)
-  rng.shuffle(edit order)
-  order
 }
 
 // Adds an edge to the forests if there's any way to, and otherwise leaves its ends in one clump.

@@ -13,11 +13,11 @@ test "a swap makes room where adding edges in order would leave one out" {
 
 test "the nodes around an edge that can't fit become a clump" {
   graph = Graph(5, [(0, 1), (1, 2), (2, 3), (3, 1), (3, 4)])
-  expect fill(graph, 1).clump_list() == [0, 1, 1, 1, 4]
+  expect fill(graph, ordering.insertion_order(graph), 1).clump_list() == [0, 1, 1, 1, 4]
 }
 
 fn expect_full(graph: Graph, count: Size) {
-  filled = fill(graph, count)
+  filled = fill(graph, ordering.insertion_order(graph), count)
   forests = filled.edge_lists()
   expect forests.size == count and forests.all(forest => model.has_no_loop(graph, forest))
   expect forests.sum(forest => forest.size) == model.most_edges(graph, count)

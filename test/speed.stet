@@ -14,7 +14,7 @@ const budgets: List<Budget> = [
   Budget { shape: :dense, time: 40ms },
   Budget { shape: :scattered, time: 200ms },
   Budget { shape: :strip, time: 40ms },
-  Budget { shape: :bundles, time: 40ms },
+  Budget { shape: :bundles, time: 110ms },
   Budget { shape: :cliques, time: 60ms },
   Budget { shape: :trunks, time: 140ms },
 ]

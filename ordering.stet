@@ -1,0 +1,124 @@
+// Chooses the order in which the edges are inserted. Any order gives as full a result, but a poor
+// one can take hundreds of times as long.
+//
+// In a tree, each node but the root owns one edge, the one to its parent. So the edges are shared
+// out evenly among their ends, and then inserted in rounds that take one from each owner. A round
+// is nearly a forest as it is, which leaves few edges that need a search.
+
+import random
+import sorted
+import ./multigraph { Graph, max_count }
+import ./proofs/merging { is_among }
+
+// Evening out a long, thin graph could take very many sweeps, so the searches do what's left.
+const max_sweeps = 300
+
+// A round has one edge too many for a forest, since it has no root. Over more rounds than this,
+// that causes more searches than a shuffled order does.
+const max_rounds = 1_000
+
+// An edge, and the end that it's been given to.
+data Share { edge: u32, owner: u32, other: u32 }
+
+data Turn { round: u32, edge: u32 }
+
+spec fn are_within(shares: [Share], graph: Graph) -> Bool {
+  shares.size <= max_count and every share in shares {
+    share.edge < graph.edges.size
+      and share.owner < graph.node_count
+      and share.other < graph.node_count
+  }
+}
+
+spec fn load(shares: [Share], node: Int) -> Int { shares.count(share => share.owner == node) }
+
+// Each of the graph's edges is listed once.
+pub spec fn is_order_of(graph: Graph, order: [u32]) -> Bool {
+  order.all_distinct(edge => edge)
+    and (every edge in order { edge < graph.edges.size })
+    and every edge in 0..graph.edges.size { is_among(order, edge) }
+}
+
+pub fn insertion_order(graph: Graph) -> List<u32> {
+  claim is_order_of(graph, result)
+  claim never panics
+  claim terminates
+
+  // Edges often come sorted, which would put many small loops in each round. The seed is fixed, so
+  // that a graph always gets the same answer.
+  var order = List.filled_by(graph.edges.size, edge => u32(edge)), rng = random.new(0)
+  rng.shuffle(edit order)
+
+  round_of = rounds(graph, order)
+  var turns = order.map(edge => Turn { round: round_of[edge], edge })
+
+  // With one of std's own sorts, the package's proofs would rest on a claim that's only assumed.
+  sorted.sort_unstable(edit turns, (a, b) => a.round > b.round)
+  turns.map(turn => turn.edge)
+}
+
+// Each edge's round. They count down to 1, so the densest parts begin first and all end together.
+// A node that owns too many edges has them all in one round before the rest.
+fn rounds(graph: Graph, order: [u32]) -> List<u32> {
+  proved require order.size <= max_count, every edge in order { edge < graph.edges.size }
+  claim result.size == graph.edges.size
+  claim never panics
+  claim terminates
+
+  var shares = List<Share>()
+  for done, edge in order {
+    invariant shares.size <= done and are_within(shares, graph)
+
+    (a, b) = graph.edges[edge]
+    if a != b { shares.push(Share { edge, owner: u32(a), other: u32(b) }) }
+  }
+
+  loads = even_out(edit shares, graph)
+
+  var round_of = List.filled(graph.edges.size, u32(0))
+  var dealt = List.filled(graph.node_count, u32(0))
+  for done, Share { edge, owner, .. } in shares {
+    invariant every count in dealt { count <= done }
+
+    dealt[owner] += 1
+    round_of[edge] = if loads[owner] > max_rounds { max_rounds + 1 } else { dealt[owner] }
+  }
+
+  round_of
+}
+
+// Hands each edge to its other end if that owns fewer, and returns how many each node then owns.
+// Where it owns just one fewer, that gains nothing, but lets a surplus wander to meet a shortage.
+fn even_out(edit shares: [Share], graph: Graph) -> List<u32> {
+  proved require are_within(shares, graph)
+  claim are_within(shares, graph) and result.size == graph.node_count
+  claim never panics
+  claim terminates
+
+  var loads = List.filled(graph.node_count, u32(0))
+  for done, share in shares {
+    invariant every node, count in loads { count == load(shares[..done], node) }
+
+    loads[share.owner] += 1
+  }
+
+  for _ in 0..max_sweeps {
+    var has_gained = false
+    for edit share in shares {
+      invariant are_within(shares, graph)
+      invariant every node, count in loads { count == load(shares, node) }
+
+      gap = Int(loads[share.owner]) - loads[share.other]
+      if gap > 1 { has_gained = true }
+      if gap > 0 {
+        loads[share.owner] -= 1
+        loads[share.other] += 1
+        swap(edit share.owner, edit share.other)
+      }
+    }
+
+    if not has_gained { break }
+  }
+
+  loads
+}

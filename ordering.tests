@@ -1,0 +1,24 @@
+import ./model
+
+test "the order has each edge once" (edges: model.SmallEdges) {
+  expect insertion_order(model.small_graph(edges)).sorted()
+    == List.filled_by(edges.size, edge => u32(edge))
+}
+
+test "a hub's edges go to its leaves" {
+  graph = Graph(6, List.filled_by(5, leaf => (5, leaf)))
+  var shares = List.filled_by(5, edge => Share { edge: u32(edge), owner: 5, other: u32(edge) })
+  expect even_out(edit shares, graph).max() == 1
+}
+
+fn sorted_rounds(graph: Graph) -> List<u32> { rounds(graph, insertion_order(graph)).sorted() }
+
+test "a round takes one edge from each owner, and none that joins a node to itself" {
+  graph = Graph(4, List.filled(6, (0, 1)) + [(2, 3), (2, 2), (2, 2)])
+  expect sorted_rounds(graph) == [0, 0, 1, 1, 1, 2, 2, 3, 3]
+}
+
+test "nodes that own too many edges have them in one round" {
+  expect Set.of(sorted_rounds(Graph(2, List.filled(2 * max_rounds, (0, 1))))).size == max_rounds
+  expect Set.of(sorted_rounds(Graph(2, List.filled(2 * max_rounds + 2, (0, 1))))).size == 1
+}
