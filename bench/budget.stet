@@ -20,23 +20,29 @@ pub fn check(size: Int, budgets: [Budget]) -> Bool {
   var has_passed = true
   for budget in budgets {
     graph = budget.shape.graph(size)
-    in_order = is_in_time(budget.shape.name, graph, budget.time)
-    shuffled = is_in_time("{budget.shape.name}, shuffled", shapes.shuffled(graph), budget.time)
+    in_order = are_both_in_time(budget.shape.name, graph, budget.time)
+    shuffled =
+      are_both_in_time("{budget.shape.name}, shuffled", shapes.shuffled(graph), budget.time)
     has_passed = has_passed and in_order and shuffled
   }
 
   has_passed
 }
 
+pub fn are_both_in_time(name: Str, graph: Graph, budget: Duration) -> Bool {
+  packs = is_in_time("{name}, packing", budget, () => { _ = forests.pack_trees(graph) })
+  layers = is_in_time("{name}, layering", budget, () => { _ = forests.split_into_layers(graph) })
+  packs and layers
+}
+
 // A slow run is tried once more, in case something else on the machine got in its way.
-pub fn is_in_time(name: Str, graph: Graph, budget: Duration) -> Bool {
+pub fn is_in_time<E>(name: Str, budget: Duration, work: fn() fails E) -> Bool {
   for _ in 0..2 {
     slowness = max(100, 100 * cpu_time(() => yardstick()).ms() / usual_yardstick.ms())
     limit = budget * margin * slowness / 100
-    packing = cpu_time(() => { _ = forests.pack_trees(graph) })
-    layering = cpu_time(() => { _ = forests.split_into_layers(graph) })
-    Console.print("{name}: {packing.ms()} ms and {layering.ms()} ms, of {limit.ms()} ms allowed")
-    if max(packing, layering) <= limit { return true }
+    time = cpu_time(() => work())
+    Console.print("{name}: {time.ms()} ms, of {limit.ms()} ms allowed")
+    if time <= limit { return true }
   }
 
   Log.line("too slow: {name}")

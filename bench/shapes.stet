@@ -11,6 +11,7 @@ pub type Shape =
   | clique
   | torus
   | mesh
+  | cables
   | strip
   | cliques
   | bundles
@@ -29,6 +30,7 @@ fn edges_of(shape: Shape, size: Int) -> List<Edge> {
     :clique => clique(0, (size * 2).isqrt())
     :torus => torus((size / 2).isqrt())
     :mesh => mesh((size / 3).isqrt())
+    :cables => bundled(mesh((size / 21).isqrt()), 7)
     :strip => strip(size / 3, 3)
     :cliques => chain_of_cliques(size)
     :bundles => bundles(size / 2)
