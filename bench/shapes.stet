@@ -184,5 +184,5 @@ pub fn shuffled(graph: Graph) -> Graph {
   })
 
   rng.shuffle(edit edges)
-  graph_of(edges)
+  Graph(graph.node_count, edges)
 }

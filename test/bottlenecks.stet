@@ -1,16 +1,44 @@
 // Fails if packing is slow on a graph that one weak spot holds to a few trees. The rest of the
 // graph could hold many more, and it would take long to find out just how many.
 
-import forests { Graph }
+import forests { Edge, Graph }
+import random
 import ../bench/budget
 import ../bench/shapes { Shape }
 
-fn main() -> u8 {
-  mesh = shapes.shuffled(Shape.cables.graph(300_000))
-  graph = Graph(mesh.node_count + 1, mesh.edges)
-  has_passed = budget.is_in_time("a stray node", 250ms, () => {
-    if not forests.pack_trees(graph).trees.is_empty() { panic("a stray node has no trees") }
+// Two graphs side by side, with a few links between them.
+fn linked(edit rng: random.Rng, left: Graph, right: Graph, link_count: Size) -> Graph {
+  start = left.node_count
+  moved = right.edges.map(((a, b)) => (start + a, start + b))
+  links = List<Edge>.filled_by(link_count, _ => {
+    (rng.below(start), start + rng.below(right.node_count))
   })
+
+  shapes.shuffled(Graph(start + right.node_count, left.edges + moved + links))
+}
+
+// Each side has more trees than there are links, so each link makes one tree.
+fn packs_in_time(name: Str, graph: Graph, link_count: Size) -> Bool {
+  budget.is_in_time("{name} on {link_count} links", 250ms, () => {
+    if forests.pack_trees(graph).trees.size != link_count { panic("a known answer changed") }
+  })
+}
+
+fn main() -> u8 {
+  var rng = random.new(1), has_passed = true
+  for link_count in [0, 1, 2, 5] {
+    mesh = Shape.cables.graph(rng.between(250_000, 300_000))
+    others = [
+      ("a node", Graph(1, [])),
+      ("a clique", Shape.clique.graph(rng.between(100, 2_000))),
+      ("another mesh", Shape.cables.graph(rng.between(10_000, 100_000))),
+    ]
+
+    for (name, other) in others {
+      graph = linked(edit rng, mesh, other, Size(link_count))
+      if not packs_in_time(name, graph, Size(link_count)) { has_passed = false }
+    }
+  }
 
   if has_passed { 0 } else { 1 }
 }
