@@ -1,7 +1,7 @@
 // Finds the most spanning trees that share no edge.
 
 import ./counting
-import ./multigraph { Graph }
+import ./multigraph { Graph, max_count }
 import ./ordering
 import ./proofs/shape
 import ./proofs/tallies { clump_count }
@@ -37,33 +37,61 @@ pub fn search(graph: Graph) -> Packing {
 
   order = ordering.insertion_order(graph)
   var partition = partition_by(graph, List<Size>.filled_by(graph.node_count, node => node))
+
+  // It's slow to try for nearly as many trees as the edges allow, and wasted if there's a weak
+  // spot. Trying for half as many finds one quickly.
+  guess = partition.most_trees()
+  if guess > 1 and try_trees(graph, order, guess.ceil_div(2)) is :blocked(weak_spot) {
+    partition = weak_spot
+  }
+
   while partition.most_trees() > 0 {
     invariant partition.is_of(graph) and partition.part_count >= 2
     decreases partition.crossing_count / (partition.part_count - 1)
 
-    forests = swaps.fill(graph, order, partition.most_trees())
-    trees = forests.edge_lists()
-    proof tallies.lists_are_forests(forests.state(), trees)
-    if trees.all(tree => tree.size == graph.node_count - 1) {
-      prove every tree in trees { rules.reaches_every_node(graph, tree) } by {
-        counting.full_forest_spans(graph, tree)
-      }
-
-      return Packing { trees, partition }
+    match try_trees(graph, order, partition.most_trees()) {
+      :packed(trees) => return Packing { trees, partition }
+      :blocked(clumps) => partition = clumps
     }
-
-    proof {
-      tallies.a_short_tree_shows_a_partition(forests.state(), trees)
-      shape.clumps_go_by_their_lowest(forests.state())
-    }
-
-    partition = partition_by(graph, forests.clump_list())
-
-    // The clumps allow fewer trees than were tried.
-    prove partition.crossing_count < trees.size * (partition.part_count - 1)
   }
 
   Packing { trees: [], partition }
+}
+
+type Attempt = packed(List<List<Size>>) | blocked(Partition)
+
+// Packs `count` trees, or else finds a partition that allows fewer.
+fn try_trees(graph: Graph, order: [u32], count: Size) -> Attempt {
+  proved require graph.node_count >= 2, ordering.is_order_of(graph, order), 0 < count <= max_count
+  claim match result {
+    :packed(trees) => trees.size == count
+      and rules.is_packing(graph, trees)
+      and every tree in trees { rules.is_increasing(tree) }
+    :blocked(partition) => partition.is_of(graph)
+      and partition.part_count >= 2
+      and partition.crossing_count < count * (partition.part_count - 1)
+  }
+
+  claim never panics
+  claim terminates
+
+  forests = swaps.fill(graph, order, count)
+  trees = forests.edge_lists()
+  proof tallies.lists_are_forests(forests.state(), trees)
+  if trees.all(tree => tree.size == graph.node_count - 1) {
+    prove every tree in trees { rules.reaches_every_node(graph, tree) } by {
+      counting.full_forest_spans(graph, tree)
+    }
+
+    return :packed(trees)
+  }
+
+  proof {
+    tallies.a_short_tree_shows_a_partition(forests.state(), trees)
+    shape.clumps_go_by_their_lowest(forests.state())
+  }
+
+  :blocked(partition_by(graph, forests.clump_list()))
 }
 
 fn Partition.most_trees(self) -> Size { @crossing_count / (@part_count - 1) }
