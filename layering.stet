@@ -127,7 +127,6 @@ fn densest_clump(graph: Graph, clump_of: [Size]) -> Cluster {
   for node, clump in clump_of {
     invariant nodes.size == nodes_in(clump_of[..node], densest)
     invariant every member in nodes { 0 <= member < node and clump_of[member] == densest }
-    invariant every at in 1..nodes.size { nodes[at - 1] < nodes[at] }
     invariant every done in 0..node { clump_of[done] != densest or nodes.has(done) }
 
     if clump == densest { nodes.push(node) }

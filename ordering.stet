@@ -30,8 +30,6 @@ spec fn are_within(shares: [Share], graph: Graph) -> Bool {
   }
 }
 
-spec fn load(shares: [Share], node: Int) -> Int { shares.count(share => share.owner == node) }
-
 // Each of the graph's edges is listed once.
 pub spec fn is_order_of(graph: Graph, order: [u32]) -> Bool {
   order.all_distinct(edge => edge)
@@ -66,9 +64,7 @@ fn rounds(graph: Graph, order: [u32]) -> List<u32> {
   claim terminates
 
   var shares = List<Share>()
-  for done, edge in order {
-    invariant shares.size <= done and are_within(shares, graph)
-
+  for edge in order {
     (a, b) = graph.edges[edge]
     if a != b { shares.push(Share { edge, owner: u32(a), other: u32(b) }) }
   }
@@ -77,9 +73,7 @@ fn rounds(graph: Graph, order: [u32]) -> List<u32> {
 
   var round_of = List.filled(graph.edges.size, u32(0))
   var dealt = List.filled(graph.node_count, u32(0))
-  for done, Share { edge, owner, .. } in shares {
-    invariant every count in dealt { count <= done }
-
+  for Share { edge, owner, .. } in shares {
     dealt[owner] += 1
     round_of[edge] = if loads[owner] > max_rounds { max_rounds + 1 } else { dealt[owner] }
   }
@@ -96,17 +90,13 @@ fn even_out(edit shares: [Share], graph: Graph) -> List<u32> {
   claim terminates
 
   var loads = List.filled(graph.node_count, u32(0))
-  for done, share in shares {
-    invariant every node, count in loads { count == load(shares[..done], node) }
-
-    loads[share.owner] += 1
-  }
+  for share in shares { loads[share.owner] += 1 }
 
   for _ in 0..max_sweeps {
     var has_gained = false
     for edit share in shares {
-      invariant are_within(shares, graph)
-      invariant every node, count in loads { count == load(shares, node) }
+      // The loads stay true, so none overflows.
+      invariant every node, load in loads { load == shares.count(each => each.owner == node) }
 
       gap = Int(loads[share.owner]) - loads[share.other]
       if gap > 1 { has_gained = true }

@@ -3,7 +3,6 @@
 import ./counting
 import ./multigraph { Graph, max_count }
 import ./ordering
-import ./proofs/shape
 import ./proofs/tallies { clump_count }
 import ./rules
 import ./swaps
@@ -86,11 +85,7 @@ fn try_trees(graph: Graph, order: [u32], count: Size) -> Attempt {
     return :packed(trees)
   }
 
-  proof {
-    tallies.a_short_tree_shows_a_partition(forests.state(), trees)
-    shape.clumps_go_by_their_lowest(forests.state())
-  }
-
+  proof tallies.a_short_tree_shows_a_partition(forests.state(), trees)
   :blocked(partition_by(graph, forests.clump_list()))
 }
 

@@ -40,7 +40,6 @@ pub fn fill(graph: Graph, order: [u32], count: Size) -> Forests {
 
   // The edges that have room as they are go in first, since each may save a search.
   for done, edge in order {
-    invariant forests.state().is_valid() and search.suits(forests.state())
     invariant every later in order[done..] { not forests.state().is_held(later) }
 
     (a, b) = forests.ends(edge)
@@ -157,7 +156,6 @@ fn Search.chain_to(self, last: Size, state: ProofOnly<State>) -> List<u32> {
 
     decreases index
 
-    proof progress.steps_are_true(@queue.progress(state), index)
     index = steps[index].cause
     indexes.push(index)
   }

@@ -131,8 +131,6 @@ proof fn merging_keeps_nesting(before: State, after: State, merger: Int, from: I
         }
       }
     }
-  } by {
-    shape.earlier_forests_connect(before, earlier, forest, a, b)
   }
 }
 

@@ -94,8 +94,6 @@ pub proof fn a_climb_can_stop(state: State, forest: Int, start: Int, rungs: [Run
   claim every x in 0..state.graph.node_count {
     if passes(start, kept, x) { passes(start, rungs, x) }
   }
-
-  prove rungs.is_empty() or rungs[0].child == start
 }
 
 // Part of a climb stays on one side of any link that it doesn't take.

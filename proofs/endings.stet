@@ -60,8 +60,6 @@ pub proof fn a_descent_is_a_chain(progress: Progress, indexes: [Size], chain: [u
     room_is_at_the_far_end(progress, indexes[at], last)
   }
 
-  prove every at in 1..chain.size { progress.is_true_step(indexes[at]) }
-
   prove every at in 1..chain.size {
     every before in 1..at {
       state.holder(chain[before]) != state.holder(chain[at])
@@ -95,7 +93,6 @@ pub proof fn a_swap_shortens_a_chain(before: State, after: State, chain: [u32], 
   changes.swapping_keeps_pieces(before, after, leaving, entering)
   prove every edge in chain { after.is_blocked(edge) == before.is_blocked(edge) }
 
-  prove every at in first + 2..chain.size { after.holder(chain[at]) == before.holder(chain[at]) }
   prove every at in first + 2..chain.size {
     every edge in chain {
       after.crosses(edge, chain[at]) == before.crosses(edge, chain[at])

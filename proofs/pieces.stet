@@ -86,7 +86,6 @@ pub proof fn an_edge_merges(edges: [Edge?], at: Int, a: Int, b: Int, node: Int) 
   claim piece(edges, node) == merged(piece(rest, node), piece(rest, a), piece(rest, b))
 
   ends_share_a_piece(rest)
-  ends_share_a_piece(edges)
   piece_shares_a_label(edges, x => merged(piece(rest, x), piece(rest, a), piece(rest, b)), node)
   more_edges_join_more(rest, edges, node)
 }

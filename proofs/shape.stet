@@ -14,13 +14,6 @@ pub proof fn piece_is_a_node(state: State, forest: Int, node: Int) {
   pieces.more_edges_join_more(state.held(forest), state.held(forest), node)
 }
 
-pub proof fn clumps_go_by_their_lowest(state: State) {
-  require state.is_sound()
-  claim every node, lowest in state.clump_of {
-    0 <= lowest <= node and state.clump_of[lowest] == lowest
-  }
-}
-
 pub proof fn clump_is_connected(state: State, forest: Int, node: Int) {
   require state.is_sound(), 0 <= forest < state.count, 0 <= node < state.graph.node_count
   claim state.connects(forest, state.clump(node), node)
@@ -58,12 +51,6 @@ pub proof fn only_a_branch_crosses(state: State, branch: Int, edge: Int, a: Int,
   if edge != branch { pieces.ends_share_a_piece(without(held, branch)) }
 
   clump_is_on_one_side(state, branch, from)
-}
-
-pub proof fn earlier_forests_connect(state: State, earlier: Int, forest: Int, a: Int, b: Int) {
-  require state.is_nested(), 0 <= earlier <= forest < state.count
-  require 0 <= a < state.graph.node_count, 0 <= b < state.graph.node_count
-  claim if state.connects(forest, a, b) { state.connects(earlier, a, b) }
 }
 
 // Slots
@@ -125,8 +112,6 @@ proof fn a_new_edge_has_slots(state: State, forest: Int, edge: Int, node: Int, o
   end = if state.clump(a) == node { a } else { b }
   if end == node {
     connections_take_edges(state, forest, node, other)
-    prove range_list(0, state.graph.edges.size)[edge] == edge
-    prove leads_from(state.graph.edges[edge], node)
   } else {
     clump_is_connected(state, forest, end)
     connected_nodes_have_slots(state, forest, node, end)

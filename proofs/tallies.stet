@@ -121,15 +121,6 @@ proof fn joining_takes_edges(edges: [Edge?], zone: fn(Int) -> Bool, node_count: 
   prove every x in 0..node_count {
     x == displaced or (piece(edges, x) == x) == (piece(earlier, x) == x)
   }
-
-  if 0 <= displaced < node_count {
-    count_differs_at(
-      range_list(0, node_count),
-      displaced,
-      x => zone(x) and piece(edges, x) != x,
-      x => zone(x) and piece(earlier, x) != x,
-    )
-  }
 }
 
 // Whether a forest before `limit` holds an edge, inside one of a zone's clumps.
