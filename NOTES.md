@@ -3,6 +3,8 @@
 ## Open questions
 - **What is the most trees for a graph with fewer than two nodes?** A tree with no edges spans it, so there's no most. Packing refuses such a graph. Layering accepts it.
 - **May an edge join a node to itself?** SPEC.md only mentions parallel edges. A graph may have one. Packing leaves it unused, and layering refuses the graph and names the edge, since no loop-free layer can hold it.
+- **How fast must a large graph be?** SPEC.md doesn't say. A million edges can take up to about 100 s when they only just fill the forests. Doing much better would take a search that finds many chains at once, and a new proof of it.
+- **Should nodes with no edges cost nothing?** They take memory like any other, so a few edges between nodes numbered near 2^30 would need 25 GB. The caller has to renumber sparse ids. Layering could do that itself, but a partition lists every node.
 
 ## Rules that must always hold
 1. No edge is used twice.

@@ -24,9 +24,9 @@ fn main() {
 }
 ```
 ```text
-2 trees: [[3, 5, 6], [0, 1, 2]]
+2 trees: [[1, 4, 6], [2, 3, 5]]
 7 edges cross between 4 parts
-3 layers: [[2, 3, 5], [0, 1, 4], [6]]
+3 layers: [[1, 4, 6], [2, 3, 5], [0]]
 7 edges are among the nodes [0, 1, 2, 3]
 ```
 A tree needs 3 edges to join 4 parts, so 3 trees would need 9, and there are only 7. A layer can hold 3 edges among 4 nodes, so 2 layers could only hold 6 of the 7.
@@ -42,6 +42,8 @@ Nodes are numbered from 0, and an edge's number is its index in your list. Each 
 | `Graph.new(node_count, edges)` | A graph, which may have parallel edges | `NoSuchNode`, or `TooLarge` above 2^30 nodes or edges, since they're numbered in 32 bits |
 | `pack_trees(graph)` | `Packing { trees, partition }` | `TooFewNodes` below two nodes, where there's no most |
 | `split_into_layers(graph)` | `Layering { layers, cluster }` | `SelfLoop` if an edge joins a node to itself |
+
+`node_count` is a `Size`, so a negative one panics in your own code, before the call.
 
 - **A `Partition`** gives each node's part in `part_of`. Count the edges whose ends are in different parts, and you get `crossing_count`, which is less than `(trees.size + 1) * (part_count - 1)`. A graph that isn't connected has no trees, and gets a partition too.
 - **A `Cluster`** lists some `nodes`. Count the edges that have both ends among them, and you get `edge_count`, which is more than `(layers.size - 1) * (nodes.size - 1)`. A graph with no edges has no layers, and its cluster is `none`.
@@ -60,23 +62,29 @@ The claims are in forests.stet and multigraph.stet, and rules.stet defines their
 
 **Where the proofs stop.**
 - They don't say how long a call takes or how much memory it needs, so a large graph can still run out of either.
-- They rely on the claims of Stet's own libraries, such as its union-find and its shuffle.
+- They rely on the claims of Stet's own libraries, such as its union-find, its shuffle and its sort.
 - `stet add` still mentions 7 loops that may not terminate, since its count doesn't go by the claims. They're proved to end, and a program that says `must terminate` and `must not panic` can use the package.
 
 **Also checked on every call.** Before an answer is returned, checks.stet confirms its trees or layers and its evidence, without relying on the search. The checks are proved to pass exactly the right answers, so they could only panic through a fault outside this package.
 
-**Only tested.** The speed, and the wording of the failures' messages. Of memory, only the number of slots (slots.stet) is tested, and the figure below was measured by hand. The tests also compare the answers with brute force on small graphs, and test/large.stet runs thousands of larger ones.
+**Only tested.** The speed, and the wording of the failures' messages. Of memory, only the number of slots (slots.stet) is tested, and the figures below were measured by hand. The tests also compare the answers with brute force on small graphs, and test/large.stet runs thousands of larger ones.
 
 ## Speed
 
-The package inserts edges one at a time, making room by chains of swaps between forests (swaps.stet). Memory is linear in the numbers of nodes and edges, however many forests there are. A million edges take about 100 MB. Time grows much faster when a large, sparse part of the graph has almost exactly enough edges to fill the forests, since each of the last few edges may then search most of it. These are the times of the slower of the two calls, with its checks.
+The package inserts edges one at a time, making room by chains of swaps between forests (swaps.stet), in an order that needs few swaps (ordering.stet). These are the times of the slower of the two calls, with its checks.
 
 | Graph | 100,000 edges | 1,000,000 edges |
 |-|-:|-:|
 | A clique, or three nodes with many parallel edges | 0.04 s | 0.7 s |
 | A flat mesh of triangles | 0.05 s | 2 s |
+| A random graph with 10 edges for each node | 0.12 s | 2 s |
+| A ring with random chords, and just enough edges for 4 trees | 0.1 s | 8 s |
 | A grid that wraps around, with just enough edges for 2 trees | 0.14 s | 12 s |
-| A network with hubs | 0.3 s | 30 s |
-| A random graph with just enough edges for 4 trees | 0.5 s | 130 s |
+| A network with hubs | 0.16 s | 20 s |
+| A flat mesh of triangles, with 7 parallel edges for each link | 0.7 s | 45 s |
 
-test/speed.stet fails if a call takes more than five times the time for 100,000 edges, allowing for a slower machine, and slow/million.stet does the same for a million. To time it yourself, build the benchmark with `stet build bench/main.stet -o tmp/bench`, and run `tmp/bench 100000`.
+These are examples, and not limits. Time grows much faster than the graph when a large part of it has within a few percent of just enough edges to fill the forests, since many edges may then each search most of it. The slowest that we've found take about 100 s for a million edges.
+
+Memory is linear in the numbers of nodes and edges, however many forests there are. A million edges take about 100 MB. Each node takes about 25 bytes even if it has no edges, so 2^30 nodes would need 25 GB. If your ids are sparse, renumber them from 0.
+
+test/speed.stet fails if a call takes more than five times the time for 100,000 edges, allowing for a slower machine, and slow/million.stet does the same for a million. test/drawn.stet times graphs of drawn kinds, and test/bottlenecks.stet times packing where a weak spot allows few trees. To time it yourself, build the benchmark with `stet build bench/main.stet -o tmp/bench`, and run `tmp/bench 100000`.

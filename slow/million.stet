@@ -9,9 +9,11 @@ const budgets: List<Budget> = [
   Budget { shape: :clique, time: 700ms },
   Budget { shape: :triangle, time: 700ms },
   Budget { shape: :mesh, time: 2s },
+  Budget { shape: :scattered, time: 2s },
+  Budget { shape: :sparse, time: 8s },
   Budget { shape: :torus, time: 12s },
-  Budget { shape: :hubs, time: 30s },
-  Budget { shape: :sparse, time: 130s },
+  Budget { shape: :hubs, time: 20s },
+  Budget { shape: :cables, time: 45s },
 ]
 
 fn main() -> u8 {

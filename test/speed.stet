@@ -6,13 +6,14 @@ const budgets: List<Budget> = [
   Budget { shape: :clique, time: 40ms },
   Budget { shape: :triangle, time: 40ms },
   Budget { shape: :mesh, time: 50ms },
+  Budget { shape: :scattered, time: 120ms },
+  Budget { shape: :sparse, time: 100ms },
   Budget { shape: :torus, time: 140ms },
-  Budget { shape: :hubs, time: 300ms },
-  Budget { shape: :sparse, time: 500ms },
+  Budget { shape: :hubs, time: 160ms },
+  Budget { shape: :cables, time: 700ms },
 
   // README.md doesn't list these.
   Budget { shape: :dense, time: 40ms },
-  Budget { shape: :scattered, time: 200ms },
   Budget { shape: :strip, time: 40ms },
   Budget { shape: :bundles, time: 110ms },
   Budget { shape: :cliques, time: 60ms },
