@@ -1,10 +1,7 @@
 # Notes
 
 ## Open questions
-- **What is the most trees for a graph with fewer than two nodes?** A tree with no edges spans it, so there's no most. Packing refuses such a graph. Layering accepts it.
-- **May an edge join a node to itself?** SPEC.md only mentions parallel edges. A graph may have one. Packing leaves it unused, and layering refuses the graph and names the edge, since no loop-free layer can hold it.
-- **How fast must a large graph be?** SPEC.md doesn't say. A million edges can take up to about 100 s when they only just fill the forests. Doing much better would take a search that finds many chains at once, and a new proof of it.
-- **Should nodes with no edges cost nothing?** They take memory like any other, so a few edges between nodes numbered near 2^30 would need 25 GB. The caller has to renumber sparse ids. Layering could do that itself, but a partition lists every node.
+- **What if the number of trees is negative?** The ticket only refuses zero. A negative number gets the same failure, `TooFewTrees`, since no answer could have that many.
 
 ## Rules that must always hold
 1. No edge is used twice.
@@ -13,10 +10,18 @@
 4. A layering includes every edge.
 5. Nobody can pack more trees, and counting the edges that cross the partition shows it.
 6. Nobody can use fewer layers, and counting the edges inside the cluster shows it.
-7. Every graph gets an answer, apart from the two kinds above and those with more than 2^30 nodes or edges.
+7. Every graph of up to 2^30 nodes and edges gets a packing if it has two or more nodes, and a layering if it has no self-loop.
+8. The cheapest trees are exactly as many as were asked for, and include every required edge. No other such trees cost less than their stated total, which is exact.
+9. Counting edges and comparing costs confirms the cheapest trees' groups, and the cluster or partition that comes with a refusal.
+10. The cheapest trees are only refused for a reason that README.md lists, and it's the first that applies.
 
 ## Other rules
-- Where there are several best answers, or several partitions or clusters that would do as evidence, any of them may be returned. The cluster isn't always the densest or the smallest.
-- The layers aren't balanced, and the last may hold a single edge.
+- Packing refuses a graph with fewer than two nodes, since a tree with no edges spans it and there's no most. Layering accepts it.
+- A graph may have a self-loop. No packed tree uses it, however cheap it is, and layering refuses the graph and names the edge.
+- The times in README.md are acceptable, even the 100 s that a million edges can take when they only just fill the forests. Three cheapest trees from 10,000 nodes and 100,000 edges take seconds at most.
+- Memory is linear in the nodes and edges, however many trees are asked for. A node with no edges takes memory like any other, so callers renumber sparse ids.
+- Where there are several best answers, or several partitions, clusters or sets of groups that would do as evidence, any of them may be returned. The cluster isn't always the densest or the smallest.
+- The layers aren't balanced, and the last may hold a single edge. Nor are the cheapest trees' costs, since only their total is least.
 - A partition's parts are numbered in order of their lowest nodes, and a cluster's nodes are in increasing order.
 - If several edges are at fault, a failure names the first. A graph that's too large fails with `TooLarge`, whatever its edges are.
+- A self-loop's cost has to be in range too, though it's never used.
