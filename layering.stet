@@ -122,15 +122,25 @@ fn densest_clump(graph: Graph, clump_of: [Size]) -> Cluster {
   prove every clump, count in edge_counts { count == 0 or node_counts[clump] >= 2 }
 
   densest = clump_of.max_by(clump => layers_for(edge_counts[clump], node_counts[clump])) else never
+  Cluster { nodes: members_of(clump_of, densest), edge_count: edge_counts[densest] }
+}
+
+// A clump's nodes, in increasing order.
+pub fn members_of(clump_of: [Size], clump: Size) -> List<Int> {
+  claim result.size == nodes_in(clump_of, clump)
+  claim every at in 1..result.size { result[at - 1] < result[at] }
+  claim every member in result { 0 <= member < clump_of.size and clump_of[member] == clump }
+  claim every node, its_clump in clump_of { its_clump != clump or result.has(node) }
+  claim never panics
 
   var nodes = List<Int>()
-  for node, clump in clump_of {
-    invariant nodes.size == nodes_in(clump_of[..node], densest)
-    invariant every member in nodes { 0 <= member < node and clump_of[member] == densest }
-    invariant every done in 0..node { clump_of[done] != densest or nodes.has(done) }
+  for node, its_clump in clump_of {
+    invariant nodes.size == nodes_in(clump_of[..node], clump)
+    invariant every member in nodes { 0 <= member < node and clump_of[member] == clump }
+    invariant every done in 0..node { clump_of[done] != clump or nodes.has(done) }
 
-    if clump == densest { nodes.push(node) }
+    if its_clump == clump { nodes.push(node) }
   }
 
-  Cluster { nodes, edge_count: edge_counts[densest] }
+  nodes
 }

@@ -22,6 +22,8 @@ data Share { edge: u32, owner: u32, other: u32 }
 
 data Turn { round: u32, edge: u32 }
 
+data Ranked { rank: Int, edge: u32 }
+
 spec fn are_within(shares: [Share], graph: Graph) -> Bool {
   shares.size <= max_count and every share in shares {
     share.edge < graph.edges.size
@@ -53,6 +55,21 @@ pub fn insertion_order(graph: Graph) -> List<u32> {
   // With one of std's own sorts, the package's proofs would rest on a claim that's only assumed.
   sorted.sort_unstable(edit turns, (a, b) => a.round > b.round)
   turns.map(turn => turn.edge)
+}
+
+// The edges from the lowest rank to the highest.
+pub fn order_by_rank(ranks: [Int]) -> List<u32> {
+  // With one of std's own sorts, the package's proofs would rest on a claim that's only assumed.
+  var waiting = Heap<Ranked>(), order = List<u32>()
+  for edge, rank in ranks { waiting.push(Ranked { rank, edge: u32(edge) }, comes_before) }
+
+  while waiting.pop(comes_before) is some(next) { order.push(next.edge) }
+
+  order
+}
+
+fn comes_before(a: Ranked, b: Ranked) -> Bool {
+  a.rank < b.rank or (a.rank == b.rank and a.edge < b.edge)
 }
 
 // Each edge's round. They count down to 1, so the densest parts begin first and all end together.

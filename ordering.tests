@@ -22,3 +22,5 @@ test "nodes that own too many edges have them in one round" {
   expect Set.of(sorted_rounds(Graph(2, List.filled(2 * max_rounds, (0, 1))))).size == max_rounds
   expect Set.of(sorted_rounds(Graph(2, List.filled(2 * max_rounds + 2, (0, 1))))).size == 1
 }
+
+test "edges are ordered by rank" { expect order_by_rank([5, -2, 9, 0]) == [1, 3, 0, 2] }

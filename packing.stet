@@ -2,6 +2,7 @@
 
 import ./counting
 import ./multigraph { Graph, max_count }
+import ./nested { Forests }
 import ./ordering
 import ./proofs/tallies { clump_count }
 import ./rules
@@ -35,7 +36,7 @@ pub fn search(graph: Graph) -> Packing {
   claim terminates
 
   order = ordering.insertion_order(graph)
-  var partition = partition_by(graph, List<Size>.filled_by(graph.node_count, node => node))
+  var partition = each_node_alone(graph)
 
   // It's slow to try for nearly as many trees as the edges allow, and wasted if there's a weak
   // spot. Trying for half as many finds one quickly.
@@ -57,12 +58,20 @@ pub fn search(graph: Graph) -> Packing {
   Packing { trees: [], partition }
 }
 
-type Attempt = packed(List<List<Size>>) | blocked(Partition)
+pub type Attempt = packed(List<List<Size>>) | blocked(Partition)
 
 // Packs `count` trees, or else finds a partition that allows fewer.
 fn try_trees(graph: Graph, order: [u32], count: Size) -> Attempt {
   proved require graph.node_count >= 2, ordering.is_order_of(graph, order), 0 < count <= max_count
-  claim match result {
+  claim result.settles(graph, count)
+  claim never panics
+  claim terminates
+
+  outcome(graph, swaps.fill(graph, order, count))
+}
+
+pub spec fn Attempt.settles(self, graph: Graph, count: Int) -> Bool {
+  match self {
     :packed(trees) => trees.size == count
       and rules.is_packing(graph, trees)
       and every tree in trees { rules.is_increasing(tree) }
@@ -70,11 +79,15 @@ fn try_trees(graph: Graph, order: [u32], count: Size) -> Attempt {
       and partition.part_count >= 2
       and partition.crossing_count < count * (partition.part_count - 1)
   }
+}
 
+// Full forests are either spanning trees, or have clumps with too few edges between them.
+pub fn outcome(graph: Graph, forests: Forests) -> Attempt {
+  proved require graph.node_count >= 2, forests.state().is_full(), forests.state().graph == graph
+  claim result.settles(graph, forests.count)
   claim never panics
   claim terminates
 
-  forests = swaps.fill(graph, order, count)
   trees = forests.edge_lists()
   proof tallies.lists_are_forests(forests.state(), trees)
   if trees.all(tree => tree.size == graph.node_count - 1) {
@@ -92,11 +105,18 @@ fn try_trees(graph: Graph, order: [u32], count: Size) -> Attempt {
 fn Partition.most_trees(self) -> Size { @crossing_count / (@part_count - 1) }
 
 // Its parts and its counts are true of the graph.
-spec fn Partition.is_of(self, graph: Graph) -> Bool {
+pub spec fn Partition.is_of(self, graph: Graph) -> Bool {
   @part_of.size == graph.node_count
     and rules.has_parts(@part_of, @part_count)
     and rules.is_numbered_in_order(@part_of)
     and @crossing_count == rules.crossing_count(graph.edges, @part_of)
+}
+
+pub fn each_node_alone(graph: Graph) -> Partition {
+  claim result.is_of(graph) and result.part_count == graph.node_count
+  claim never panics
+
+  partition_by(graph, List<Size>.filled_by(graph.node_count, node => node))
 }
 
 // Makes a part of each clump, given the lowest node in every node's clump.

@@ -15,16 +15,16 @@ import ./proofs/state { State }
 import ./queue { Queue }
 
 // Scratch space, which one search leaves for the next.
-type Search { queue: Queue, path: Path }
+pub type Search { queue: Queue, path: Path }
 
-fn Search.new(slot_count: Size) -> Search {
+pub fn Search.new(slot_count: Size) -> Search {
   proved require slot_count <= 2 * max_count
   claim result.queue.slot_count() == slot_count and result.path.slot_count() == slot_count
 
   Search { queue: Queue(slot_count), path: Path(slot_count) }
 }
 
-spec fn Search.suits(self, state: State) -> Bool {
+pub spec fn Search.suits(self, state: State) -> Bool {
   @queue.slot_count() == state.slots.total() and @path.slot_count() == state.slots.total()
 }
 
@@ -58,7 +58,8 @@ pub fn fill(graph: Graph, order: [u32], count: Size) -> Forests {
 }
 
 // Adds an edge to the forests if there's any way to, and otherwise leaves its ends in one clump.
-fn Search.insert(edit self, edit forests: Forests, edge: Size) {
+// Returns the clumps that it merged, if any. They may be listed more than once.
+pub fn Search.insert(edit self, edit forests: Forests, edge: Size) -> ignorable List<u32> {
   spec before = (old forests).state()
 
   proved require forests.state().is_valid(), @suits(forests.state())
@@ -75,7 +76,7 @@ fn Search.insert(edit self, edit forests: Forests, edge: Size) {
   claim terminates
 
   (a, b) = forests.ends(edge)
-  if a == b { return }
+  if a == b { return [] }
 
   if forests.has_room(a, b) {
     forests.add(edge)
@@ -85,7 +86,10 @@ fn Search.insert(edit self, edit forests: Forests, edge: Size) {
     nodes = @queue.steps.map(step => step.node) + [u32(a)]
     proof endings.a_dead_end_is_a_clump(@queue.progress(before), nodes)
     forests.merge(nodes, @queue.tops)
+    return nodes
   }
+
+  []
 }
 
 // Looks for a chain that makes room for an edge between `start` and `end`, and returns the index
