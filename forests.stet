@@ -6,10 +6,13 @@ must not panic
 must terminate
 
 import ./best
+import ./cheapest
 import ./checks
+import ./groups
 import ./layering
 import ./multigraph
 import ./packing
+import ./requests
 import ./rules
 
 pub type Edge = multigraph.Edge
@@ -24,6 +27,16 @@ pub type TooFewNodes = packing.TooFewNodes
 pub type Layering = layering.Layering
 pub type Cluster = layering.Cluster
 pub type SelfLoop = layering.SelfLoop
+
+pub type CheapestTrees = cheapest.CheapestTrees
+pub type Groups = groups.Groups
+pub type TooFewTrees = requests.TooFewTrees
+pub type WrongCostCount = requests.WrongCostCount
+pub type CostOutOfRange = requests.CostOutOfRange
+pub type NoSuchEdge = requests.NoSuchEdge
+pub type RequiredSelfLoop = requests.RequiredSelfLoop
+pub type TooManyRequired = cheapest.TooManyRequired
+pub type TooFewEdges = cheapest.TooFewEdges
 
 // Returns the most spanning trees that share no edge, with a partition of the nodes that has too
 // few crossing edges for another. A graph that isn't connected has no trees.
@@ -120,6 +133,23 @@ pub fn split_into_layers(graph: Graph) -> Layering fails SelfLoop {
   } by {
     best.cluster_needs_layers(graph, cluster.nodes, rival)
   }
+
+  found
+}
+
+// Returns the cheapest `tree_count` spanning trees that share no edge and include every required
+// edge, with groups of nodes that show that no others cost less. `costs` has a cost for each edge,
+// from -2^32 to 2^32. Of the failures that apply, the first in the list below is given.
+pub fn cheapest_trees(
+  graph: Graph,
+  costs: [Int],
+  tree_count: Int,
+  required: [Int] = [],
+) -> CheapestTrees
+    fails TooFewNodes | TooFewTrees | WrongCostCount | CostOutOfRange | NoSuchEdge | RequiredSelfLoop | TooManyRequired | TooFewEdges {
+  requests.check(graph, costs, tree_count, required)
+  found = cheapest.search(graph, costs, tree_count, required)
+  if not checks.confirm_trees(graph, found.trees) { panic("the search found bad trees") }
 
   found
 }
