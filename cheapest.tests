@@ -1,4 +1,6 @@
+import random
 import ./forests { cheapest_trees }
+import ./model
 import ./packing { TooFewNodes }
 import ./requests { CostOutOfRange, NoSuchEdge, RequiredSelfLoop, TooFewTrees, WrongCostCount }
 
@@ -129,4 +131,120 @@ test "a refusal's message says what's wrong" {
   expect refusal(costs_b, 2, [0, 1, 2]) == "the trees can't hold 3 required edges among 2 nodes"
   expect refusal(costs_b, 4, [])
     == "too few edges for the trees: 3 parts of the graph are joined by 6"
+}
+
+// Confirms the groups as a user would, by counting edges and comparing costs.
+fn expect_evidence(graph: Graph, costs: [Int], required: [Size], found: CheapestTrees) {
+  chosen = found.choice().0
+  expect found.groups.group_of.size == graph.node_count
+  expect found.groups.parent_of.size < graph.node_count
+
+  node_sets = List.filled_by(found.groups.parent_of.size, at => Set.of(found.groups.nodes_in(at)))
+  var is_accounted_for = graph.edges.map(((a, b)) => a == b)
+  for nodes in node_sets {
+    expect node_sets.all(other => {
+      not nodes.has_any(other) or nodes.has_all(other) or other.has_all(nodes)
+    })
+
+    inside = List<Size>
+      .filled_by(graph.edges.size, edge => edge)
+      .filter(edge => nodes.has(graph.edges[edge].0) and nodes.has(graph.edges[edge].1))
+    expect inside.count(edge => chosen.has(edge)) == found.trees.size * (nodes.size - 1)
+
+    compared = inside.filter(edge => chosen.has(edge) and not required.has(edge))
+    for edge in inside {
+      if compared.all(other => costs[other] <= costs[edge]) { is_accounted_for[edge] = true }
+    }
+  }
+
+  for edge, has_group in is_accounted_for { expect has_group or chosen.has(edge) }
+}
+
+type Outcome = total(Int) | too_many_required | too_few_edges
+
+// Makes the call, and confirms its answer or its refusal by the model's rules.
+fn confirmed(graph: Graph, costs: [Int], tree_count: Int, required: [Size]) -> Outcome {
+  found = cheapest_trees(graph, costs, tree_count, required.map(edge => Int(edge))) catch e {
+    match e {
+      TooManyRequired(TooManyRequired { cluster: Cluster { nodes, edge_count } }) => {
+        expect nodes.size >= 2 and nodes.is_sorted() and Set.of(nodes).size == nodes.size
+        expect edge_count
+          == model.inner_count(model.subgraph(graph, Set.of(required).keys()), nodes)
+        expect edge_count > tree_count * (nodes.size - 1)
+        return :too_many_required
+      }
+
+      TooFewEdges(TooFewEdges { partition: Partition { part_of, part_count, crossing_count } }) => {
+        expect part_of.size == graph.node_count and Set.of(part_of).size == part_count
+        expect crossing_count == model.crossing_count(graph, part_of)
+        expect crossing_count < tree_count * (part_count - 1)
+        return :too_few_edges
+      }
+
+      else => fail e
+    }
+  }
+
+  (chosen, total) = found.choice()
+  expect found.trees.size == tree_count and Set.of(chosen).size == chosen.size
+  for tree in found.trees {
+    expect model.has_no_loop(graph, tree) and model.piece_count(graph, tree) == 1
+    expect tree.is_sorted()
+  }
+
+  expect required.all(edge => chosen.has(edge)) and total == chosen.sum(edge => costs[edge])
+  expect_evidence(graph, costs, required, found)
+  :total(total)
+}
+
+fn modeled(graph: Graph, costs: [Int], tree_count: Int, required: [Size]) -> Outcome {
+  if model.fewest_layers(model.subgraph(graph, Set.of(required).keys())) > tree_count {
+    return :too_many_required
+  }
+
+  :total(model.least_cost(graph, costs, tree_count, required) else return :too_few_edges)
+}
+
+// Some edges, which may repeat, but no self-loop.
+fn draw_required(edit rng: random.Rng, graph: Graph, most: Int) -> List<Size> {
+  List<Size>
+    .filled_by(rng.between(0, most), _ => rng.below(graph.edges.size))
+    .filter(edge => graph.edges[edge].0 != graph.edges[edge].1)
+}
+
+test "the total or the refusal is the model's, on small graphs with ties and self-loops" {
+  tree_count = each(1..=3)
+  node_count = each(2..=4)
+  spread = each(1, 1 << 32)
+  for seed in 0..25 {
+    var rng = random.new(u64(seed))
+    edges = model.random_graph(u64(seed), node_count, rng.between(1, 10)).edges
+    graph = Graph(node_count, [(1, 1)] + edges)
+    costs = graph.edges.map(_ => rng.between(-spread, spread))
+    required = draw_required(edit rng, graph, 5)
+    expect confirmed(graph, costs, tree_count, required)
+      == modeled(graph, costs, tree_count, required)
+  }
+}
+
+test "the evidence confirms the outcome on graphs too large for the model" {
+  tree_count = each(1, 2, 3, 5)
+  spread = each(0, 2, 1_000)
+  var outcomes = List<Outcome>()
+  for seed in 0..12 {
+    var rng = random.new(u64(seed))
+    graph = model.random_graph(u64(seed), 20, 20 * tree_count * (1 + seed % 4))
+    costs = graph.edges.map(_ => rng.between(-spread, spread))
+    required = draw_required(edit rng, graph, seed * seed * tree_count / 2)
+    outcomes.push(confirmed(graph, costs, tree_count, required))
+  }
+
+  expect outcomes.any(outcome => outcome is :total(_))
+  expect outcomes.has(:too_many_required) and outcomes.has(:too_few_edges)
+}
+
+test "the same request gets the same answer, however the required edges are listed" {
+  graph = Graph(12, model.clique(0, 12))
+  costs = List.filled(graph.edges.size, 7)
+  expect cheapest_trees(graph, costs, 3, [40, 2, 40]) == cheapest_trees(graph, costs, 3, [2, 40])
 }

@@ -1,5 +1,5 @@
-// Slow, plain versions of the rules, written from SPEC.md for the tests to compare with. They use
-// nothing of the package's but its Graph.
+// Slow, plain versions of the rules, written from SPEC.md and the tickets for the tests to compare
+// with. They use nothing of the package's but its Graph.
 
 import random
 import ./multigraph { Edge, Graph }
@@ -87,6 +87,24 @@ pub fn fewest_layers(graph: Graph) -> Int {
     .map(nodes => inner_count(graph, nodes).ceil_div(nodes.size - 1))
 
   bounds.max() else 0
+}
+
+// The graph with just some of its edges.
+pub fn subgraph(graph: Graph, chosen: [Size]) -> Graph {
+  Graph(graph.node_count, chosen.map(edge => graph.edges[edge]))
+}
+
+// The least that some trees with the required edges can cost, by trying every choice of edges.
+pub fn least_cost(graph: Graph, costs: [Int], tree_count: Int, required: [Size]) -> Int? {
+  var choices: List<List<Size>> = [[]]
+  for edge in 0..graph.edges.size { choices += choices.map(chosen => chosen + [edge]) }
+
+  choices
+    .filter(chosen => chosen.size == tree_count * (graph.node_count - 1))
+    .filter(chosen => required.all(edge => chosen.has(edge)))
+    .filter(chosen => most_trees(subgraph(graph, chosen)) == tree_count)
+    .map(chosen => chosen.sum(edge => costs[edge]))
+    .min()
 }
 
 // An edge between each two of the nodes `from..to`.
