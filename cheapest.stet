@@ -53,7 +53,7 @@ pub fn search(graph: Graph, costs: [Int], tree_count: Int, required: [Int]) -> C
 
   var forests = Forests(graph, tree_count), history = History(graph.node_count)
   var chains = Search(forests.slots.size())
-  for edge in ordering.order_by_rank(ranks) {
+  for edge in ordering.order_by_rank(graph, ranks) {
     merged = chains.insert(edit forests, edge)
     if not merged.is_empty() { history.merge(merged, forests.clump_of(merged[0])) }
 

@@ -22,7 +22,7 @@ data Share { edge: u32, owner: u32, other: u32 }
 
 data Turn { round: u32, edge: u32 }
 
-data Ranked { rank: Int, edge: u32 }
+data Ranked { rank: Int, place: u32, edge: u32 }
 
 spec fn are_within(shares: [Share], graph: Graph) -> Bool {
   shares.size <= max_count and every share in shares {
@@ -57,11 +57,13 @@ pub fn insertion_order(graph: Graph) -> List<u32> {
   turns.map(turn => turn.edge)
 }
 
-// The edges from the lowest rank to the highest.
-pub fn order_by_rank(ranks: [Int]) -> List<u32> {
+// The edges from the lowest rank to the highest. Those that tie keep their insertion order.
+pub fn order_by_rank(graph: Graph, ranks: [Int]) -> List<u32> {
   // With one of std's own sorts, the package's proofs would rest on a claim that's only assumed.
   var waiting = Heap<Ranked>(), order = List<u32>()
-  for edge, rank in ranks { waiting.push(Ranked { rank, edge: u32(edge) }, comes_before) }
+  for place, edge in insertion_order(graph) {
+    waiting.push(Ranked { rank: ranks[edge], place: u32(place), edge }, comes_before)
+  }
 
   while waiting.pop(comes_before) is some(next) { order.push(next.edge) }
 
@@ -69,7 +71,7 @@ pub fn order_by_rank(ranks: [Int]) -> List<u32> {
 }
 
 fn comes_before(a: Ranked, b: Ranked) -> Bool {
-  a.rank < b.rank or (a.rank == b.rank and a.edge < b.edge)
+  a.rank < b.rank or (a.rank == b.rank and a.place < b.place)
 }
 
 // Each edge's round. They count down to 1, so the densest parts begin first and all end together.

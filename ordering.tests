@@ -23,4 +23,8 @@ test "nodes that own too many edges have them in one round" {
   expect Set.of(sorted_rounds(Graph(2, List.filled(2 * max_rounds + 2, (0, 1))))).size == 1
 }
 
-test "edges are ordered by rank" { expect order_by_rank([5, -2, 9, 0]) == [1, 3, 0, 2] }
+test "edges are ordered by rank, and those that tie keep their insertion order" {
+  graph = Graph(3, [(0, 1), (1, 2), (0, 2), (0, 1)])
+  expect order_by_rank(graph, [5, -2, 9, 0]) == [1, 3, 0, 2]
+  expect order_by_rank(graph, [7, 7, 7, 7]) == insertion_order(graph)
+}

@@ -3,10 +3,14 @@
 import forests { Graph }
 import random
 import unix
+import ./maps { Layout, Pricing }
 import ./shapes { Shape }
 
 // The time that the slower call takes on a graph of some shape.
 pub data Budget { shape: Shape, time: Duration }
+
+// The time that three cheapest trees take on a map of some layout, at its slowest pricing.
+pub data MapBudget { layout: Layout, time: Duration }
 
 // How many times its budget a call may take. The slips that matter cost far more than this.
 const margin = 5
@@ -24,6 +28,24 @@ pub fn check(size: Int, budgets: [Budget]) -> Bool {
     shuffled =
       are_both_in_time("{budget.shape.name}, shuffled", shapes.shuffled(graph), budget.time)
     has_passed = has_passed and in_order and shuffled
+  }
+
+  has_passed
+}
+
+// Times three cheapest trees on each layout with every pricing, and returns whether they all kept
+// to their budgets.
+pub fn check_maps(site_count: Int, budgets: [MapBudget]) -> Bool {
+  var has_passed = true
+  for MapBudget { layout, time } in budgets {
+    for pricing in Pricing.all {
+      plan = layout.plan(site_count, pricing)
+      in_time = is_in_time("{layout.name}, {pricing.name}", time, () => {
+        _ = forests.cheapest_trees(plan.graph, plan.costs, 3)
+      })
+
+      has_passed = has_passed and in_time
+    }
   }
 
   has_passed

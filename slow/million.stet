@@ -3,7 +3,7 @@
 //
 //     stet build slow/million.stet -o tmp/million && tmp/million
 
-import ../bench/budget { Budget }
+import ../bench/budget { Budget, MapBudget }
 
 const budgets: List<Budget> = [
   Budget { shape: :clique, time: 700ms },
@@ -16,6 +16,17 @@ const budgets: List<Budget> = [
   Budget { shape: :cables, time: 45s },
 ]
 
+const map_budgets: List<MapBudget> = [
+  MapBudget { layout: :country, time: 3500ms },
+  MapBudget { layout: :far_links, time: 25s },
+  MapBudget { layout: :grid, time: 3500ms },
+  MapBudget { layout: :coast, time: 800ms },
+  MapBudget { layout: :ring_road, time: 800ms },
+  MapBudget { layout: :towns, time: 15s },
+  MapBudget { layout: :line, time: 800ms },
+]
+
 fn main() -> u8 {
-  if budget.check(1_000_000, budgets) { 0 } else { 1 }
+  results = [budget.check(1_000_000, budgets), budget.check_maps(100_000, map_budgets)]
+  if results.has(false) { 1 } else { 0 }
 }
