@@ -1,5 +1,6 @@
 // What it means for an answer to be right. These definitions are only for claims, and never run.
 
+import ./groups { Groups }
 import ./layering { Cluster }
 import ./multigraph { Edge, Graph }
 import ./packing { Partition }
@@ -94,4 +95,123 @@ pub spec fn is_too_sparse(graph: Graph, partition: Partition, tree_count: Int) -
     and has_parts(partition.part_of, partition.part_count)
     and partition.crossing_count == crossing_count(graph.edges, partition.part_of)
     and partition.crossing_count < (tree_count + 1) * (partition.part_count - 1)
+}
+
+// The cheapest trees
+
+pub spec fn is_chosen(trees: [List<Size>], edge: Int) -> Bool { times_used(trees, edge) > 0 }
+
+// The given number of spanning trees, which share no edge and include every required one.
+pub spec fn is_choice(graph: Graph, tree_count: Int, required: [Int], trees: [List<Size>]) -> Bool {
+  trees.size == tree_count
+    and is_packing(graph, trees)
+    and every edge in required { is_chosen(trees, edge) }
+}
+
+pub spec fn cost_of(costs: [Int], edge: Int) -> Int { costs.get(edge) else 0 }
+
+pub spec fn total_cost(costs: [Int], trees: [List<Size>]) -> Int {
+  trees.sum(tree => tree.sum(edge => cost_of(costs, edge)))
+}
+
+// The number of edges that are picked and have both ends among some nodes.
+pub spec fn picked_count(graph: Graph, nodes: [Int], is_picked: fn(Int) -> Bool) -> Int {
+  range_list(0, graph.edges.size).count(edge => {
+    is_picked(edge) and nodes.has(graph.edges[edge].0) and nodes.has(graph.edges[edge].1)
+  })
+}
+
+// The cluster lists nodes of the graph once each, its count of required edges is true, and that's
+// more than the trees could hold.
+pub spec fn is_overloaded(
+  graph: Graph,
+  tree_count: Int,
+  required: [Int],
+  cluster: Cluster,
+) -> Bool {
+  nodes = cluster.nodes
+  nodes.size >= 2
+    and (every node in nodes { 0 <= node < graph.node_count })
+    and (every at in 1..nodes.size { nodes[at - 1] < nodes[at] })
+    and cluster.edge_count == picked_count(graph, nodes, edge => required.has(edge))
+    and cluster.edge_count > tree_count * (nodes.size - 1)
+}
+
+// Whether going from parent to parent leads from one group to another, or they're the same.
+pub spec fn encloses(parent_of: [Size?], outer: Int, inner: Int) -> Bool {
+  decreases outer - inner
+
+  if inner >= outer { return inner == outer }
+  parent_of.get(inner) is some(some(parent))
+    and parent > inner
+    and encloses(parent_of, outer, parent)
+}
+
+pub spec fn is_in_group(groups: Groups, group: Int, node: Int) -> Bool {
+  groups.group_of.get(node) is some(some(smallest)) and encloses(groups.parent_of, group, smallest)
+}
+
+pub spec fn group_nodes(groups: Groups, group: Int) -> [Int] {
+  range_list(0, groups.group_of.size).filter(node => is_in_group(groups, group, node))
+}
+
+// Whether a group has both ends of an edge.
+pub spec fn is_inside(graph: Graph, groups: Groups, group: Int, edge: Int) -> Bool {
+  graph.edges.get(edge) is some((a, b))
+    and is_in_group(groups, group, a)
+    and is_in_group(groups, group, b)
+}
+
+// There are fewer groups than nodes. Each link names a group, and a parent comes after its child.
+pub spec fn is_nest(groups: Groups, node_count: Int) -> Bool {
+  count = groups.parent_of.size
+  groups.group_of.size == node_count
+    and count < node_count
+    and (every smallest in groups.group_of {
+      if smallest is some(group) { group < count }
+    })
+    and every group, parent in groups.parent_of {
+      if parent is some(outer) { group < outer < count }
+    }
+}
+
+pub spec fn is_full(graph: Graph, trees: [List<Size>], groups: Groups, group: Int) -> Bool {
+  nodes = group_nodes(groups, group)
+  picked_count(graph, nodes, edge => is_chosen(trees, edge)) == trees.size * (nodes.size - 1)
+}
+
+// Whether every chosen edge inside a group is required, or costs no more than a limit.
+pub spec fn is_within_cost(
+  graph: Graph,
+  costs: [Int],
+  required: [Int],
+  trees: [List<Size>],
+  groups: Groups,
+  group: Int,
+  limit: Int,
+) -> Bool {
+  every edge in 0..graph.edges.size {
+    if is_chosen(trees, edge) and is_inside(graph, groups, group, edge) {
+      required.has(edge) or cost_of(costs, edge) <= limit
+    }
+  }
+}
+
+// The groups nest and are full. Each unused edge but a self-loop is inside one whose chosen edges
+// are required or cost no more than it does.
+pub spec fn shows_cheapest(
+  graph: Graph,
+  costs: [Int],
+  required: [Int],
+  trees: [List<Size>],
+  groups: Groups,
+) -> Bool {
+  is_nest(groups, graph.node_count)
+    and (every group in 0..groups.parent_of.size { is_full(graph, trees, groups, group) })
+    and every edge, (a, b) in graph.edges {
+      a == b or is_chosen(trees, edge) or any group in 0..groups.parent_of.size {
+        is_inside(graph, groups, group, edge)
+          and is_within_cost(graph, costs, required, trees, groups, group, cost_of(costs, edge))
+      }
+    }
 }
