@@ -2,6 +2,9 @@
 // take little space however deeply they nest.
 
 import ./multigraph { max_count }
+import ./proofs/grouping
+import ./proofs/merging { is_among }
+import ./rules
 
 // Any two groups share no node, or one contains the other. They're numbered from 0, and each comes
 // before those that contain it.
@@ -15,13 +18,27 @@ pub data Groups {
 
 // A group's nodes, in increasing order. This takes a pass over all the groups and all the nodes.
 pub fn Groups.nodes_in(self, group: Size) -> List<Int> {
+  claim if group < @parent_of.size { result == rules.group_nodes(self, group) }
+  claim never panics
+  claim terminates
+
   var is_inside = List.filled(@parent_of.size, false)
   for inner, parent in reverse @parent_of {
+    invariant is_inside.size == @parent_of.size
+    invariant every each, flag in is_inside {
+      flag
+        == (each >= inner and group < @parent_of.size and rules.encloses(@parent_of, group, each))
+    }
+
     is_inside[inner] = inner == group or (parent is some(outer) and is_inside.get(outer) == true)
   }
 
   var nodes = List<Int>()
   for node, smallest in @group_of {
+    invariant if group < @parent_of.size {
+      nodes == range_list(0, node).filter(each => rules.is_in_group(self, group, each))
+    }
+
     if smallest is some(inner) and is_inside.get(inner) == true { nodes.push(node) }
   }
 
@@ -34,22 +51,41 @@ pub type History {
 
   // The group of each clump that there is now, at the clump's lowest node.
   latest: List<Size?>,
+
+  // The lowest node in each node's clump.
+  pub readonly clump_of: ProofOnly<List<Int>>,
 }
 
+pub spec fn History.is_valid(self) -> Bool { grouping.is_history(@groups, @latest, @clump_of) }
+
 pub fn History.new(node_count: Size) -> History {
-  proved require node_count <= max_count
+  proved require 0 < node_count <= max_count
+  claim result.is_valid() and result.groups.parent_of.is_empty()
+  claim result.clump_of == range_list(0, node_count)
+  claim never panics
 
   History {
     groups: Groups { group_of: List<Size?>.filled(node_count, none), parent_of: [] },
     latest: List<Size?>.filled(node_count, none),
+    clump_of: proof_only(range_list(0, node_count)),
   }
 }
 
 // Adds a group for some clumps that have become the one at `lowest`. A clump may be listed twice.
 pub fn History.merge(edit self, clumps: [u32], lowest: Size) {
+  spec before = old self
+
+  proved require @is_valid(), grouping.can_merge(@clump_of, clumps, lowest)
+  claim @is_valid() and @clump_of == grouping.merged(before.clump_of, clumps, lowest)
+  claim grouping.has_added(before.groups, @groups, before.clump_of, clumps)
+  claim never panics
+  claim terminates
+
   group = @groups.parent_of.size
   @groups.parent_of.push(none)
-  for clump in clumps {
+  for done, clump in clumps {
+    invariant grouping.has_linked(before.groups, @groups, @latest, clumps[..done])
+
     match @latest[clump] {
       some(inner) => @groups.parent_of[inner] = group
       none => @groups.group_of[clump] = group
@@ -57,4 +93,8 @@ pub fn History.merge(edit self, clumps: [u32], lowest: Size) {
   }
 
   @latest[lowest] = group
+  @clump_of = proof_only(grouping.merged(before.clump_of, clumps, lowest))
+  proof grouping.merging_keeps_history(
+    before.groups, @groups, before.latest, before.clump_of, clumps, lowest, @latest,
+  )
 }
