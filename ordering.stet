@@ -57,17 +57,55 @@ pub fn insertion_order(graph: Graph) -> List<u32> {
   turns.map(turn => turn.edge)
 }
 
+pub spec fn is_by_rank(ranks: [Int], order: [u32]) -> Bool {
+  every later in 0..order.size {
+    every earlier in 0..later { ranks[order[earlier]] <= ranks[order[later]] }
+  }
+}
+
 // The edges from the lowest rank to the highest. Those that tie keep their insertion order.
 pub fn order_by_rank(graph: Graph, ranks: [Int]) -> List<u32> {
-  // With one of std's own sorts, the package's proofs would rest on a claim that's only assumed.
-  var waiting = Heap<Ranked>(), order = List<u32>()
-  for place, edge in insertion_order(graph) {
-    waiting.push(Ranked { rank: ranks[edge], place: u32(place), edge }, comes_before)
+  proved require ranks.size == graph.edges.size
+  claim is_order_of(graph, result) and is_by_rank(ranks, result)
+  claim never panics
+  claim terminates
+
+  tie_order = insertion_order(graph)
+  entries = List.filled_by(tie_order.size, place => {
+    Ranked { rank: ranks[tie_order[place]], place: u32(place), edge: tie_order[place] }
+  })
+
+  heap_sorted(entries).map(entry => entry.edge)
+}
+
+// `sort_unstable` doesn't claim that its result is in order, and std's sorts have assumed claims.
+fn heap_sorted(entries: [Ranked]) -> List<Ranked> {
+  claim is_permutation(result, entries)
+  claim every later in 0..result.size {
+    every earlier in 0..later { result[earlier].rank <= result[later].rank }
   }
 
-  while waiting.pop(comes_before) is some(next) { order.push(next.edge) }
+  claim never panics
+  claim terminates
 
-  order
+  var waiting = Heap.of(copy entries, comes_before), done = List<Ranked>()
+  while waiting.pop(comes_before) is some(next) {
+    invariant is_heap(waiting.items(), comes_before)
+      and is_permutation(done + waiting.items(), entries)
+    invariant every entry in done {
+      every other in waiting.items() { entry.rank <= other.rank }
+    }
+
+    invariant every later in 0..done.size {
+      every earlier in 0..later { done[earlier].rank <= done[later].rank }
+    }
+
+    decreases waiting.size
+
+    done.push(next)
+  }
+
+  done
 }
 
 fn comes_before(a: Ranked, b: Ranked) -> Bool {
