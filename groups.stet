@@ -56,7 +56,11 @@ pub type History {
   pub readonly clump_of: ProofOnly<List<Int>>,
 }
 
-pub spec fn History.is_valid(self) -> Bool { grouping.is_history(@groups, @latest, @clump_of) }
+pub spec fn History.is_valid(self) -> Bool {
+  claim if result { grouping.clump_mates_share_a_group(@groups, @clump_of) }
+
+  grouping.is_history(@groups, @latest, @clump_of)
+}
 
 pub fn History.new(node_count: Size) -> History {
   proved require 0 < node_count <= max_count

@@ -10,6 +10,7 @@ import ./nested { Forests }
 import ./ordering
 import ./paths { Path }
 import ./proofs/endings
+import ./proofs/grouping
 import ./proofs/progress
 import ./proofs/state { State }
 import ./queue { Queue }
@@ -70,6 +71,15 @@ pub fn Search.insert(edit self, edit forests: Forests, edge: Size) -> ignorable 
   claim every other in 0..before.graph.edges.size {
     (other == edge or forests.state().is_held(other) == before.is_held(other))
       and if before.is_inner(other) { forests.state().is_inner(other) }
+  }
+
+  claim if before.is_inner(edge) { not forests.state().is_held(edge) }
+  claim if result.is_empty() {
+    forests.state().clump_of == before.clump_of
+  } else {
+    lowest = forests.state().clump(result[0])
+    grouping.can_merge(before.clump_of, result, lowest)
+      and forests.state().clump_of == grouping.merged(before.clump_of, result, lowest)
   }
 
   claim never panics

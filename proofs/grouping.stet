@@ -39,6 +39,16 @@ spec fn clumps_are_groups(groups: Groups, latest: [Size?], clump_of: [Int]) -> B
   }
 }
 
+pub spec fn clump_mates_share_a_group(groups: Groups, clump_of: [Int]) -> Bool {
+  every a in 0..clump_of.size {
+    every b in 0..clump_of.size {
+      a == b or clump_of[a] != clump_of[b] or any group in 0..groups.parent_of.size {
+        is_in_group(groups, group, a) and is_in_group(groups, group, b)
+      }
+    }
+  }
+}
+
 // There are two or more clumps, and `lowest` is one of them.
 pub spec fn can_merge(clump_of: [Int], clumps: [u32], lowest: Int) -> Bool {
   (every clump in clumps { clump < clump_of.size and clump_of[clump] == clump })

@@ -128,12 +128,12 @@ spec fn is_held_inside(state: State, zone: fn(Int) -> Bool, limit: Int, edge: In
   0 <= state.holder(edge) < limit and state.is_inner(edge) and zone(state.ends(edge).0)
 }
 
-spec fn held_inside(state: State, zone: fn(Int) -> Bool, limit: Int) -> Int {
+pub spec fn held_inside(state: State, zone: fn(Int) -> Bool, limit: Int) -> Int {
   range_list(0, state.graph.edges.size).count(edge => is_held_inside(state, zone, limit, edge))
 }
 
 // Each forest has an edge inside a clump for every node of it but the lowest.
-proof fn clumps_are_full(state: State, zone: fn(Int) -> Bool, limit: Int) {
+pub proof fn clumps_are_full(state: State, zone: fn(Int) -> Bool, limit: Int) {
   spec followers =
     range_list(0, state.graph.node_count).count(x => zone(state.clump(x)) and state.clump(x) != x)
 
@@ -166,7 +166,7 @@ proof fn counts_add_up(
   claim items.count(whole) == items.count(first) + items.count(second)
 }
 
-proof fn count_by_number<T: Exact>(items: [T], counts: fn(T) -> Bool) {
+pub proof fn count_by_number<T: Exact>(items: [T], counts: fn(T) -> Bool) {
   claim items.count(counts) == range_list(0, items.size).count(at => counts(items[at]))
 }
 
