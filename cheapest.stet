@@ -6,10 +6,15 @@
 
 import ./groups { Groups, History }
 import ./layering { Cluster }
-import ./multigraph { Graph }
+import ./multigraph { Graph, max_count }
 import ./nested { Forests }
 import ./ordering
 import ./packing { Partition }
+import ./proofs/greedy
+import ./proofs/grouping
+import ./proofs/prices
+import ./proofs/state { State }
+import ./rules
 import ./swaps { Search }
 
 // A cost may be this far from zero, in either direction.
@@ -43,39 +48,204 @@ TooFewEdges is Shown {
 
 pub fn search(graph: Graph, costs: [Int], tree_count: Int, required: [Int]) -> CheapestTrees
     fails TooManyRequired | TooFewEdges {
-  // Each required edge could have a forest to itself, and there would still be an empty one.
+  proved require rules.is_request(graph, costs, tree_count, required)
+  claim if succeeds {
+    rules.is_choice(graph, tree_count, required, result.trees)
+      and (every tree in result.trees { rules.is_increasing(tree) })
+      and result.total_cost == rules.total_cost(costs, result.trees)
+      and rules.shows_cheapest(graph, costs, required, result.trees, result.groups)
+  }
+
+  claim if fails TooManyRequired { cluster } {
+    rules.is_overloaded(graph, tree_count, required, cluster)
+  }
+
+  claim if fails TooFewEdges { partition } {
+    rules.is_too_sparse(graph, partition, tree_count - 1)
+      and rules.is_numbered_in_order(partition.part_of)
+      and rules.required_edges_fit(graph, tree_count, required)
+  }
+
+  claim never panics
+  claim terminates
+
+  // Each edge could have a forest to itself, and there would still be an empty one.
   if tree_count > graph.edges.size {
+    proof prices.few_edges_fit(graph, tree_count, required)
     fail TooFewEdges { partition: packing.each_node_alone(graph) }
   }
 
-  var ranks = copy costs
-  for edge in required { ranks[edge] = required_rank }
-
+  ranks = ranks_of(costs, required)
   var forests = Forests(graph, tree_count), history = History(graph.node_count)
-  var chains = Search(forests.slots.size())
-  for edge in ordering.order_by_rank(graph, ranks) {
-    merged = chains.insert(edit forests, edge)
-    if not merged.is_empty() { history.merge(merged, forests.clump_of(merged[0])) }
-
-    if ranks[edge] == required_rank and forests.forest_of[edge] is none {
-      fail TooManyRequired { cluster: cluster_around(graph, ranks, forests.clump_list(), edge) }
-    }
+  if insert_by_rank(graph, ranks, edit forests, edit history) is some(edge) {
+    cluster = cluster_around(graph, ranks, forests.clump_list(), edge)
+    proof greedy.a_spare_edge_overloads(forests.state(), required, edge, cluster)
+    fail TooManyRequired { cluster }
   }
 
   match packing.outcome(graph, forests) {
     :packed(trees) => {
+      proof greedy.groups_are_evidence(
+        forests.state(),
+        history.groups,
+        costs,
+        required,
+        ranks,
+        trees,
+      )
       CheapestTrees { trees, total_cost: held_cost(forests, costs), groups: history.groups }
     }
 
-    :blocked(partition) => fail TooFewEdges { partition }
+    :blocked(partition) => {
+      proof greedy.held_required_edges_fit(forests.state(), required, forests.edge_lists())
+      fail TooFewEdges { partition }
+    }
   }
+}
+
+pub spec fn are_ranks(ranks: [Int], costs: [Int], required: [Int]) -> Bool {
+  ranks.size == costs.size and every edge, rank in ranks {
+    rank == if required.has(edge) { required_rank } else { costs[edge] }
+  }
+}
+
+fn ranks_of(costs: [Int], required: [Int]) -> List<Int> {
+  proved require every edge in required { 0 <= edge < costs.size }
+  claim are_ranks(result, costs, required)
+  claim never panics
+
+  var ranks = copy costs
+  for done, edge in required {
+    invariant are_ranks(ranks, costs, required[..done])
+
+    ranks[edge] = required_rank
+  }
+
+  ranks
+}
+
+// Fills empty forests. If a required edge doesn't fit, it stops there and returns that edge.
+fn insert_by_rank(
+  graph: Graph,
+  ranks: [Int],
+  edit forests: Forests,
+  edit history: History,
+) -> Size? {
+  proved require are_in_step(forests.state(), history), forests.state().graph == graph
+  proved require ranks.size == graph.edges.size,
+    every holder in forests.forest_of { holder is none }
+  claim are_in_step(forests.state(), history) and forests.state().graph == graph
+  claim forests.count == old forests.count
+  claim match result {
+    some(spare) => spare < ranks.size
+      and ranks[spare] == required_rank
+      and forests.state().is_inner(spare)
+      and not forests.state().is_held(spare)
+      and every edge in 0..ranks.size {
+        if forests.state().is_held(edge) { ranks[edge] <= required_rank }
+      }
+    none => every edge in 0..ranks.size { is_done(forests.state(), history.groups, ranks, edge) }
+  }
+
+  claim never panics
+  claim terminates
+
+  var chains = Search(forests.slots.size())
+  order = ordering.order_by_rank(graph, ranks)
+  for done, edge in order {
+    invariant are_in_step(forests.state(), history) and chains.suits(forests.state())
+    invariant forests.state().graph == graph and forests.count == old forests.count
+    invariant every earlier in order[..done] {
+      is_done(forests.state(), history.groups, ranks, earlier)
+    }
+
+    invariant every later in order[done..] {
+      not forests.state().is_held(later) and every held in 0..ranks.size {
+        if forests.state().is_held(held) { ranks[held] <= ranks[later] }
+      }
+    }
+
+    spec before = forests.state()
+    spec earlier_groups = history.groups
+    insert(edit chains, edit forests, edit history, edge)
+    if ranks[edge] == required_rank and forests.forest_of[edge] is none { return edge }
+
+    proof greedy.the_latest_is_explained(forests.state(), history.groups, ranks, edge)
+    prove every earlier in order[..done] {
+      is_done(forests.state(), history.groups, ranks, earlier)
+    } by {
+      greedy.explanations_last(
+        before,
+        forests.state(),
+        earlier_groups,
+        history.groups,
+        ranks,
+        edge,
+        earlier,
+      )
+    }
+  }
+
+  none
+}
+
+// The history is of these forests' clumps, and all its groups are full.
+spec fn are_in_step(state: State, history: History) -> Bool {
+  state.is_valid()
+    and history.is_valid()
+    and history.clump_of == state.clump_of
+    and greedy.are_filled(state, history.groups)
+}
+
+pub spec fn is_done(state: State, groups: Groups, ranks: [Int], edge: Int) -> Bool {
+  state.is_settled(edge)
+    and greedy.is_explained(state, groups, ranks, edge)
+    and (ranks.get(edge) != required_rank or state.is_held(edge))
+}
+
+// Adds an edge to the forests if there's any way to, and keeps a group for any clump that it makes.
+fn insert(edit chains: Search, edit forests: Forests, edit history: History, edge: Size) {
+  spec before = (old forests).state()
+  spec earlier = (old history).groups
+
+  proved require are_in_step(forests.state(), history), chains.suits(forests.state())
+  proved require edge < forests.state().graph.edges.size, not forests.state().is_held(edge)
+  claim are_in_step(forests.state(), history) and chains.suits(forests.state())
+  claim greedy.has_settled(before, forests.state(), edge)
+    and greedy.extends(earlier, history.groups)
+  claim never panics
+  claim terminates
+
+  merged = chains.insert(edit forests, edge)
+  if merged.is_empty() {
+    proof greedy.groups_stay_filled(before, forests.state(), earlier, earlier, edge, 0)
+    return
+  }
+
+  lowest = forests.clump_of(merged[0])
+  history.merge(merged, lowest)
+  proof greedy.groups_stay_filled(before, forests.state(), earlier, history.groups, edge, lowest)
 }
 
 // The clump that an edge is inside, with its count of required edges.
 fn cluster_around(graph: Graph, ranks: [Int], clump_of: [Size], edge: Size) -> Cluster {
+  proved require ranks.size == graph.edges.size,
+    clump_of.size == graph.node_count,
+    edge < ranks.size
+  claim layering.are_members(result.nodes, clump_of, clump_of[graph.edges[edge].0])
+  claim result.edge_count
+    == rules.picked_count(graph, result.nodes, at => ranks.get(at) == required_rank)
+  claim never panics
+
   clump = clump_of[graph.edges[edge].0]
   var edge_count = 0
   for at, (a, b) in graph.edges {
+    invariant edge_count == range_list(0, at).count(done => {
+      ranks[done] == required_rank
+        and clump_of[graph.edges[done].0] == clump
+        and clump_of[graph.edges[done].1] == clump
+    })
+
     if ranks[at] == required_rank and clump_of[a] == clump and clump_of[b] == clump {
       edge_count += 1
     }
@@ -85,8 +255,16 @@ fn cluster_around(graph: Graph, ranks: [Int], clump_of: [Size], edge: Size) -> C
 }
 
 fn held_cost(forests: Forests, costs: [Int]) -> Int {
+  proved require forests.forest_of.size == costs.size, costs.size <= max_count
+  proved require every cost in costs { -max_cost <= cost <= max_cost }
+  claim result == greedy.held_cost(forests.state(), costs, costs.size)
+  claim never panics
+
   var total = 0
   for edge, holder in forests.forest_of {
+    invariant total == greedy.held_cost(forests.state(), costs, edge)
+    invariant -max_cost * edge <= total <= max_cost * edge
+
     if holder is not none { total += costs[edge] }
   }
 

@@ -125,12 +125,16 @@ fn densest_clump(graph: Graph, clump_of: [Size]) -> Cluster {
   Cluster { nodes: members_of(clump_of, densest), edge_count: edge_counts[densest] }
 }
 
-// A clump's nodes, in increasing order.
+// The list has just a clump's nodes, in increasing order.
+pub spec fn are_members(nodes: [Int], clump_of: [Int], clump: Int) -> Bool {
+  nodes.size == nodes_in(clump_of, clump)
+    and (every at in 1..nodes.size { nodes[at - 1] < nodes[at] })
+    and (every member in nodes { 0 <= member < clump_of.size and clump_of[member] == clump })
+    and every node, its_clump in clump_of { its_clump != clump or nodes.has(node) }
+}
+
 pub fn members_of(clump_of: [Size], clump: Size) -> List<Int> {
-  claim result.size == nodes_in(clump_of, clump)
-  claim every at in 1..result.size { result[at - 1] < result[at] }
-  claim every member in result { 0 <= member < clump_of.size and clump_of[member] == clump }
-  claim every node, its_clump in clump_of { its_clump != clump or result.has(node) }
+  claim are_members(result, clump_of, clump)
   claim never panics
 
   var nodes = List<Int>()

@@ -85,6 +85,7 @@ pub spec fn Attempt.settles(self, graph: Graph, count: Int) -> Bool {
 pub fn outcome(graph: Graph, forests: Forests) -> Attempt {
   proved require graph.node_count >= 2, forests.state().is_full(), forests.state().graph == graph
   claim result.settles(graph, forests.count)
+  claim if result is :packed(trees) { tallies.are_lists_of(forests.state(), trees) }
   claim never panics
   claim terminates
 

@@ -99,6 +99,23 @@ pub spec fn is_too_sparse(graph: Graph, partition: Partition, tree_count: Int) -
 
 // The cheapest trees
 
+pub spec fn is_cost(cost: Int) -> Bool { -(1 << 32) <= cost <= 1 << 32 }
+
+pub spec fn is_edge(graph: Graph, number: Int) -> Bool { 0 <= number < graph.edges.size }
+
+pub spec fn is_self_loop(graph: Graph, edge: Int) -> Bool {
+  graph.edges.get(edge) is some((a, b)) and a == b
+}
+
+// A request that makes sense, though there may be no trees that meet it.
+pub spec fn is_request(graph: Graph, costs: [Int], tree_count: Int, required: [Int]) -> Bool {
+  graph.node_count >= 2
+    and tree_count >= 1
+    and costs.size == graph.edges.size
+    and (every cost in costs { is_cost(cost) })
+    and every edge in required { is_edge(graph, edge) and not is_self_loop(graph, edge) }
+}
+
 pub spec fn is_chosen(trees: [List<Size>], edge: Int) -> Bool { times_used(trees, edge) > 0 }
 
 // The given number of spanning trees, which share no edge and include every required one.
@@ -135,6 +152,10 @@ pub spec fn is_overloaded(
     and (every at in 1..nodes.size { nodes[at - 1] < nodes[at] })
     and cluster.edge_count == picked_count(graph, nodes, edge => required.has(edge))
     and cluster.edge_count > tree_count * (nodes.size - 1)
+}
+
+pub spec fn required_edges_fit(graph: Graph, tree_count: Int, required: [Int]) -> Bool {
+  every cluster: Cluster { not is_overloaded(graph, tree_count, required, cluster) }
 }
 
 // Whether going from parent to parent leads from one group to another, or they're the same.

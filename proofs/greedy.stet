@@ -1,10 +1,13 @@
 // The rules that hold while the edges are inserted in order of rank, and what follows from them.
 
+import ../cheapest
 import ../groups { Groups }
+import ../layering { Cluster }
 import ../rules { group_nodes, is_in_group, is_inside, picked_count }
 import ./grouping
 import ./merging { is_among }
 import ./nesting
+import ./prices
 import ./state { State }
 import ./tallies { nodes_in }
 
@@ -194,4 +197,101 @@ pub proof fn groups_stay_filled(
   prove nodes.size
     == range_list(0, after.graph.node_count).count(node => after.clump_of[node] == lowest)
   a_clump_is_filled(after, lowest, nodes)
+}
+
+// Endings
+
+// A required edge that's left out is one too many for a clump that required edges have filled.
+pub proof fn a_spare_edge_overloads(state: State, required: [Int], spare: Int, cluster: Cluster) {
+  spec graph = state.graph
+
+  require state.is_valid(), rules.is_edge(graph, spare), not rules.is_self_loop(graph, spare)
+  require required.has(spare), state.is_inner(spare), not state.is_held(spare)
+  require every edge in 0..graph.edges.size {
+    if state.is_held(edge) { required.has(edge) }
+  }
+
+  require layering.are_members(cluster.nodes, state.clump_of, state.ends(spare).0)
+  require cluster.edge_count == picked_count(graph, cluster.nodes, edge => required.has(edge))
+
+  claim rules.is_overloaded(graph, state.count, required, cluster)
+
+  a_clump_is_filled(state, state.ends(spare).0, cluster.nodes)
+  prove cluster.nodes.has(graph.edges[spare].0) and cluster.nodes.has(graph.edges[spare].1)
+  prove range_list(0, graph.edges.size)[spare] == spare
+  prove cluster.edge_count > picked_count(graph, cluster.nodes, edge => state.is_held(edge))
+}
+
+pub proof fn held_required_edges_fit(state: State, required: [Int], lists: [List<Size>]) {
+  require state.is_valid(), tallies.are_lists_of(state, lists)
+  require every edge in required { state.is_held(edge) }
+  claim rules.required_edges_fit(state.graph, state.count, required)
+
+  tallies.lists_are_forests(state, lists)
+  prices.held_edges_fit(state.graph, lists, required)
+}
+
+// The cost of the edges that the forests hold, among the first `limit` of the graph's.
+pub spec fn held_cost(state: State, costs: [Int], limit: Int) -> Int {
+  nesting.gain_on(limit, edge => rules.cost_of(costs, edge), edge => state.is_held(edge))
+}
+
+proof fn filled_groups_are_full(state: State, groups: Groups, trees: [List<Size>], group: Int) {
+  require are_filled(state, groups), 0 <= group < groups.parent_of.size
+  require prices.are_apart(state.graph, trees), trees.size == state.count
+  require every edge in 0..state.graph.edges.size {
+    rules.is_chosen(trees, edge) == state.is_held(edge)
+  }
+
+  claim rules.is_full(state.graph, trees, groups, group)
+
+  nodes = group_nodes(groups, group)
+  prove nodes.size > 0 and is_filled(state, nodes)
+  prices.forests_have_a_capacity(state.graph, trees, nodes)
+  prove picked_count(state.graph, nodes, edge => rules.is_chosen(trees, edge))
+    == picked_count(state.graph, nodes, edge => state.is_held(edge))
+}
+
+pub proof fn groups_are_evidence(
+  state: State,
+  groups: Groups,
+  costs: [Int],
+  required: [Int],
+  ranks: [Int],
+  trees: [List<Size>],
+) {
+  spec graph = state.graph
+
+  require state.is_valid(), tallies.are_lists_of(state, trees), are_filled(state, groups)
+  require rules.is_nest(groups, graph.node_count),
+    rules.is_request(graph, costs, state.count, required)
+  require cheapest.are_ranks(ranks, costs, required)
+  require every edge in 0..ranks.size { cheapest.is_done(state, groups, ranks, edge) }
+
+  claim every edge in required { rules.is_chosen(trees, edge) }
+  claim rules.total_cost(costs, trees) == held_cost(state, costs, costs.size)
+  claim rules.shows_cheapest(graph, costs, required, trees, groups)
+
+  tallies.lists_are_forests(state, trees)
+  prove every edge in 0..graph.edges.size { rules.is_chosen(trees, edge) == state.is_held(edge) }
+  prices.weigh_by_edge(graph, trees, edge => rules.cost_of(costs, edge))
+  prove every group in 0..groups.parent_of.size { rules.is_full(graph, trees, groups, group) } by {
+    filled_groups_are_full(state, groups, trees, group)
+  }
+
+  prove every edge in 0..graph.edges.size {
+    every group in 0..groups.parent_of.size {
+      if not state.is_held(edge) and is_outranked(state, groups, ranks, group, edge) {
+        rules.is_within_cost(
+          graph,
+          costs,
+          required,
+          trees,
+          groups,
+          group,
+          rules.cost_of(costs, edge),
+        )
+      }
+    }
+  }
 }

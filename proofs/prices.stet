@@ -3,6 +3,7 @@
 
 import ../counting
 import ../groups { Groups }
+import ../layering { Cluster }
 import ../multigraph { Graph }
 import ../rules { cost_of, edges_of, is_choice, is_chosen, is_inside, picked_count, times_used }
 import ./nesting { gain_on, is_covered }
@@ -84,12 +85,24 @@ pub proof fn forests_have_a_capacity(graph: Graph, forests: [List<Size>], nodes:
 }
 
 // So forests that hold the required edges rule out a cluster with too many.
-pub proof fn held_edges_fit(graph: Graph, forests: [List<Size>], required: [Int], nodes: [Int]) {
-  require are_apart(graph, forests), nodes.size > 0
-  require every edge in required { is_chosen(forests, edge) }
-  claim picked_count(graph, nodes, edge => required.has(edge)) <= forests.size * (nodes.size - 1)
+pub proof fn held_edges_fit(graph: Graph, forests: [List<Size>], required: [Int]) {
+  require are_apart(graph, forests), every edge in required { is_chosen(forests, edge) }
+  claim rules.required_edges_fit(graph, forests.size, required)
 
-  forests_have_a_capacity(graph, forests, nodes)
+  prove every cluster: Cluster {
+    not rules.is_overloaded(graph, forests.size, required, cluster)
+  } by {
+    if cluster.nodes.size > 0 {
+      forests_have_a_capacity(graph, forests, cluster.nodes)
+      prove picked_count(graph, cluster.nodes, edge => required.has(edge))
+        <= picked_count(graph, cluster.nodes, edge => is_chosen(forests, edge))
+    }
+  }
+}
+
+pub proof fn few_edges_fit(graph: Graph, tree_count: Int, required: [Int]) {
+  require tree_count >= graph.edges.size
+  claim rules.required_edges_fit(graph, tree_count, required)
 }
 
 proof fn no_self_loop_is_chosen(graph: Graph, forests: [List<Size>], edge: Int) {
