@@ -12,6 +12,7 @@ import ./groups
 import ./layering
 import ./multigraph
 import ./packing
+import ./proofs/prices
 import ./requests
 import ./rules
 
@@ -147,9 +148,79 @@ pub fn cheapest_trees(
   required: [Int] = [],
 ) -> CheapestTrees
     fails TooFewNodes | TooFewTrees | WrongCostCount | CostOutOfRange | NoSuchEdge | RequiredSelfLoop | TooManyRequired | TooFewEdges {
+  claim if succeeds {
+    rules.is_choice(graph, tree_count, required, result.trees)
+      and result.total_cost == rules.total_cost(costs, result.trees)
+      and rules.shows_cheapest(graph, costs, required, result.trees, result.groups)
+      and every tree in result.trees { rules.is_increasing(tree) }
+  }
+
+  // Nobody can find cheaper trees.
+  claim if succeeds {
+    every rival: List<List<Size>> {
+      if rules.is_choice(graph, tree_count, required, rival) {
+        rules.total_cost(costs, rival) >= result.total_cost
+      }
+    }
+  }
+
+  // The first failure that applies is given, and names the first edge at fault.
+  claim if graph.node_count < 2 {
+    fails TooFewNodes
+  } else if tree_count < 1 {
+    fails TooFewTrees
+  } else if costs.size != graph.edges.size {
+    fails WrongCostCount { cost_count, edge_count }
+      and cost_count == costs.size
+      and edge_count == graph.edges.size
+  } else if costs.find_where(cost => not rules.is_cost(cost)) is some(first) {
+    fails CostOutOfRange { edge } and edge == first
+  } else if required.first_where(number => not rules.is_edge(graph, number)) is some(first) {
+    fails NoSuchEdge { edge } and edge == first
+  } else if required.first_where(number => rules.is_self_loop(graph, number)) is some(first) {
+    fails RequiredSelfLoop { edge } and edge == first
+  } else if not rules.required_edges_fit(graph, tree_count, required) {
+    fails TooManyRequired
+  } else {
+    succeeds or fails TooFewEdges
+  }
+
+  claim if fails TooManyRequired { cluster } {
+    rules.is_overloaded(graph, tree_count, required, cluster)
+  }
+
+  claim if fails TooFewEdges { partition } {
+    rules.is_too_sparse(graph, partition, tree_count - 1)
+      and rules.is_numbered_in_order(partition.part_of)
+  }
+
+  // A request that makes sense is only refused if no trees could meet it.
+  claim if fails and rules.is_request(graph, costs, tree_count, required) {
+    every rival: List<List<Size>> { not rules.is_choice(graph, tree_count, required, rival) }
+  }
+
+  claim never panics
+  claim terminates
+
   requests.check(graph, costs, tree_count, required)
+  prove every rival: List<List<Size>> {
+    if rules.is_choice(graph, tree_count, required, rival) {
+      prices.has_no_obstacle(graph, tree_count, required)
+    }
+  } by {
+    prices.trees_leave_no_obstacle(graph, required, rival)
+  }
+
   found = cheapest.search(graph, costs, tree_count, required)
   if not checks.confirm_trees(graph, found.trees) { panic("the search found bad trees") }
+
+  prove every rival: List<List<Size>> {
+    if rules.is_choice(graph, tree_count, required, rival) {
+      rules.total_cost(costs, rival) >= found.total_cost
+    }
+  } by {
+    prices.no_rival_is_cheaper(graph, costs, required, found.trees, found.groups, rival)
+  }
 
   found
 }

@@ -2,7 +2,9 @@
 // that prevents it, so that a slip in one of those would show. Nothing imports this file.
 
 import ./counting
+import ./groups { Groups }
 import ./multigraph { Edge, Graph }
+import ./proofs/nesting
 import ./rules
 
 // Whether some of a forest's edges, each used once, lead around a ring of nodes and back to the
@@ -90,4 +92,40 @@ pub proof fn nobody_is_cut_off(graph: Graph, tree: [Size], side_of: [Int]) {
   claim any edge in tree { side_of[graph.edges[edge].0] != side_of[graph.edges[edge].1] }
 
   counting.spanning_edges_cross(rules.edges_of(graph, tree), side_of, 2)
+}
+
+// No link that's under contract is dropped.
+pub proof fn no_contract_is_broken(graph: Graph, required: [Int], trees: [List<Size>], edge: Size) {
+  require rules.is_choice(graph, trees.size, required, trees), required.has(edge)
+  claim any tree in trees { tree.has(edge) }
+
+  prove rules.times_used(trees, edge) > 0
+
+  a_used_edge_is_held(trees, edge)
+}
+
+proof fn a_used_edge_is_held(forests: [List<Size>], edge: Size) {
+  require rules.times_used(forests, edge) > 0
+  claim any forest in forests { forest.has(edge) }
+
+  last = forests.last() else return
+  if not last.has(edge) { a_used_edge_is_held(forests[..forests.size - 1], edge) }
+}
+
+// Two groups never partly overlap, which would let one edge be counted toward both.
+pub proof fn no_groups_cross(groups: Groups, first: Size, second: Size, shared: Int) {
+  spec ours = rules.group_nodes(groups, first)
+  spec theirs = rules.group_nodes(groups, second)
+
+  require ours.has(shared), theirs.has(shared)
+
+  claim (every node in ours { theirs.has(node) }) or every node in theirs { ours.has(node) }
+
+  (earlier, later) = (min(first, second), max(first, second))
+  prove every node in rules.group_nodes(groups, earlier) {
+    rules.group_nodes(groups, later).has(node)
+  } by {
+    nesting.groups_nest(groups, earlier, later, shared, node)
+    nesting.listed_nodes_are_in_the_group(groups, later, node)
+  }
 }

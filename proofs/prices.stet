@@ -1,10 +1,12 @@
 // Proves that the evidence settles the cheapest trees: no other trees, however they're found, cost
 // less, and none fit where they're refused.
 
+import ../best
 import ../counting
 import ../groups { Groups }
 import ../layering { Cluster }
 import ../multigraph { Graph }
+import ../packing { Partition }
 import ../rules { cost_of, edges_of, is_choice, is_chosen, is_inside, picked_count, times_used }
 import ./nesting { gain_on, is_covered }
 
@@ -103,6 +105,26 @@ pub proof fn held_edges_fit(graph: Graph, forests: [List<Size>], required: [Int]
 pub proof fn few_edges_fit(graph: Graph, tree_count: Int, required: [Int]) {
   require tree_count >= graph.edges.size
   claim rules.required_edges_fit(graph, tree_count, required)
+}
+
+// There's no evidence that the trees can't be had.
+pub spec fn has_no_obstacle(graph: Graph, tree_count: Int, required: [Int]) -> Bool {
+  rules.required_edges_fit(graph, tree_count, required)
+    and every partition: Partition { not rules.is_too_sparse(graph, partition, tree_count - 1) }
+}
+
+pub proof fn trees_leave_no_obstacle(graph: Graph, required: [Int], trees: [List<Size>]) {
+  require is_choice(graph, trees.size, required, trees)
+  claim has_no_obstacle(graph, trees.size, required)
+
+  held_edges_fit(graph, trees, required)
+  prove every partition: Partition {
+    not rules.is_too_sparse(graph, partition, trees.size - 1)
+  } by {
+    if rules.is_too_sparse(graph, partition, trees.size - 1) {
+      best.trees_need_crossings(graph, partition.part_of, partition.part_count, trees)
+    }
+  }
 }
 
 proof fn no_self_loop_is_chosen(graph: Graph, forests: [List<Size>], edge: Int) {
