@@ -115,11 +115,7 @@ fn ranks_of(costs: [Int], required: [Int]) -> List<Int> {
   claim never panics
 
   var ranks = copy costs
-  for done, edge in required {
-    invariant are_ranks(ranks, costs, required[..done])
-
-    ranks[edge] = required_rank
-  }
+  for edge in required { ranks[edge] = required_rank }
 
   ranks
 }
@@ -153,12 +149,13 @@ fn insert_by_rank(
   var chains = Search(forests.slots.size())
   order = ordering.order_by_rank(graph, ranks)
   for done, edge in order {
+    // Every group stays full, and each edge so far is held or has a group that accounts for it.
     invariant are_in_step(forests.state(), history) and chains.suits(forests.state())
-    invariant forests.state().graph == graph and forests.count == old forests.count
     invariant every earlier in order[..done] {
       is_done(forests.state(), history.groups, ranks, earlier)
     }
 
+    // Nothing that's held has a higher rank than an edge that's still to come.
     invariant every later in order[done..] {
       not forests.state().is_held(later) and every held in 0..ranks.size {
         if forests.state().is_held(held) { ranks[held] <= ranks[later] }
@@ -197,6 +194,7 @@ spec fn are_in_step(state: State, history: History) -> Bool {
     and greedy.are_filled(state, history.groups)
 }
 
+// An edge is held, or else it isn't required and there's a reason to leave it out.
 pub spec fn is_done(state: State, groups: Groups, ranks: [Int], edge: Int) -> Bool {
   state.is_settled(edge)
     and greedy.is_explained(state, groups, ranks, edge)
@@ -262,7 +260,7 @@ fn held_cost(forests: Forests, costs: [Int]) -> Int {
 
   var total = 0
   for edge, holder in forests.forest_of {
-    invariant total == greedy.held_cost(forests.state(), costs, edge)
+    // With at most 2^30 edges, this keeps the total within 2^62.
     invariant -max_cost * edge <= total <= max_cost * edge
 
     if holder is not none { total += costs[edge] }

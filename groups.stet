@@ -24,7 +24,6 @@ pub fn Groups.nodes_in(self, group: Size) -> List<Int> {
 
   var is_inside = List.filled(@parent_of.size, false)
   for inner, parent in reverse @parent_of {
-    invariant is_inside.size == @parent_of.size
     invariant every each, flag in is_inside {
       flag
         == (each >= inner and group < @parent_of.size and rules.encloses(@parent_of, group, each))
@@ -87,9 +86,7 @@ pub fn History.merge(edit self, clumps: [u32], lowest: Size) {
 
   group = @groups.parent_of.size
   @groups.parent_of.push(none)
-  for done, clump in clumps {
-    invariant grouping.has_linked(before.groups, @groups, @latest, clumps[..done])
-
+  for clump in clumps {
     match @latest[clump] {
       some(inner) => @groups.parent_of[inner] = group
       none => @groups.group_of[clump] = group

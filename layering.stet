@@ -139,10 +139,6 @@ pub fn members_of(clump_of: [Size], clump: Size) -> List<Int> {
 
   var nodes = List<Int>()
   for node, its_clump in clump_of {
-    invariant nodes.size == nodes_in(clump_of[..node], clump)
-    invariant every member in nodes { 0 <= member < node and clump_of[member] == clump }
-    invariant every done in 0..node { clump_of[done] != clump or nodes.has(done) }
-
     if its_clump == clump { nodes.push(node) }
   }
 

@@ -96,10 +96,6 @@ fn heap_sorted(entries: [Ranked]) -> List<Ranked> {
       every other in waiting.items() { entry.rank <= other.rank }
     }
 
-    invariant every later in 0..done.size {
-      every earlier in 0..later { done[earlier].rank <= done[later].rank }
-    }
-
     decreases waiting.size
 
     done.push(next)

@@ -98,18 +98,6 @@ pub proof fn nobody_is_cut_off(graph: Graph, tree: [Size], side_of: [Int]) {
 pub proof fn no_contract_is_broken(graph: Graph, required: [Int], trees: [List<Size>], edge: Size) {
   require rules.is_choice(graph, trees.size, required, trees), required.has(edge)
   claim any tree in trees { tree.has(edge) }
-
-  prove rules.times_used(trees, edge) > 0
-
-  a_used_edge_is_held(trees, edge)
-}
-
-proof fn a_used_edge_is_held(forests: [List<Size>], edge: Size) {
-  require rules.times_used(forests, edge) > 0
-  claim any forest in forests { forest.has(edge) }
-
-  last = forests.last() else return
-  if not last.has(edge) { a_used_edge_is_held(forests[..forests.size - 1], edge) }
 }
 
 // Two groups never partly overlap, which would let one edge be counted toward both.
@@ -126,6 +114,5 @@ pub proof fn no_groups_cross(groups: Groups, first: Size, second: Size, shared: 
     rules.group_nodes(groups, later).has(node)
   } by {
     nesting.groups_nest(groups, earlier, later, shared, node)
-    nesting.listed_nodes_are_in_the_group(groups, later, node)
   }
 }

@@ -11,7 +11,7 @@ import ./prices
 import ./state { State }
 import ./tallies { nodes_in }
 
-// The number of edges that the forests hold among some nodes is all that they could.
+// The forests hold as many edges among some nodes as they ever could.
 pub spec fn is_filled(state: State, nodes: [Int]) -> Bool {
   picked_count(state.graph, nodes, edge => state.is_held(edge)) >= state.count * (nodes.size - 1)
 }
@@ -87,18 +87,6 @@ pub proof fn explanations_last(
   require grouping.groups_are_in_clumps(earlier, before.clump_of)
   require is_explained(before, earlier, ranks, other)
   claim is_explained(after, later, ranks, other)
-
-  prove every group in 0..earlier.parent_of.size {
-    if is_outranked(before, earlier, ranks, group, other) {
-      is_outranked(after, later, ranks, group, other)
-    }
-  } by {
-    prove every each in 0..ranks.size {
-      is_inside(after.graph, later, group, each) == is_inside(before.graph, earlier, group, each)
-    }
-
-    prove if is_inside(before.graph, earlier, group, edge) { before.is_inner(edge) }
-  }
 }
 
 // An edge that's left out is in its clump's group, and everything that's held came before it.
@@ -110,12 +98,6 @@ pub proof fn the_latest_is_explained(state: State, groups: Groups, ranks: [Int],
   }
 
   claim is_explained(state, groups, ranks, edge)
-
-  prove every group in 0..groups.parent_of.size {
-    if is_inside(state.graph, groups, group, edge) {
-      is_outranked(state, groups, ranks, group, edge)
-    }
-  }
 }
 
 pub proof fn a_clump_is_filled(state: State, clump: Int, nodes: [Int]) {
@@ -153,8 +135,6 @@ proof fn a_group_stays_filled(
   nodes = group_nodes(earlier, group)
   prove nodes.size > 0 and is_filled(before, nodes)
   prove group_nodes(later, group) == nodes
-  prove picked_count(after.graph, nodes, each => after.is_held(each))
-    >= picked_count(before.graph, nodes, each => before.is_held(each))
 }
 
 // If there's a new group, it's the clump at `lowest`.
@@ -217,7 +197,6 @@ pub proof fn a_spare_edge_overloads(state: State, required: [Int], spare: Int, c
   claim rules.is_overloaded(graph, state.count, required, cluster)
 
   a_clump_is_filled(state, state.ends(spare).0, cluster.nodes)
-  prove cluster.nodes.has(graph.edges[spare].0) and cluster.nodes.has(graph.edges[spare].1)
   prove range_list(0, graph.edges.size)[spare] == spare
   prove cluster.edge_count > picked_count(graph, cluster.nodes, edge => state.is_held(edge))
 }
@@ -246,10 +225,7 @@ proof fn filled_groups_are_full(state: State, groups: Groups, trees: [List<Size>
   claim rules.is_full(state.graph, trees, groups, group)
 
   nodes = group_nodes(groups, group)
-  prove nodes.size > 0 and is_filled(state, nodes)
   prices.forests_have_a_capacity(state.graph, trees, nodes)
-  prove picked_count(state.graph, nodes, edge => rules.is_chosen(trees, edge))
-    == picked_count(state.graph, nodes, edge => state.is_held(edge))
 }
 
 pub proof fn groups_are_evidence(

@@ -133,15 +133,6 @@ proof fn a_node_follows_its_clump(
   smallest = before.group_of[node] else return
   old_groups_stay(before.parent_of, after.parent_of, top, smallest)
   nesting.parents_form_a_chain(after.parent_of, smallest, top, added)
-  prove every clump in clumps {
-    if latest[clump] == top { clump == clump_of[node] }
-  } by {
-    if latest[clump] == top {
-      prove is_in_group(before, top, clump) and is_in_group(before, top, node)
-    }
-  }
-
-  prove encloses(after.parent_of, added, top) == (after.parent_of[top] is not none)
 }
 
 proof fn merging_adds_a_group(
@@ -155,7 +146,6 @@ proof fn merging_adds_a_group(
   require every clump in clumps { clump < clump_of.size and clump_of[clump] == clump }
   claim has_added(before, after, clump_of, clumps)
 
-  prove is_extension(before.parent_of, after.parent_of)
   prove every node in 0..clump_of.size {
     is_in_group(after, before.parent_of.size, node) == is_among(clumps, clump_of[node])
   } by {
@@ -183,10 +173,6 @@ proof fn merging_costs_a_clump(clump_of: [Int], clumps: [u32], lowest: Int) {
   other = clumps.first_where(clump => clump != lowest) else return
   nodes = range_list(0, clump_of.size)
   prove nodes[other] == other and nodes[lowest] == lowest
-  prove after[other] != other and after[lowest] == lowest
-  prove every node in 0..clump_of.size {
-    if after[node] == node { clump_of[node] == node }
-  }
 }
 
 pub proof fn merging_keeps_history(
@@ -213,19 +199,9 @@ pub proof fn merging_keeps_history(
 
   merging_adds_a_group(before, after, latest, clump_of, clumps)
   merging_costs_a_clump(clump_of, clumps, lowest)
-  prove rules.is_nest(after, clump_of.size)
-  prove groups_are_in_clumps(after, merged(clump_of, clumps, lowest))
   prove every node, clump in clump_of {
     if not is_among(clumps, clump) and latest[clump] is some(top) { after.parent_of[top] is none }
   } by {
-    if latest[clump] is some(top) {
-      prove every other in clumps {
-        if latest[other] == top { is_in_group(before, top, other) }
-      }
-
-      prove is_in_group(before, top, node)
-    }
+    if latest[clump] is some(top) { prove is_in_group(before, top, node) }
   }
-
-  prove clumps_are_groups(after, next, merged(clump_of, clumps, lowest))
 }

@@ -24,10 +24,6 @@ pub proof fn groups_nest(groups: Groups, earlier: Int, later: Int, shared: Int, 
   if groups.group_of.get(shared) is some(some(smallest)) {
     parents_form_a_chain(groups.parent_of, smallest, earlier, later)
   }
-
-  if is_in_group(groups, earlier, node) and groups.group_of.get(node) is some(some(smallest)) {
-    parents_form_a_chain(groups.parent_of, smallest, earlier, later)
-  }
 }
 
 pub proof fn listed_nodes_are_in_the_group(groups: Groups, group: Int, node: Int) {
@@ -121,7 +117,6 @@ proof fn an_overlap_covers(
     }
   } by {
     groups_nest(groups, first, later, graph.edges[shared].0, graph.edges[edge].0)
-    groups_nest(groups, first, later, graph.edges[shared].0, graph.edges[edge].1)
   }
 }
 

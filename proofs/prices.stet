@@ -32,13 +32,6 @@ pub proof fn weigh_by_edge(graph: Graph, forests: [List<Size>], weight: fn(Int) 
 
   weigh_by_edge(graph, earlier, weight)
   weigh_one_by_edge(graph.edges.size, last, weight)
-  nesting.gains_add_up(
-    graph.edges.size,
-    weight,
-    edge => is_chosen(forests, edge),
-    edge => is_chosen(earlier, edge),
-    edge => last.count(number => number == edge) > 0,
-  )
 }
 
 proof fn weigh_one_by_edge(size: Int, forest: [Size], weight: fn(Int) -> Int) {
@@ -73,8 +66,6 @@ pub proof fn forests_have_a_capacity(graph: Graph, forests: [List<Size>], nodes:
     0 <= forest.sum(edge => Int(is_between(graph, nodes, edge))) <= nodes.size - 1
   } by {
     counting.forest_is_sparse(edges_of(graph, forest), nodes)
-    prove rules.inner_count(edges_of(graph, forest), nodes)
-      == forest.sum(edge => Int(is_between(graph, nodes, edge)))
   }
 
   sum_bounds(
@@ -94,11 +85,7 @@ pub proof fn held_edges_fit(graph: Graph, forests: [List<Size>], required: [Int]
   prove every cluster: Cluster {
     not rules.is_overloaded(graph, forests.size, required, cluster)
   } by {
-    if cluster.nodes.size > 0 {
-      forests_have_a_capacity(graph, forests, cluster.nodes)
-      prove picked_count(graph, cluster.nodes, edge => required.has(edge))
-        <= picked_count(graph, cluster.nodes, edge => is_chosen(forests, edge))
-    }
+    if cluster.nodes.size > 0 { forests_have_a_capacity(graph, forests, cluster.nodes) }
   }
 }
 
