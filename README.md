@@ -1,6 +1,6 @@
 # forests
 
-A Stet package that divides an undirected graph's edges among forests. It finds the most spanning trees that share no edge, or the fewest loop-free layers that hold every edge. Each answer comes with evidence that its number can't be improved, which you can confirm by counting nodes and edges.
+A Stet package that divides an undirected graph's edges among forests. It finds the most spanning trees that share no edge, the fewest loop-free layers that hold every edge, or the cheapest trees for a given number. Each answer comes with evidence that it can't be improved, which you can confirm by counting nodes and edges, and comparing costs.
 
 Add it to your project with `stet add PATH lib/forests`, where PATH is this folder.
 
@@ -35,43 +35,111 @@ demo/main.stet is a longer example, which plans a small network.
 
 ## Calls
 
-Nodes are numbered from 0, and an edge's number is its index in your list. Each tree or layer is a list of edge numbers, in increasing order. The same graph always gets the same answer.
+Nodes are numbered from 0, and an edge's number is its index in your list. Each tree or layer is a list of edge numbers, in increasing order. The same input always gets the same answer.
 
 | Call | Returns | Fails with |
 |-|-|-|
 | `Graph.new(node_count, edges)` | A graph, which may have parallel edges | `NoSuchNode`, or `TooLarge` above 2^30 nodes or edges, since they're numbered in 32 bits |
 | `pack_trees(graph)` | `Packing { trees, partition }` | `TooFewNodes` below two nodes, where there's no most |
 | `split_into_layers(graph)` | `Layering { layers, cluster }` | `SelfLoop` if an edge joins a node to itself |
+| `cheapest_trees(graph, costs, tree_count, required = [])` | `CheapestTrees { trees, total_cost, groups }` | One of the eight [refusals](#refusals) below |
 
 `node_count` is a `Size`, so a negative one panics in your own code, before the call.
 
 - **A `Partition`** gives each node's part in `part_of`. Count the edges whose ends are in different parts, and you get `crossing_count`, which is less than `(trees.size + 1) * (part_count - 1)`. A graph that isn't connected has no trees, and gets a partition too.
 - **A `Cluster`** lists some `nodes`. Count the edges that have both ends among them, and you get `edge_count`, which is more than `(layers.size - 1) * (nodes.size - 1)`. A graph with no edges has no layers, and its cluster is `none`.
 
+## The cheapest trees
+
+`cheapest_trees` returns exactly `tree_count` spanning trees that share no edge and include every required edge, for the least total cost. Give it a cost for each edge, from -2^32 to 2^32. A required edge counts toward the total, and counts once however often it's listed. A self-loop is never used.
+
+```stet
+import lib/forests
+
+fn main() {
+  // Three sites, with three candidate links between 0 and 1, and two between 1 and 2.
+  graph = forests.Graph.new(3, [(0, 1), (0, 1), (0, 1), (1, 2), (0, 2), (1, 2)])
+  costs = [1, 2, 3, 10, 20, 30]
+
+  plan = forests.cheapest_trees(graph, costs, 2, required: [2])
+  Console.print("{plan.trees} cost {plan.total_cost}")
+  for group in 0..plan.groups.parent_of.size {
+    Console.print("group {group}: {plan.groups.nodes_in(group)}")
+  }
+
+  required = [0, 1, 2]
+  _ = forests.cheapest_trees(graph, costs, 2, required) catch forests.TooManyRequired { cluster } {
+    Console.print("{cluster.edge_count} required edges are among the nodes {cluster.nodes}")
+  }
+}
+```
+```text
+[[2, 3], [0, 4]] cost 34
+group 0: [0, 1]
+group 1: [0, 1, 2]
+3 required edges are among the nodes [0, 1]
+```
+
+### Reading the evidence
+
+The `Groups` are sets of nodes, numbered from 0, and there are fewer of them than nodes. They're stored as links, so they take little space however deeply they nest.
+- `group_of[node]` is the smallest group that has the node, or `none`.
+- `parent_of[group]` is the next group around it, which has a higher number, or `none`.
+
+A node is in its own group, that group's parent, and so on up. So any two groups share no node, or one contains the other. Above, `group_of` is `[0, 0, 1]` and `parent_of` is `[1, none]`.
+
+Call an edge *chosen* if a tree has it, and *inside* a group if the group has both its ends. There are two things to confirm, with k as the number of trees:
+1. **Each group is full.** Exactly `k * (its nodes - 1)` chosen edges are inside it. Above, edges 0 and 2 fill group 0, and all four fill group 1.
+2. **Each unused edge is accounted for,** unless it's a self-loop. It's inside some group where no chosen edge costs more than it does, leaving out the required ones. Above, edge 1 costs 2, and in group 0, edge 0 costs 1 and edge 2 is required. Edge 5 costs 30, and nothing that's chosen in group 1 costs more than 20.
+
+`nodes_in(group)` lists a group's nodes, but takes a pass over all the nodes each time. For a large graph, find the smallest group that each edge is inside: start from its ends' groups, and replace the lower number by its parent until they meet. Then go through the groups in order, passing each one's counts and highest cost to its parent. An unused edge only needs comparing with its smallest group.
+
+**Why nothing is cheaper.** Pick any price, and call an edge *cheap* if it costs no more than that, or is required. Take the largest groups whose chosen edges are all cheap, which share no node.
+- Inside them, no other k trees have more cheap edges. A tree can hold only `nodes - 1` edges inside a group, and by rule 1 these trees hold that many, all cheap.
+- Everywhere else, these trees have every cheap edge that a tree could use, since by rule 2 an unused one is inside such a group.
+
+So at every price, no other k trees have more cheap edges. They have as many edges in all, and the same required ones. So if you sort each side's other edges by cost, theirs cost at least as much in every position.
+
+### Refusals
+
+Each is a type of its own, and the first that applies is given.
+
+| Failure | When |
+|-|-|
+| `TooFewNodes` | There are fewer than two nodes. |
+| `TooFewTrees` | `tree_count` is zero, or negative. |
+| `WrongCostCount { cost_count, edge_count }` | There isn't exactly one cost for each edge. |
+| `CostOutOfRange { edge }` | A cost is out of range. It names the first such edge. |
+| `NoSuchEdge { edge }` | A required number isn't an edge. It names the first in the list. |
+| `RequiredSelfLoop { edge }` | A required edge is a self-loop. It names the first in the list. |
+| `TooManyRequired { cluster }` | The required edges don't fit in k forests. Count those that have both ends among the cluster's `nodes`, and you get its `edge_count`, which is more than `k * (nodes.size - 1)`. |
+| `TooFewEdges { partition }` | The graph doesn't have k trees. The partition's `crossing_count` is less than `k * (part_count - 1)`, so links are lacking between its parts. |
+
 ## What's proved and tested
 
 **Proved,** for every graph, with the search included.
-- Every call ends, and none panics. It fails exactly when the table says that it does, and otherwise returns an answer.
-- A graph holds exactly the edges that you gave it. `NoSuchNode` and `SelfLoop` name the first edge at fault.
+- Every call ends, and none panics. It fails exactly when the tables say that it does, and otherwise returns an answer.
+- A graph holds exactly the edges that you gave it. A failure that names an edge names the first at fault.
 - No edge is used twice, and no tree or layer contains a loop. Each tree reaches every node, and the layers include every edge.
-- The evidence's counts are true, and meet the inequalities above.
-- The answer is the best: no packing has more trees, and no layering has fewer layers.
+- The cheapest trees are as many as you asked for, include every required edge, and cost exactly `total_cost`.
+- The evidence's counts are true, and meet the inequalities above, in a refusal too. The groups nest, are fewer than the nodes, are full and account for every unused edge, and `nodes_in` lists just a group's nodes.
+- The answer is the best: no packing has more trees, no layering has fewer layers, and no other choice of trees costs less. `TooManyRequired` and `TooFewEdges` are only given when no trees could meet the request.
 - Each tree, layer and cluster is in increasing order, and a partition's parts are numbered in order of their lowest nodes.
 
-The claims are in forests.stet and multigraph.stet, and rules.stet defines their terms. To read the proof of the search, start with the forests' rules in proofs/state.stet, and then the search's in proofs/progress.stet.
+The claims are in forests.stet, multigraph.stet and groups.stet, and rules.stet defines their terms. To read the proof of the search, start with the forests' rules in proofs/state.stet, and then the search's in proofs/progress.stet. For the cheapest trees, proofs/greedy.stet shows that the search's groups are evidence, and proofs/prices.stet that any such evidence rules out cheaper trees.
 
 **Where the proofs stop.**
 - They don't say how long a call takes or how much memory it needs, so a large graph can still run out of either.
-- They rely on the claims of Stet's own libraries, such as its union-find, its shuffle and its sort.
+- They rely on the claims of Stet's own libraries, such as its union-find, its shuffle, its sort and its heap.
 - `stet add` still mentions 7 loops that may not terminate, since its count doesn't go by the claims. They're proved to end, and a program that says `must terminate` and `must not panic` can use the package.
 
-**Also checked on every call.** Before an answer is returned, checks.stet confirms its trees or layers and its evidence, without relying on the search. The checks are proved to pass exactly the right answers, so they could only panic through a fault outside this package.
+**Also checked on every call.** Before a packing or a layering is returned, checks.stet confirms its trees or layers and its evidence, without relying on the search. Of the cheapest trees, it only confirms that they're spanning trees that share no edge, and the rest relies on the proofs. The checks are proved to pass exactly the right answers, so they could only panic through a fault outside this package.
 
-**Only tested.** The speed, and the wording of the failures' messages. Of memory, only the number of slots (slots.stet) is tested, and the figures below were measured by hand. The tests also compare the answers with brute force on small graphs, and test/large.stet runs thousands of larger ones.
+**Only tested.** The speed, the wording of the failures' messages, and that the order of the required list makes no difference to an answer. Of memory, only the number of slots (slots.stet) is tested, and the figures below were measured by hand. The tests also compare the answers with brute force on small graphs, and test/large.stet packs and layers thousands of larger ones.
 
 ## Speed
 
-The package inserts edges one at a time, making room by chains of swaps between forests (swaps.stet), in an order that needs few swaps (ordering.stet). These are the times of the slower of the two calls, with its checks.
+The package inserts edges one at a time, making room by chains of swaps between forests (swaps.stet), in an order that needs few swaps (ordering.stet). These are the times of the slower of packing and layering, with its checks.
 
 | Graph | 100,000 edges | 1,000,000 edges |
 |-|-:|-:|
@@ -85,6 +153,18 @@ The package inserts edges one at a time, making room by chains of swaps between 
 
 These are examples, and not limits. Time grows much faster than the graph when a large part of it has within a few percent of just enough edges to fill the forests, since many edges may then each search most of it. The slowest that we've found take about 100 s for a million edges.
 
-Memory is linear in the numbers of nodes and edges, however many forests there are. A million edges take about 100 MB. Each node takes about 25 bytes even if it has no edges, so 2^30 nodes would need 25 GB. If your ids are sparse, renumber them from 0.
+The cheapest trees have to take the edges in order of cost. These are the times for three trees, on maps with 10 edges for each node (bench/maps.stet). Each cell has the time for 100,000 edges, and then for a million.
 
-test/speed.stet fails if a call takes more than five times the time for 100,000 edges, allowing for a slower machine, and slow/million.stet does the same for a million. test/drawn.stet times graphs of drawn kinds, and test/bottlenecks.stet times packing where a weak spot allows few trees. To time it yourself, build the benchmark with `stet build bench/main.stet -o tmp/bench`, and run `tmp/bench 100000`.
+| Map | Drawn costs | Equal costs | Distances |
+|-|-:|-:|-:|
+| A line, a ring or a thin strip | 0.03 s, 1 s | 0.03 s, 0.5 s | 0.03 s, 0.8 s |
+| Scattered sites, with links to those nearby | 0.05 s, 1 s | 0.06 s, 3.4 s | 0.04 s, 0.9 s |
+| A grid | 0.05 s, 1.2 s | 0.07 s, 4 s | 0.08 s, 2.2 s |
+| Towns, with a few links between them | 0.11 s, 20 s | 0.06 s, 3.6 s | 0.03 s, 0.9 s |
+| Scattered sites, with links to any others | 0.14 s, 25 s | 0.02 s, 0.3 s | 0.16 s, 30 s |
+
+More trees can take much longer. At 100,000 edges, we've seen 2 s for all 223 trees of a clique, and 7 s for 49,999 trees on three nodes.
+
+Memory is linear in the numbers of nodes and edges, however many forests there are. A million edges take about 100 MB, or up to about 140 MB for the cheapest trees. Each node takes about 25 bytes even if it has no edges, so 2^30 nodes would need 25 GB. If your ids are sparse, renumber them from 0.
+
+test/speed.stet and test/cheapest.stet fail if a call takes more than five times the time for 100,000 edges, allowing for a slower machine, and slow/million.stet does the same for a million. test/drawn.stet times graphs of drawn kinds, and test/bottlenecks.stet times packing where a weak spot allows few trees. To time it yourself, build the benchmark with `stet build bench/main.stet -o tmp/bench`, and run `tmp/bench 100000`. For the cheapest trees, build bench/cheapest.stet, and give it `10000 3`.

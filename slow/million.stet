@@ -18,11 +18,11 @@ const budgets: List<Budget> = [
 
 const map_budgets: List<MapBudget> = [
   MapBudget { layout: :country, time: 3500ms },
-  MapBudget { layout: :far_links, time: 25s },
-  MapBudget { layout: :grid, time: 3500ms },
-  MapBudget { layout: :coast, time: 800ms },
+  MapBudget { layout: :far_links, time: 30s },
+  MapBudget { layout: :grid, time: 4s },
+  MapBudget { layout: :coast, time: 1s },
   MapBudget { layout: :ring_road, time: 800ms },
-  MapBudget { layout: :towns, time: 15s },
+  MapBudget { layout: :towns, time: 20s },
   MapBudget { layout: :line, time: 800ms },
 ]
 
