@@ -1,7 +1,7 @@
 # Notes
 
 ## Open questions
-- **What if the number of trees is negative?** The ticket only refuses zero. A negative number gets the same failure, `TooFewTrees`, since no answer could have that many.
+- **What if keeping the tree in service leaves room for fewer trees than the graph has?** The ticket doesn't say, and it's common. Its graph K has two trees, but the tree 0, 1, 2 takes every edge at node 0, so no other fits beside it. A packing with just that tree would break rule 5, and one without it would mean an outage that nobody asked for. So the call fails with `TreeInTheWay`, which holds both choices: the most trees that begin with the given one, and the packing that rule 7 promises. Should rule 5 give way here, so that the call returns the smaller set? Its partition could then only count the edges outside the tree.
 
 ## Rules that must always hold
 1. No edge is used twice.
@@ -14,11 +14,16 @@
 8. The cheapest trees are exactly as many as were asked for, and include every required edge. No other such trees cost less than their stated total, which is exact.
 9. Counting edges and comparing costs confirms the cheapest trees' groups, and the cluster or partition that comes with a refusal.
 10. The cheapest trees are only refused for a reason that README.md lists, and it's the first that applies.
+11. A list that's given as the tree in service, and isn't a spanning tree of the graph, is refused and never repaired. The refusal is the first in README.md's list that applies.
+12. A packing that keeps a tree has that tree first, with the same edges in increasing order, and none of them is in another tree. The order of the list makes no difference to it.
+13. A spanning tree is only refused if no packing with the most trees includes it, and counting edges confirms that.
 
 ## Other rules
 - Packing refuses a graph with fewer than two nodes, since a tree with no edges spans it and there's no most. Layering accepts it.
 - A graph may have a self-loop. No packed tree uses it, however cheap it is, and layering refuses the graph and names the edge.
-- The times in README.md are acceptable, even the 100 s that a million edges can take when they only just fill the forests. Three cheapest trees from 10,000 nodes and 100,000 edges take seconds at most.
+- The times in README.md are acceptable, even the 100 s that a million edges can take when they only just fill the forests. Three cheapest trees from 10,000 nodes and 100,000 edges take seconds at most, and so does keeping a tree on 100,000 edges.
+- The cheapest trees refuse a negative number of trees just as they do zero.
+- Only the given tree is kept. The trees after it may all change when the graph does.
 - Memory is linear in the nodes and edges, however many trees are asked for. A node with no edges takes memory like any other, so callers renumber sparse ids.
 - Where there are several best answers, or several partitions, clusters or sets of groups that would do as evidence, any of them may be returned. The cluster isn't always the densest or the smallest.
 - The layers aren't balanced, and the last may hold a single edge. Nor are the cheapest trees' costs, since only their total is least.
