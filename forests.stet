@@ -9,6 +9,7 @@ import ./best
 import ./cheapest
 import ./checks
 import ./groups
+import ./keeping
 import ./layering
 import ./multigraph
 import ./packing
@@ -24,6 +25,10 @@ pub type TooLarge = multigraph.TooLarge
 pub type Packing = packing.Packing
 pub type Partition = packing.Partition
 pub type TooFewNodes = packing.TooFewNodes
+
+pub type ClosesLoop = keeping.ClosesLoop
+pub type UnreachedNode = keeping.UnreachedNode
+pub type TreeInTheWay = keeping.TreeInTheWay
 
 pub type Layering = layering.Layering
 pub type Cluster = layering.Cluster
@@ -81,6 +86,26 @@ pub fn pack_trees(graph: Graph) -> Packing fails TooFewNodes {
   }
 
   found
+}
+
+// Like `pack_trees`, but the first tree has the edges of `tree`, which may be listed in any order.
+// If that leaves room for fewer trees than the graph has, it fails with `TreeInTheWay`, which holds
+// the most trees both with and without it. Of the failures that apply, the first below is given.
+pub fn pack_trees_keeping(graph: Graph, tree: [Int]) -> Packing
+    fails TooFewNodes | NoSuchEdge | ClosesLoop | UnreachedNode | TreeInTheWay {
+  keeping.check(graph, tree)
+  kept = keeping.in_order(graph, tree)
+  others = pack_trees(multigraph.without(graph, kept))
+  trees = [kept] + others.trees
+  if not checks.confirm_trees(graph, trees) { panic("the search found bad trees") }
+
+  // The others' partition says nothing about packings that do without the kept tree.
+  most = pack_trees(graph)
+  if trees.size < most.trees.size {
+    fail TreeInTheWay { trees, partition: others.partition, best: most }
+  }
+
+  Packing { trees, partition: most.partition }
 }
 
 // Returns the fewest loop-free layers that hold every edge, with a cluster of nodes that's too

@@ -1,8 +1,8 @@
-// Packs trees around the one that's in service.
+// Checks the tree that's in service, and sets it apart from the edges that are left to pack.
 
 import graph { UnionFind }
 import ./multigraph { Graph }
-import ./packing { TooFewNodes }
+import ./packing { Packing, Partition, TooFewNodes }
 import ./requests { NoSuchEdge }
 
 pub data ClosesLoop { edge: Size }
@@ -15,6 +15,17 @@ pub data UnreachedNode { node: Size }
 
 UnreachedNode is Shown {
   fn text(self) -> Text { "the tree doesn't join node {@node} to node 0" }
+}
+
+// The given tree leaves room for fewer trees than the graph has, so the caller has to choose.
+// `trees` are the most that begin with it, and `best` is a packing that does without it. The
+// partition's `crossing_count` leaves out the given tree's edges, and is too few for another tree.
+pub data TreeInTheWay { trees: List<List<Size>>, partition: Partition, best: Packing }
+
+TreeInTheWay is Shown {
+  fn text(self) -> Text {
+    "the graph has {@best.trees.size} trees, but only {@trees.size} if the given tree is kept"
+  }
 }
 
 // Refuses a list that isn't a spanning tree of the graph.
@@ -33,4 +44,17 @@ pub fn check(graph: Graph, tree: [Int]) {
   for node in 1..graph.node_count {
     if pieces.find(node) != pieces.find(0) { fail UnreachedNode { node } }
   }
+}
+
+// A tree's edges, in increasing order.
+pub fn in_order(graph: Graph, tree: [Int]) -> List<Size> {
+  var is_listed = List.filled(graph.edges.size, false)
+  for edge in tree { is_listed[edge] = true }
+
+  var numbers = List<Size>()
+  for edge in 0..graph.edges.size {
+    if is_listed[edge] { numbers.push(edge) }
+  }
+
+  numbers
 }

@@ -83,3 +83,11 @@ pub fn Graph.degrees(self) -> List<Size> {
 
   degrees
 }
+
+// The graph with some edges made into self-loops, which no tree uses. The rest keep their numbers.
+pub fn without(graph: Graph, numbers: [Size]) -> Graph {
+  var edges = graph.edges
+  for number in numbers { edges[number] = (0, 0) }
+
+  Graph { node_count: graph.node_count, edges }
+}
