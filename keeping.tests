@@ -1,3 +1,4 @@
+import random
 import ./forests { pack_trees, pack_trees_keeping }
 import ./model
 import ./multigraph { max_count }
@@ -83,4 +84,113 @@ test "a refusal's message says what's wrong with the tree" {
   var message = ""
   _ = pack_trees_keeping(graph_k(), [0, 1, 2]) catch e { message = "{e}" }
   expect message == "the graph has 2 trees, but only 1 if the given tree is kept"
+}
+
+fn fault_of(graph: Graph, list: [Int]) -> model.Fault? {
+  _ = pack_trees_keeping(graph, list) catch e {
+    return match e {
+      TooFewNodes(_) => :too_few_nodes
+      NoSuchEdge { edge } => :no_such_edge(edge)
+      ClosesLoop { edge } => :closes_loop(edge)
+      UnreachedNode { node } => :unreached(node)
+      TreeInTheWay(_) => none
+    }
+  }
+
+  none
+}
+
+type SmallNumber = Int where -1 <= it <= 8
+
+test "a list is refused just as the model refuses it" (
+  edges: model.SmallEdges,
+  numbers: List<SmallNumber>,
+) {
+  graph = model.small_graph(edges)
+  list = numbers.map(number => Int(number))
+  for size in 0..=list.size {
+    expect fault_of(graph, list[..size]) == model.first_fault(graph, list[..size])
+  }
+}
+
+// A spanning tree in a drawn order, if the graph has any.
+fn drawn_tree(edit rng: random.Rng, graph: Graph) -> List<Size>? {
+  var order = List<Size>.filled_by(graph.edges.size, edge => edge), tree = List<Size>()
+  rng.shuffle(edit order)
+  for edge in order {
+    if model.has_no_loop(graph, tree + [edge]) { tree.push(edge) }
+  }
+
+  if graph.node_count >= 2 and model.piece_count(graph, tree) == 1 { tree } else { none }
+}
+
+type Outcome = kept(Packing) | refused(TreeInTheWay)
+
+fn outcome(graph: Graph, tree: [Size]) -> Outcome {
+  :kept(pack_trees_keeping(graph, tree.map(edge => Int(edge))) catch TreeInTheWay(refusal) {
+    return :refused(refusal)
+  })
+}
+
+fn confirm_trees(graph: Graph, trees: [List<Size>]) {
+  used = trees.flat_map(tree => tree)
+  expect Set.of(used).size == used.size
+  for tree in trees {
+    expect model.has_no_loop(graph, tree) and model.piece_count(graph, tree) == 1
+    expect tree.is_sorted()
+  }
+}
+
+fn confirm_partition(graph: Graph, partition: Partition, tree_count: Int) {
+  expect Set.of(partition.part_of).keys() == List.filled_by(partition.part_count, part => part)
+  expect partition.crossing_count == model.crossing_count(graph, partition.part_of)
+  expect partition.crossing_count < (tree_count + 1) * (partition.part_count - 1)
+}
+
+// Keeps a tree, confirms the outcome by the model's rules, and returns the numbers of trees with
+// that one and at best.
+fn tree_counts(graph: Graph, tree: [Size]) -> (Int, Int) {
+  found = outcome(graph, tree)
+  expect found == outcome(graph, tree.sorted())
+
+  (trees, best) = match found {
+    :kept(packing) => (packing.trees, packing)
+    :refused(refusal) => {
+      expect refusal.trees.size < refusal.best.trees.size
+      confirm_partition(model.remainder(graph, tree), refusal.partition, refusal.trees.size - 1)
+      (refusal.trees, refusal.best)
+    }
+  }
+
+  expect trees[0] == tree.sorted()
+  confirm_trees(graph, trees)
+  confirm_trees(graph, best.trees)
+  confirm_partition(graph, best.partition, best.trees.size)
+  (trees.size, best.trees.size)
+}
+
+test "keeping a tree finds as many trees as the model" (edges: model.SmallEdges, seed: u64) {
+  var rng = random.new(seed)
+  graph = model.small_graph(edges)
+  tree = drawn_tree(edit rng, graph) else return
+  expect tree_counts(graph, tree)
+    == (1 + model.most_trees(model.remainder(graph, tree)), model.most_trees(graph))
+}
+
+test "counting confirms both outcomes on graphs too large for the model" {
+  var rng = random.new(1), losses = Set<Int>()
+  for seed in 0..60 {
+    graph = model.random_graph(u64(seed), 12, rng.between(40, 150))
+    tree = drawn_tree(edit rng, graph) else continue
+    (with_tree, at_best) = tree_counts(graph, tree)
+    losses.add(at_best - with_tree)
+  }
+
+  expect losses.has(0) and losses.has(1)
+}
+
+test "a star leaves no room for any of a clique's other trees" {
+  node_count = each(2..=12)
+  star = List<Size>.filled_by(node_count - 1, edge => edge)
+  expect tree_counts(Graph(node_count, model.clique(0, node_count)), star) == (1, node_count / 2)
 }

@@ -107,6 +107,35 @@ pub fn least_cost(graph: Graph, costs: [Int], tree_count: Int, required: [Size])
     .min()
 }
 
+// Why a list isn't a spanning tree.
+pub type Fault = too_few_nodes | no_such_edge(Int) | closes_loop(Int) | unreached(Int)
+
+pub fn first_fault(graph: Graph, list: [Int]) -> Fault? {
+  if graph.node_count < 2 { return :too_few_nodes }
+  for number in list {
+    if graph.edges.get(number) is none { return :no_such_edge(number) }
+  }
+
+  chosen = list.map(number => Size(number))
+  for at, edge in chosen {
+    if not has_no_loop(graph, chosen[..at + 1]) { return :closes_loop(edge) }
+  }
+
+  // A node isn't joined to node 0 if an edge between them would close no loop.
+  for node in 0..graph.node_count {
+    linked = Graph(graph.node_count, graph.edges + [(0, node)])
+    if has_no_loop(linked, chosen + [graph.edges.size]) { return :unreached(node) }
+  }
+
+  none
+}
+
+// The graph with all but some of its edges.
+pub fn remainder(graph: Graph, taken: [Size]) -> Graph {
+  numbers = List<Size>.filled_by(graph.edges.size, edge => edge)
+  subgraph(graph, numbers.filter(edge => not taken.has(edge)))
+}
+
 // An edge between each two of the nodes `from..to`.
 pub fn clique(from: Int, to: Int) -> List<Edge> {
   var edges = List<Edge>()
