@@ -1,9 +1,11 @@
 // Checks the tree that's in service, and sets it apart from the edges that are left to pack.
 
 import graph { UnionFind }
+import ./counting
 import ./multigraph { Graph }
 import ./packing { Packing, Partition, TooFewNodes }
 import ./requests { NoSuchEdge }
+import ./rules { connects, has_no_loop }
 
 pub data ClosesLoop { edge: Size }
 
@@ -30,18 +32,49 @@ TreeInTheWay is Shown {
 
 // Refuses a list that isn't a spanning tree of the graph.
 pub fn check(graph: Graph, tree: [Int]) {
+  spec edges = rules.listed_edges(graph, tree)
+
+  claim if graph.node_count < 2 {
+    fails TooFewNodes
+  } else if tree.first_where(number => not rules.is_edge(graph, number)) is some(first) {
+    fails NoSuchEdge { edge } and edge == first
+  } else if not has_no_loop(edges) {
+    fails ClosesLoop { edge } and rules.closes_first_loop(graph, tree, edge)
+  } else if not rules.is_spanning_tree(graph, tree) {
+    fails UnreachedNode { node } and rules.is_first_unreached(graph, tree, node)
+  } else {
+    succeeds
+  }
+
+  claim never panics
+  claim terminates
+
   if graph.node_count < 2 { fail TooFewNodes {} }
   if tree.first_where(edge => not 0 <= edge < graph.edges.size) is some(edge) {
     fail NoSuchEdge { edge }
   }
 
   var pieces = UnionFind()
-  for edge in tree {
+  for at, edge in tree {
+    invariant has_no_loop(edges[..at])
+    invariant every x in 0..graph.node_count {
+      every y in 0..graph.node_count {
+        connects(edges[..at], x, y) == (pieces.smallest_in_set(x) == pieces.smallest_in_set(y))
+      }
+    }
+
+    proof counting.a_loop_stays(edges, at + 1)
     (a, b) = graph.edges[edge]
     if not pieces.union(a, b) { fail ClosesLoop { edge } }
   }
 
   for node in 1..graph.node_count {
+    invariant every x in 0..graph.node_count {
+      connects(edges, 0, x) == (pieces.smallest_in_set(0) == pieces.smallest_in_set(x))
+    }
+
+    invariant every lower in 0..node { connects(edges, 0, lower) }
+
     if pieces.find(node) != pieces.find(0) { fail UnreachedNode { node } }
   }
 }

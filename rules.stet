@@ -236,3 +236,32 @@ pub spec fn shows_cheapest(
       }
     }
 }
+
+// The tree that's in service
+
+// Like `edges_of`, for a list that may hold any numbers.
+pub spec fn listed_edges(graph: Graph, list: [Int]) -> [Edge] {
+  list.map(number => graph.edges.get(number) else (0, 0))
+}
+
+pub spec fn is_spanning_tree(graph: Graph, list: [Int]) -> Bool {
+  (every number in list { is_edge(graph, number) })
+    and has_no_loop(listed_edges(graph, list))
+    and every node in 0..graph.node_count { connects(listed_edges(graph, list), 0, node) }
+}
+
+// The edge is the first in the list to close a loop with those before it.
+pub spec fn closes_first_loop(graph: Graph, list: [Int], edge: Int) -> Bool {
+  edges = listed_edges(graph, list)
+  any at in 0..list.size {
+    list[at] == edge and has_no_loop(edges[..at]) and not has_no_loop(edges[..at + 1])
+  }
+}
+
+// The node is the lowest that the list's edges don't join to node 0.
+pub spec fn is_first_unreached(graph: Graph, list: [Int], node: Int) -> Bool {
+  edges = listed_edges(graph, list)
+  0 <= node < graph.node_count
+    and not connects(edges, 0, node)
+    and every lower in 0..node { connects(edges, 0, lower) }
+}
