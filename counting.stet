@@ -158,3 +158,74 @@ proof fn paths_stay_in_part(edges: [Edge], part_of: [Int], part: Int, x: Int, y:
   paths_stay_in_part(earlier, part_of, part, a, y)
   paths_stay_in_part(earlier, part_of, part, b, y)
 }
+
+// Edges connect all that some of them do, in whatever order they're listed.
+pub proof fn more_edges_connect(some_edges: [Edge], edges: [Edge], x: Int, y: Int) {
+  require every edge in some_edges { edges.has(edge) }
+  claim if connects(some_edges, x, y) { connects(edges, x, y) }
+
+  ends_share_a_leader(edges)
+  paths_keep_a_label(some_edges, node => leader(edges, node), x, y)
+  connected_share_a_leader(edges, x, y)
+}
+
+proof fn paths_keep_a_label(edges: [Edge], label: fn(Int) -> Int, x: Int, y: Int) {
+  require every (a, b) in edges { label(a) == label(b) }
+  claim if connects(edges, x, y) { label(x) == label(y) }
+
+  (a, b) = edges.last() else return
+  earlier = edges[..edges.size - 1]
+  paths_keep_a_label(earlier, label, x, y)
+  paths_keep_a_label(earlier, label, x, a)
+  paths_keep_a_label(earlier, label, x, b)
+  paths_keep_a_label(earlier, label, a, y)
+  paths_keep_a_label(earlier, label, b, y)
+}
+
+// The edges that close no loop with those before them.
+spec fn needed(edges: [Edge]) -> [Edge] {
+  claim result.size <= edges.size and (has_no_loop(edges) or result.size < edges.size)
+  claim every edge in result { edges.has(edge) }
+
+  (a, b) = edges.last() else return []
+  earlier = edges[..edges.size - 1]
+  if connects(earlier, a, b) { needed(earlier) } else { needed(earlier) + [(a, b)] }
+}
+
+proof fn needed_edges_suffice(edges: [Edge], node: Int) {
+  claim leader(needed(edges), node) == leader(edges, node)
+
+  (a, b) = edges.last() else return
+  earlier = edges[..edges.size - 1]
+  connected_share_a_leader(earlier, a, b)
+  needed_edges_suffice(earlier, node)
+  needed_edges_suffice(earlier, a)
+  needed_edges_suffice(earlier, b)
+}
+
+// Fewer edges than nodes can only connect them all if none is wasted on a loop.
+pub proof fn few_spanning_edges_have_no_loop(edges: [Edge], node_count: Int) {
+  require edges.size < node_count, every edge in edges { has_ends_below(edge, node_count) }
+  require every node in 0..node_count { connects(edges, 0, node) }
+  claim has_no_loop(edges)
+
+  prove every node in 0..node_count { connects(needed(edges), 0, node) } by {
+    needed_edges_suffice(edges, 0)
+    needed_edges_suffice(edges, node)
+    connected_share_a_leader(edges, 0, node)
+    connected_share_a_leader(needed(edges), 0, node)
+  }
+
+  nodes = range_list(0, node_count)
+  prove every node in 0..node_count { nodes.has(node) } by { prove nodes[node] == node }
+  spanning_edges_cross(needed(edges), nodes, node_count)
+}
+
+pub proof fn forest_has_no_self_loop(edges: [Edge]) {
+  require has_no_loop(edges)
+  claim every (a, b) in edges { a != b }
+
+  (a, b) = edges.last() else return
+  connected_share_a_leader(edges[..edges.size - 1], a, b)
+  forest_has_no_self_loop(edges[..edges.size - 1])
+}

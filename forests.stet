@@ -13,6 +13,7 @@ import ./keeping
 import ./layering
 import ./multigraph
 import ./packing
+import ./proofs/leftovers
 import ./proofs/prices
 import ./requests
 import ./rules
@@ -93,9 +94,55 @@ pub fn pack_trees(graph: Graph) -> Packing fails TooFewNodes {
 // the most trees both with and without it. Of the failures that apply, the first below is given.
 pub fn pack_trees_keeping(graph: Graph, tree: [Int]) -> Packing
     fails TooFewNodes | NoSuchEdge | ClosesLoop | UnreachedNode | TreeInTheWay {
+  claim if succeeds {
+    rules.is_packing_from(graph, tree, result.trees) and rules.is_best_packing(graph, result)
+  }
+
+  // The first failure that applies is given, and names the first edge or node at fault.
+  claim if graph.node_count < 2 {
+    fails TooFewNodes
+  } else if tree.first_where(number => not rules.is_edge(graph, number)) is some(first) {
+    fails NoSuchEdge { edge } and edge == first
+  } else if not rules.has_no_loop(rules.listed_edges(graph, tree)) {
+    fails ClosesLoop { edge } and rules.closes_first_loop(graph, tree, edge)
+  } else if not rules.is_spanning_tree(graph, tree) {
+    fails UnreachedNode { node } and rules.is_first_unreached(graph, tree, node)
+  } else {
+    succeeds or fails TreeInTheWay
+  }
+
+  claim if fails TreeInTheWay { trees, partition, best: most } {
+    rules.is_packing_from(graph, tree, trees)
+      and (every each in trees { rules.is_increasing(each) })
+      and rules.is_too_sparse_without(graph, tree, partition, trees.size)
+      and rules.is_numbered_in_order(partition.part_of)
+      and rules.is_best_packing(graph, most)
+      and trees.size < most.trees.size
+  }
+
+  // A spanning tree is only refused if every packing that begins with it falls short.
+  claim if fails TreeInTheWay { trees, .. } {
+    every rival: List<List<Size>> {
+      if rules.is_packing_from(graph, tree, rival) { rival.size <= trees.size }
+    }
+  }
+
+  claim never panics
+  claim terminates
+
   keeping.check(graph, tree)
   kept = keeping.in_order(graph, tree)
-  others = pack_trees(multigraph.without(graph, kept))
+  rest = multigraph.without(graph, kept)
+  others = pack_trees(rest)
+  proof leftovers.order_is_ignored(graph, tree, kept)
+  proof leftovers.kept_tree_joins_the_others(graph, kept, rest, others.trees)
+  proof leftovers.kept_edges_never_cross(graph, tree, kept, rest, others)
+  prove every rival: List<List<Size>> {
+    if rules.is_packing_from(graph, tree, rival) { rival.size <= 1 + others.trees.size }
+  } by {
+    leftovers.no_rival_has_more(graph, tree, kept, rest, others, rival)
+  }
+
   trees = [kept] + others.trees
   if not checks.confirm_trees(graph, trees) { panic("the search found bad trees") }
 

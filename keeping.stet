@@ -81,11 +81,27 @@ pub fn check(graph: Graph, tree: [Int]) {
 
 // A tree's edges, in increasing order.
 pub fn in_order(graph: Graph, tree: [Int]) -> List<Size> {
+  proved require every edge in tree { rules.is_edge(graph, edge) }
+  claim rules.has_same_edges(result, tree) and rules.is_increasing(result)
+  claim result.all_distinct(edge => edge)
+  claim never panics
+
   var is_listed = List.filled(graph.edges.size, false)
-  for edge in tree { is_listed[edge] = true }
+  for at, edge in tree {
+    invariant every number in 0..is_listed.size { is_listed[number] == tree[..at].has(number) }
+
+    is_listed[edge] = true
+  }
 
   var numbers = List<Size>()
   for edge in 0..graph.edges.size {
+    invariant every number in numbers { number < edge and tree.has(number) }
+    invariant every number in 0..edge {
+      if tree.has(number) { numbers.has(number) }
+    }
+
+    invariant rules.is_increasing(numbers) and numbers.all_distinct(number => number)
+
     if is_listed[edge] { numbers.push(edge) }
   }
 

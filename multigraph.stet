@@ -84,8 +84,20 @@ pub fn Graph.degrees(self) -> List<Size> {
   degrees
 }
 
+pub spec fn is_without(rest: Graph, graph: Graph, numbers: [Size]) -> Bool {
+  rest.node_count == graph.node_count
+    and rest.edges.size == graph.edges.size
+    and every number, edge in rest.edges {
+      edge == if numbers.has(number) { (0, 0) } else { graph.edges[number] }
+    }
+}
+
 // The graph with some edges made into self-loops, which no tree uses. The rest keep their numbers.
 pub fn without(graph: Graph, numbers: [Size]) -> Graph {
+  proved require graph.node_count > 0, every number in numbers { number < graph.edges.size }
+  claim is_without(result, graph, numbers)
+  claim never panics
+
   var edges = graph.edges
   for number in numbers { edges[number] = (0, 0) }
 

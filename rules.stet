@@ -3,7 +3,7 @@
 import ./groups { Groups }
 import ./layering { Cluster }
 import ./multigraph { Edge, Graph }
-import ./packing { Partition }
+import ./packing { Packing, Partition }
 
 // Whether some path along the edges leads from one node to another. It either does without the last
 // edge, or crosses it in one direction or the other.
@@ -264,4 +264,43 @@ pub spec fn is_first_unreached(graph: Graph, list: [Int], node: Int) -> Bool {
   0 <= node < graph.node_count
     and not connects(edges, 0, node)
     and every lower in 0..node { connects(edges, 0, lower) }
+}
+
+pub spec fn has_same_edges(tree: [Size], list: [Int]) -> Bool {
+  (every edge in tree { list.has(edge) })
+    and every number in list { tree.any(edge => edge == number) }
+}
+
+// Spanning trees that share no edge, of which the first has just the list's edges.
+pub spec fn is_packing_from(graph: Graph, list: [Int], trees: [List<Size>]) -> Bool {
+  is_packing(graph, trees) and trees.size > 0 and has_same_edges(trees[0], list)
+}
+
+// The partition puts each node in a part, its count of the crossing edges that aren't in the list
+// is true, and they're too few for that many trees.
+pub spec fn is_too_sparse_without(
+  graph: Graph,
+  list: [Int],
+  partition: Partition,
+  tree_count: Int,
+) -> Bool {
+  part_of = partition.part_of
+  part_of.size == graph.node_count
+    and partition.part_count >= 2
+    and has_parts(part_of, partition.part_count)
+    and partition.crossing_count == range_list(0, graph.edges.size).count(edge => {
+      not list.has(edge) and part_of.get(graph.edges[edge].0) != part_of.get(graph.edges[edge].1)
+    })
+    and partition.crossing_count < tree_count * (partition.part_count - 1)
+}
+
+// All that `pack_trees` claims of its answer.
+pub spec fn is_best_packing(graph: Graph, packing: Packing) -> Bool {
+  is_packing(graph, packing.trees)
+    and is_too_sparse(graph, packing.partition, packing.trees.size)
+    and (every rival: List<List<Size>> {
+      if is_packing(graph, rival) { rival.size <= packing.trees.size }
+    })
+    and (every tree in packing.trees { is_increasing(tree) })
+    and is_numbered_in_order(packing.partition.part_of)
 }
