@@ -3,7 +3,7 @@
 import ./multigraph { Edge, Graph, has_ends_below }
 import ./rules {
   connects, crossing_count, edges_of, has_no_loop, has_parts, inner_count, is_forest,
-  reaches_every_node,
+  reaches_every_node, times_used,
 }
 
 // One node from the piece that a node is in. Comparing these shows that `connects` is an
@@ -228,4 +228,9 @@ pub proof fn forest_has_no_self_loop(edges: [Edge]) {
   (a, b) = edges.last() else return
   connected_share_a_leader(edges[..edges.size - 1], a, b)
   forest_has_no_self_loop(edges[..edges.size - 1])
+}
+
+pub proof fn held_edge_is_used(forests: [List<Size>], edge: Size, at: Int) {
+  require 0 <= at < forests.size, forests[at].has(edge)
+  claim times_used(forests, edge) >= 1
 }

@@ -4,6 +4,7 @@
 import ./counting
 import ./groups { Groups }
 import ./multigraph { Edge, Graph }
+import ./proofs/leftovers
 import ./proofs/nesting
 import ./rules
 
@@ -68,13 +69,8 @@ pub proof fn a_failure_breaks_one_tree(
   claim not (trees[first].has(edge) and trees[second].has(edge))
 
   if not (trees[first].has(edge) and trees[second].has(edge)) { return }
-  held_edge_is_used(trees[..second], edge, first)
-  held_edge_is_used(trees[second..], edge, 0)
-}
-
-proof fn held_edge_is_used(forests: [List<Size>], edge: Size, at: Int) {
-  require 0 <= at < forests.size, forests[at].has(edge)
-  claim rules.times_used(forests, edge) >= 1
+  counting.held_edge_is_used(trees[..second], edge, first)
+  counting.held_edge_is_used(trees[second..], edge, 0)
 }
 
 // No edge is left out of the layers.
@@ -114,5 +110,40 @@ pub proof fn no_groups_cross(groups: Groups, first: Size, second: Size, shared: 
     rules.group_nodes(groups, later).has(node)
   } by {
     nesting.groups_nest(groups, earlier, later, shared, node)
+  }
+}
+
+// No link that's carrying traffic is dropped from the first tree, or lent to another.
+pub proof fn no_live_link_is_moved(
+  graph: Graph,
+  in_service: [Int],
+  trees: [List<Size>],
+  edge: Size,
+  at: Int,
+) {
+  require rules.is_packing_from(graph, in_service, trees),
+    in_service.has(edge),
+    0 <= at < trees.size
+  claim trees[at].has(edge) == (at == 0)
+
+  if at > 0 { a_failure_breaks_one_tree(graph, trees, edge, 0, at) }
+}
+
+// An accepted list has an entry for each node but one, and its tree has just as many edges.
+pub proof fn no_list_is_repaired(graph: Graph, list: [Int], tree: [Size]) {
+  require rules.is_spanning_tree(graph, list), graph.node_count > 0
+  claim list.size == graph.node_count - 1
+  claim if rules.has_same_edges(tree, list) and tree.all_distinct(edge => edge) {
+    tree.size == list.size
+  }
+
+  edges = rules.listed_edges(graph, list)
+  nodes = range_list(0, graph.node_count)
+  prove every node in 0..graph.node_count { nodes.has(node) } by { prove nodes[node] == node }
+  counting.forest_is_sparse(edges, nodes)
+  counting.spanning_edges_cross(edges, nodes, graph.node_count)
+  if rules.has_same_edges(tree, list) and tree.all_distinct(edge => edge) {
+    leftovers.order_is_ignored(graph, list, tree)
+    counting.spanning_tree_is_full(graph, tree)
   }
 }

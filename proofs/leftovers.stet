@@ -88,13 +88,10 @@ proof fn later_trees_pack_the_rest(
   }
 
   prove every at, tree in others { edges_of(rest, tree) == edges_of(graph, tree) } by {
-    prove every edge in tree { not kept.has(edge) } by { held_edge_is_used(others, edge, at) }
+    prove every edge in tree { not kept.has(edge) } by {
+      counting.held_edge_is_used(others, edge, at)
+    }
   }
-}
-
-proof fn held_edge_is_used(forests: [List<Size>], edge: Size, at: Int) {
-  require 0 <= at < forests.size, forests[at].has(edge)
-  claim times_used(forests, edge) >= 1
 }
 
 // A self-loop crosses no partition, so the kept edges aren't counted.
