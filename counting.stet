@@ -165,21 +165,7 @@ pub proof fn more_edges_connect(some_edges: [Edge], edges: [Edge], x: Int, y: In
   claim if connects(some_edges, x, y) { connects(edges, x, y) }
 
   ends_share_a_leader(edges)
-  paths_keep_a_label(some_edges, node => leader(edges, node), x, y)
   connected_share_a_leader(edges, x, y)
-}
-
-proof fn paths_keep_a_label(edges: [Edge], label: fn(Int) -> Int, x: Int, y: Int) {
-  require every (a, b) in edges { label(a) == label(b) }
-  claim if connects(edges, x, y) { label(x) == label(y) }
-
-  (a, b) = edges.last() else return
-  earlier = edges[..edges.size - 1]
-  paths_keep_a_label(earlier, label, x, y)
-  paths_keep_a_label(earlier, label, x, a)
-  paths_keep_a_label(earlier, label, x, b)
-  paths_keep_a_label(earlier, label, a, y)
-  paths_keep_a_label(earlier, label, b, y)
 }
 
 // The edges that close no loop with those before them.
@@ -213,11 +199,9 @@ pub proof fn few_spanning_edges_have_no_loop(edges: [Edge], node_count: Int) {
     needed_edges_suffice(edges, 0)
     needed_edges_suffice(edges, node)
     connected_share_a_leader(edges, 0, node)
-    connected_share_a_leader(needed(edges), 0, node)
   }
 
   nodes = range_list(0, node_count)
-  prove every node in 0..node_count { nodes.has(node) } by { prove nodes[node] == node }
   spanning_edges_cross(needed(edges), nodes, node_count)
 }
 

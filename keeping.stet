@@ -63,7 +63,6 @@ pub fn check(graph: Graph, tree: [Int]) {
       }
     }
 
-    proof counting.a_loop_stays(edges, at + 1)
     (a, b) = graph.edges[edge]
     if not pieces.union(a, b) { fail ClosesLoop { edge } }
   }
@@ -95,12 +94,9 @@ pub fn in_order(graph: Graph, tree: [Int]) -> List<Size> {
 
   var numbers = List<Size>()
   for edge in 0..graph.edges.size {
-    invariant every number in numbers { number < edge and tree.has(number) }
     invariant every number in 0..edge {
       if tree.has(number) { numbers.has(number) }
     }
-
-    invariant rules.is_increasing(numbers) and numbers.all_distinct(number => number)
 
     if is_listed[edge] { numbers.push(edge) }
   }

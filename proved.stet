@@ -139,7 +139,6 @@ pub proof fn no_list_is_repaired(graph: Graph, list: [Int], tree: [Size]) {
 
   edges = rules.listed_edges(graph, list)
   nodes = range_list(0, graph.node_count)
-  prove every node in 0..graph.node_count { nodes.has(node) } by { prove nodes[node] == node }
   counting.forest_is_sparse(edges, nodes)
   counting.spanning_edges_cross(edges, nodes, graph.node_count)
   if rules.has_same_edges(tree, list) and tree.all_distinct(edge => edge) {

@@ -17,7 +17,6 @@ pub proof fn order_is_ignored(graph: Graph, list: [Int], tree: [Size]) {
 
   listed = rules.listed_edges(graph, list)
   edges = edges_of(graph, tree)
-  prove every edge in listed { edges.has(edge) }
   prove every node in 0..graph.node_count { connects(edges, 0, node) } by {
     counting.more_edges_connect(listed, edges, 0, node)
   }
@@ -39,17 +38,11 @@ pub proof fn kept_tree_joins_the_others(
   require is_without(rest, graph, kept), is_packing(rest, others)
   claim is_packing(graph, [kept] + others)
 
-  trees = [kept] + others
+  // The kept edges are self-loops in the rest, so the other trees can't have them.
   prove every tree in others {
     (every edge in tree { not kept.has(edge) }) and edges_of(rest, tree) == edges_of(graph, tree)
   } by {
     counting.forest_has_no_self_loop(edges_of(rest, tree))
-  }
-
-  prove every edge in 0..graph.edges.size { times_used(trees, edge) <= 1 } by {
-    prove times_used(trees, edge) == kept.count(number => number == edge) + times_used(others, edge)
-    prove kept.count(number => number == edge) <= 1
-    if kept.has(edge) { prove times_used(others, edge) == 0 }
   }
 }
 
@@ -83,10 +76,6 @@ proof fn later_trees_pack_the_rest(
   claim is_packing(rest, trees[1..])
 
   others = trees[1..]
-  prove every edge in 0..graph.edges.size {
-    times_used(trees, edge) == trees[0].count(number => number == edge) + times_used(others, edge)
-  }
-
   prove every at, tree in others { edges_of(rest, tree) == edges_of(graph, tree) } by {
     prove every edge in tree { not kept.has(edge) } by {
       counting.held_edge_is_used(others, edge, at)
