@@ -1,6 +1,6 @@
 # forests
 
-A Stet package that divides an undirected graph's edges among forests. It finds the most spanning trees that share no edge, the fewest loop-free layers that hold every edge, or the cheapest trees for a given number. Each answer comes with evidence that it can't be improved, which you can confirm by counting nodes and edges, and comparing costs.
+A Stet package that divides an undirected graph's edges among forests. It finds the most spanning trees that share no edge, the fewest loop-free layers that hold every edge, or the cheapest trees for a given number. A packing can keep the tree that's in service. Each answer comes with evidence that it can't be improved, which you can confirm by counting nodes and edges, and comparing costs.
 
 Add it to your project with `stet add PATH lib/forests`, where PATH is this folder.
 
@@ -41,6 +41,7 @@ Nodes are numbered from 0, and an edge's number is its index in your list. Each 
 |-|-|-|
 | `Graph.new(node_count, edges)` | A graph, which may have parallel edges | `NoSuchNode`, or `TooLarge` above 2^30 nodes or edges, since they're numbered in 32 bits |
 | `pack_trees(graph)` | `Packing { trees, partition }` | `TooFewNodes` below two nodes, where there's no most |
+| `pack_trees_keeping(graph, tree)` | A `Packing` whose first tree is yours | One of the [five refusals](#keeping-the-tree-thats-in-service) below |
 | `split_into_layers(graph)` | `Layering { layers, cluster }` | `SelfLoop` if an edge joins a node to itself |
 | `cheapest_trees(graph, costs, tree_count, required = [])` | `CheapestTrees { trees, total_cost, groups }` | One of the eight [refusals](#refusals) below |
 
@@ -48,6 +49,43 @@ Nodes are numbered from 0, and an edge's number is its index in your list. Each 
 
 - **A `Partition`** gives each node's part in `part_of`. Count the edges whose ends are in different parts, and you get `crossing_count`, which is less than `(trees.size + 1) * (part_count - 1)`. A graph that isn't connected has no trees, and gets a partition too.
 - **A `Cluster`** lists some `nodes`. Count the edges that have both ends among them, and you get `edge_count`, which is more than `(layers.size - 1) * (nodes.size - 1)`. A graph with no edges has no layers, and its cluster is `none`.
+
+## Keeping the tree that's in service
+
+`pack_trees_keeping` takes a spanning tree, as a list of edge numbers in any order. It returns a packing that has your tree first, and as many trees as `pack_trees` finds. The order of your list makes no difference to it. Only your tree is kept, so the others may all change when the graph does.
+
+```stet
+import lib/forests
+
+fn main() {
+  // Four nodes, each joined to the others.
+  graph = forests.Graph.new(4, [(0, 1), (0, 2), (0, 3), (1, 2), (1, 3), (2, 3)])
+  Console.print("{forests.pack_trees_keeping(graph, [5, 0, 3]).trees}")
+
+  // This tree takes every edge at node 0, so no other can reach that node.
+  _ = forests.pack_trees_keeping(graph, [0, 1, 2]) catch forests.TreeInTheWay { trees, best, .. } {
+    Console.print("keep it for {trees}, or change it for {best.trees}")
+  }
+}
+```
+```text
+[[0, 3, 5], [1, 2, 4]]
+keep it for [[0, 1, 2]], or change it for [[0, 4, 5], [1, 2, 3]]
+```
+
+Each refusal is a type of its own, and the first that applies is given. A list is never repaired.
+
+| Failure | When |
+|-|-|
+| `TooFewNodes` | There are fewer than two nodes. |
+| `NoSuchEdge { edge }` | A number isn't an edge. It names the first in the list. |
+| `ClosesLoop { edge }` | An edge closes a loop with those before it in the list. It names the first. A self-loop counts, and so does an edge's second listing. |
+| `UnreachedNode { node }` | The edges don't reach every node, as with an empty list. It names the lowest that they don't join to node 0. |
+| `TreeInTheWay { trees, partition, best }` | Your tree is a spanning tree, but leaves room for fewer trees than the graph has. |
+
+**Be ready for `TreeInTheWay`,** which is common for a tree that wasn't packed with the others in mind, such as one of shortest paths from a root. A `Packing` always has the most trees, and only you can say whether more trees are worth an outage, so the failure holds both choices.
+- `trees` are the most that begin with yours. Count the edges that cross its `partition`, leaving out your tree's, and you get `crossing_count`. That's less than `trees.size * (part_count - 1)`, so no further tree fits.
+- `best` is a `Packing` with more trees, which does without yours.
 
 ## The cheapest trees
 
@@ -121,21 +159,22 @@ Each is a type of its own, and the first that applies is given.
 - Every call ends, and none panics. It fails exactly when the tables say that it does, and otherwise returns an answer.
 - A graph holds exactly the edges that you gave it. A failure that names an edge names the first at fault.
 - No edge is used twice, and no tree or layer contains a loop. Each tree reaches every node, and the layers include every edge.
+- A kept tree comes first, with just the edges that you listed, and no other tree has any of them. A list that isn't a spanning tree is refused, with the first edge or the lowest node at fault. `TreeInTheWay` is only given when every packing that begins with your tree has fewer trees than the best, and none of those has more than its `trees`.
 - The cheapest trees are as many as you asked for, include every required edge, and cost exactly `total_cost`.
 - The evidence's counts are true, and meet the inequalities above, in a refusal too. The groups nest, are fewer than the nodes, are full and account for every unused edge, and `nodes_in` lists just a group's nodes.
 - The answer is the best: no packing has more trees, no layering has fewer layers, and no other choice of trees costs less. `TooManyRequired` and `TooFewEdges` are only given when no trees could meet the request.
 - Each tree, layer and cluster is in increasing order, and a partition's parts are numbered in order of their lowest nodes.
 
-The claims are in forests.stet, multigraph.stet and groups.stet, and rules.stet defines their terms. To read the proof of the search, start with the forests' rules in proofs/state.stet, and then the search's in proofs/progress.stet. For the cheapest trees, proofs/greedy.stet shows that the search's groups are evidence, and proofs/prices.stet that any such evidence rules out cheaper trees.
+The claims are in forests.stet, multigraph.stet and groups.stet, and rules.stet defines their terms. To read the proof of the search, start with the forests' rules in proofs/state.stet, and then the search's in proofs/progress.stet. For the cheapest trees, proofs/greedy.stet shows that the search's groups are evidence, and proofs/prices.stet that any such evidence rules out cheaper trees. For a kept tree, proofs/leftovers.stet shows that it's enough to pack the edges that it leaves.
 
 **Where the proofs stop.**
 - They don't say how long a call takes or how much memory it needs, so a large graph can still run out of either.
 - They rely on the claims of Stet's own libraries, such as its union-find, its shuffle, its sort and its heap.
 - `stet add` still mentions 7 loops that may not terminate, since its count doesn't go by the claims. They're proved to end, and a program that says `must terminate` and `must not panic` can use the package.
 
-**Also checked on every call.** Before a packing or a layering is returned, checks.stet confirms its trees or layers and its evidence, without relying on the search. Of the cheapest trees, it only confirms that they're spanning trees that share no edge, and the rest relies on the proofs. The checks are proved to pass exactly the right answers, so they could only panic through a fault outside this package.
+**Also checked on every call.** Before a packing or a layering is returned, checks.stet confirms its trees or layers and its evidence, without relying on the search. That covers the trees and partitions in `TreeInTheWay` too, but that the first tree is yours relies on the proofs. Of the cheapest trees, checks.stet only confirms that they're spanning trees that share no edge, and the rest relies on the proofs. The checks are proved to pass exactly the right answers, so they could only panic through a fault outside this package.
 
-**Only tested.** The speed, the wording of the failures' messages, and that the order of the required list makes no difference to an answer. Of memory, only the number of slots (slots.stet) is tested, and the figures below were measured by hand. The tests also compare the answers with brute force on small graphs, and test/large.stet packs and layers thousands of larger ones.
+**Only tested.** The speed, the wording of the failures' messages, and that the order of the required list or of a kept tree's list makes no difference to an answer. Of memory, only the number of slots (slots.stet) is tested, and the figures below were measured by hand. The tests also compare the answers with brute force on small graphs, and test/large.stet packs and layers thousands of larger ones.
 
 ## Speed
 
@@ -153,6 +192,8 @@ The package inserts edges one at a time, making room by chains of swaps between 
 
 These are examples, and not limits. Time grows much faster than the graph when a large part of it has within a few percent of just enough edges to fill the forests, since many edges may then each search most of it. The slowest that we've found take about 100 s for a million edges.
 
+Keeping a tree packs twice, with its edges and without, so it usually takes about twice as long as packing. At 100,000 edges, that's 0.15 s at most for the graphs above, except 0.9 s for the last. The slowest that we've found are the scattered sites with nearby links and the grid below, which take about 1.3 s to pack and 2.5 s with a kept tree.
+
 The cheapest trees have to take the edges in order of cost. These are the times for three trees, on maps with 10 edges for each node (bench/maps.stet). Each cell has the time for 100,000 edges, and then for a million.
 
 | Map | Drawn costs | Equal costs | Distances |
@@ -167,4 +208,4 @@ More trees can take much longer. At 100,000 edges, we've seen 2 s for all 223 tr
 
 Memory is linear in the numbers of nodes and edges, however many forests there are. A million edges take about 100 MB, or up to about 140 MB for the cheapest trees. Each node takes about 25 bytes even if it has no edges, so 2^30 nodes would need 25 GB. If your ids are sparse, renumber them from 0.
 
-test/speed.stet and test/cheapest.stet fail if a call takes more than five times the time for 100,000 edges, allowing for a slower machine, and slow/million.stet does the same for a million. test/drawn.stet times graphs of drawn kinds, and test/bottlenecks.stet times packing where a weak spot allows few trees. To time it yourself, build the benchmark with `stet build bench/main.stet -o tmp/bench`, and run `tmp/bench 100000`. For the cheapest trees, build bench/cheapest.stet, and give it `10000 3`.
+test/speed.stet, test/keeping.stet and test/cheapest.stet fail if a call takes more than five times the time for 100,000 edges, allowing for a slower machine, and slow/million.stet does the same for a million, though not with a kept tree. test/drawn.stet times graphs of drawn kinds, and test/bottlenecks.stet times packing where a weak spot allows few trees. To time it yourself, build the benchmark with `stet build bench/main.stet -o tmp/bench`, and run `tmp/bench 100000`. For the cheapest trees, build bench/cheapest.stet, and give it `10000 3`.
