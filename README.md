@@ -159,20 +159,22 @@ Each is a type of its own, and the first that applies is given.
 - Every call ends, and none panics. It fails exactly when the tables say that it does, and otherwise returns an answer.
 - A graph holds exactly the edges that you gave it. A failure that names an edge names the first at fault.
 - No edge is used twice, and no tree or layer contains a loop. Each tree reaches every node, and the layers include every edge.
-- A kept tree comes first, with just the edges that you listed, and no other tree has any of them. A list that isn't a spanning tree is refused, with the first edge or the lowest node at fault. `TreeInTheWay` is only given when every packing that begins with your tree has fewer trees than the best, and none of those has more than its `trees`.
+- A kept tree comes first, with just the edges that you listed, and no other tree has any of them. A list that isn't a spanning tree is refused, with the first edge or the lowest node at fault.
+- `TreeInTheWay` is only given when keeping your tree means having fewer trees. Its `trees` are the most that you can have with your tree, and its `best` has the most that the graph allows.
 - The cheapest trees are as many as you asked for, include every required edge, and cost exactly `total_cost`.
-- The evidence's counts are true, and meet the inequalities above, in a refusal too. The groups nest, are fewer than the nodes, are full and account for every unused edge, and `nodes_in` lists just a group's nodes.
+- Every partition and cluster has true counts that meet the inequalities above, even one that comes with a refusal.
+- The cheapest trees' groups nest, are fewer than the nodes, and pass both checks under [Reading the evidence](#reading-the-evidence). `nodes_in` lists just a group's nodes.
 - The answer is the best: no packing has more trees, no layering has fewer layers, and no other choice of trees costs less. `TooManyRequired` and `TooFewEdges` are only given when no trees could meet the request.
 - Each tree, layer and cluster is in increasing order, and a partition's parts are numbered in order of their lowest nodes.
 
 The claims are in forests.stet, multigraph.stet and groups.stet, and rules.stet defines their terms. To read the proof of the search, start with the forests' rules in proofs/state.stet, and then the search's in proofs/progress.stet. For the cheapest trees, proofs/greedy.stet shows that the search's groups are evidence, and proofs/prices.stet that any such evidence rules out cheaper trees. For a kept tree, proofs/leftovers.stet shows that it's enough to pack the edges that it leaves.
 
 **Where the proofs stop.**
-- They don't say how long a call takes or how much memory it needs, so a large graph can still run out of either.
+- They don't say how long a call takes or how much memory it needs, so a large graph can still run out of either. REVIEWS.md has graphs of under half a million edges that take minutes, far longer than the times below.
 - They rely on the claims of Stet's own libraries, such as its union-find, its shuffle, its sort and its heap.
 - `stet add` still mentions 7 loops that may not terminate, since its count doesn't go by the claims. They're proved to end, and a program that says `must terminate` and `must not panic` can use the package.
 
-**Also checked on every call.** Before a packing or a layering is returned, checks.stet confirms its trees or layers and its evidence, without relying on the search. That covers the trees and partitions in `TreeInTheWay` too, but that the first tree is yours relies on the proofs. Of the cheapest trees, checks.stet only confirms that they're spanning trees that share no edge, and the rest relies on the proofs. The checks are proved to pass exactly the right answers, so they could only panic through a fault outside this package.
+**Also checked on every call.** As a second line of defense, checks.stet confirms the trees or layers and the evidence of each packing or layering, including those in `TreeInTheWay`. It also confirms that the cheapest trees are spanning trees that share no edge. The rest relies on the proofs alone, such as that the first tree is yours, or that no trees are cheaper. The checks are proved to pass exactly the right answers, so they could only panic through a fault outside this package.
 
 **Only tested.** The speed, the wording of the failures' messages, and that the order of the required list or of a kept tree's list makes no difference to an answer. Of memory, only the number of slots (slots.stet) is tested, and the figures below were measured by hand. The tests also compare the answers with brute force on small graphs, and test/large.stet packs and layers thousands of larger ones.
 
