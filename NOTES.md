@@ -1,7 +1,7 @@
 # Notes
 
 ## Open questions
-- **What if keeping the tree in service leaves room for fewer trees than the graph has?** The ticket doesn't say, and it's common. Its graph K has two trees, but the tree 0, 1, 2 takes every edge at node 0, so no other fits beside it. A packing with just that tree would break rule 5, and one without it would mean an outage that nobody asked for. So the call fails with `TreeInTheWay`, which holds both choices: the most trees that begin with the given one, and the packing that rule 7 promises. Should rule 5 give way here, so that the call returns the smaller set? Its partition could then only count the edges outside the tree.
+None.
 
 ## Rules that must always hold
 1. No edge is used twice.
@@ -17,6 +17,7 @@
 11. A list that's given as the tree in service, and isn't a spanning tree of the graph, is refused and never repaired. The refusal is the first in README.md's list that applies.
 12. A packing that keeps a tree has that tree first, with the same edges in increasing order, and none of them is in another tree. The order of the list makes no difference to it.
 13. A spanning tree is only refused if no packing with the most trees includes it, and counting edges confirms that.
+14. A packing always has the most trees. A tree that leaves room for fewer is refused with both choices: the most trees that begin with it, and the most without it.
 
 ## Other rules
 - Packing refuses a graph with fewer than two nodes, since a tree with no edges spans it and there's no most. Layering accepts it.

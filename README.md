@@ -83,7 +83,7 @@ Each refusal is a type of its own, and the first that applies is given. A list i
 | `UnreachedNode { node }` | The edges don't reach every node, as with an empty list. It names the lowest that they don't join to node 0. |
 | `TreeInTheWay { trees, partition, best }` | Your tree is a spanning tree, but leaves room for fewer trees than the graph has. |
 
-**Be ready for `TreeInTheWay`,** which is common for a tree that wasn't packed with the others in mind, such as one of shortest paths from a root. A `Packing` always has the most trees, and only you can say whether more trees are worth an outage, so the failure holds both choices.
+**Be ready for `TreeInTheWay`,** which is common for a tree that wasn't packed with the others in mind, such as one of shortest paths from a root. It can happen even to a tree that this package packed, once links are added. A `Packing` always has the most trees, and only you can say whether more trees are worth an outage, so the failure holds both choices.
 - `trees` are the most that begin with yours. Count the edges that cross its `partition`, leaving out your tree's, and you get `crossing_count`. That's less than `trees.size * (part_count - 1)`, so no further tree fits.
 - `best` is a `Packing` with more trees, which does without yours.
 

@@ -37,6 +37,17 @@ test "a tree that takes every edge at a node is in the way of a second" {
   }
 }
 
+test "a tree that the package packed can be in the way once a link is added" {
+  links: List<(Int, Int)> = [(0, 1), (0, 2), (0, 3), (1, 2), (2, 3)]
+  expect pack_trees(Graph(4, links)).trees == [[0, 1, 2]]
+  expect pack_trees_keeping(Graph(4, links), [0, 1, 2]).trees == [[0, 1, 2]]
+  expect pack_trees_keeping(Graph(4, links + [(1, 3)]), [0, 1, 2]) fails TreeInTheWay {
+    trees: [[0, 1, 2]],
+    best: Packing { trees: [_, _], .. },
+    ..,
+  }
+}
+
 test "the first of the leaves' and spines' trees is kept, whichever two spines are linked" {
   links = List<(Int, Int)>.filled_by(32 * 8, at => (at / 8, 32 + at % 8))
   in_service = pack_trees(Graph(40, links)).trees[0]
