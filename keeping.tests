@@ -91,10 +91,17 @@ test "the lowest node that isn't joined to node 0 is named" {
 test "a refusal's message says what's wrong with the tree" {
   expect ClosesLoop { edge: 1 }.text() == "edge 1 closes a loop, so the edges aren't a tree"
   expect UnreachedNode { node: 2 }.text() == "the tree doesn't join node 2 to node 0"
+  expect refusal(graph_k(), [0, 1, 2])
+    == "the graph has 2 trees, but only 1 if the given tree is kept"
+}
 
-  var message = ""
-  _ = pack_trees_keeping(graph_k(), [0, 1, 2]) catch e { message = "{e}" }
-  expect message == "the graph has 2 trees, but only 1 if the given tree is kept"
+fn refusal(graph: Graph, list: [Int]) -> Text {
+  _ = pack_trees_keeping(graph, list) catch e { return "{e}" }
+  "no refusal"
+}
+
+test "a mistyped edge is only said not to be in the graph" {
+  expect refusal(graph_k(), [0, 3, 9]) == "edge 9 isn't in the graph"
 }
 
 fn fault_of(graph: Graph, list: [Int]) -> model.Fault? {
