@@ -131,6 +131,17 @@ test "a list is refused just as the model refuses it" (
   }
 }
 
+test "a refusal only speaks of what the call was given" (
+  edges: model.SmallEdges,
+  numbers: List<SmallNumber>,
+) {
+  list = numbers.map(number => Int(number))
+  for size in 0..=list.size {
+    message = refusal(model.small_graph(edges), list[..size])
+    expect not ["require", "cost", "layer"].any(word => message.contains(word))
+  }
+}
+
 // A spanning tree in a drawn order, if the graph has any.
 fn drawn_tree(edit rng: random.Rng, graph: Graph) -> List<Size>? {
   var order = List<Size>.filled_by(graph.edges.size, edge => edge), tree = List<Size>()
