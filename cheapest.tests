@@ -125,12 +125,21 @@ test "a refusal's message says what's wrong" {
   expect refusal([1], 1, []) == "the number of costs is 1, but the number of edges is 7"
   expect refusal(List.filled(7, 1 << 33), 1, [])
     == "the cost of edge 0 isn't from -4294967296 to 4294967296"
-  expect refusal(costs_b, 1, [7]) == "edge 7 is required, but isn't in the graph"
+  expect refusal(costs_b, 1, [7]) == "edge 7 isn't in the graph"
   expect refusal(costs_b, 1, [6])
     == "edge 6 is required, but joins a node to itself, so no tree can hold it"
   expect refusal(costs_b, 2, [0, 1, 2]) == "the trees can't hold 3 required edges among 2 nodes"
   expect refusal(costs_b, 4, [])
     == "too few edges for the trees: 3 parts of the graph are joined by 6"
+}
+
+test "a required number that isn't an edge gets the same words as one in a kept tree" {
+  var message = ""
+  _ = cheapest_trees(Graph(4, model.clique(0, 4)), List.filled(6, 1), 1, [-1]) catch e {
+    message = "{e}"
+  }
+
+  expect message == "edge -1 isn't in the graph"
 }
 
 // Confirms the groups as a user would, by counting edges and comparing costs.

@@ -29,7 +29,7 @@ CostOutOfRange is Shown {
 pub data NoSuchEdge { edge: Int }
 
 NoSuchEdge is Shown {
-  fn text(self) -> Text { "edge {@edge} is required, but isn't in the graph" }
+  fn text(self) -> Text { "edge {@edge} isn't in the graph" }
 }
 
 pub data RequiredSelfLoop { edge: Size }
