@@ -1,8 +1,9 @@
 // Fails if README.md's way to confirm the groups is slow, however deeply they nest.
 
 import forests
+import random
 import ../bench/budget
-import ../bench/maps { Plan }
+import ../bench/maps { Layout, Plan, Pricing }
 import ../bench/networks
 import ../demo/confirm { confirms }
 
@@ -21,6 +22,38 @@ fn is_fabric_confirmed_in_time() -> Bool {
   })
 }
 
+// The edges of some fabrics take turns in cost, so the groups form that many chains, whose numbers
+// interleave. The dearest edges join drawn nodes, so their ends' groups are far apart.
+fn drawn_nest(edit rng: random.Rng, chain_count: Int) -> Plan {
+  one = networks.fabric(4, 50_000 / chain_count)
+  var edges = one.edges.flat_map(((a, b)) => {
+    List.filled_by(chain_count, chain => (a * chain_count + chain, b * chain_count + chain))
+  })
+
+  node_count = one.node_count * chain_count
+  for _ in 0..200_000 { edges.push((rng.below(node_count), rng.below(node_count))) }
+
+  Plan { graph: forests.Graph(node_count, edges), costs: List.filled_by(edges.size, edge => edge) }
+}
+
+fn is_confirmed_in_time(name: Str, plan: Plan, tree_count: Int) -> Bool {
+  found = forests.cheapest_trees(plan.graph, plan.costs, tree_count)
+  budget.is_in_time(name, 60ms, () => {
+    if not confirms(plan.graph, plan.costs, [], found) { panic("the groups weren't confirmed") }
+  })
+}
+
 fn main() -> u8 {
-  if is_fabric_confirmed_in_time() { 0 } else { 1 }
+  var rng = random.new(1), results: List<Bool> = [is_fabric_confirmed_in_time()]
+  for chain_count in [1, 2, rng.between(3, 30), rng.between(30, 3_000)] {
+    plan = drawn_nest(edit rng, chain_count)
+    results.push(is_confirmed_in_time("{chain_count} chains", plan, rng.between(1, 3)))
+  }
+
+  for layout in Layout.all {
+    plan = layout.plan(10_000, Pricing.all[rng.below(Pricing.all.size)])
+    results.push(is_confirmed_in_time(layout.name, plan, rng.between(1, 3)))
+  }
+
+  if results.has(false) { 1 } else { 0 }
 }
