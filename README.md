@@ -130,13 +130,89 @@ Call an edge *chosen* if a tree has it, and *inside* a group if the group has bo
 1. **Each group is full.** Exactly `k * (its nodes - 1)` chosen edges are inside it. Above, edges 0 and 2 fill group 0, and all four fill group 1.
 2. **Each unused edge is accounted for,** unless it's a self-loop. It's inside some group where no chosen edge costs more than it does, leaving out the required ones. Above, edge 1 costs 2, and in group 0, edge 0 costs 1 and edge 2 is required. Edge 5 costs 30, and nothing that's chosen in group 1 costs more than 20.
 
-`nodes_in(group)` lists a group's nodes, but takes a pass over all the nodes each time. For a large graph, find the smallest group that each edge is inside: start from its ends' groups, and replace the lower number by its parent until they meet. Then go through the groups in order, passing each one's counts and highest cost to its parent. An unused edge only needs comparing with its smallest group.
+`nodes_in(group)` lists a group's nodes, but takes a pass over all the nodes each time. For a large graph, see [Confirming a large answer](#confirming-a-large-answer).
 
 **Why nothing is cheaper.** Pick any price, and call an edge *cheap* if it costs no more than that, or is required. Take the largest groups whose chosen edges are all cheap, which share no node.
 - Inside them, no other k trees have more cheap edges. A tree can hold only `nodes - 1` edges inside a group, and by rule 1 these trees hold that many, all cheap.
 - Everywhere else, these trees have every cheap edge that a tree could use, since by rule 2 an unused one is inside such a group.
 
 So at every price, no other k trees have more cheap edges. They have as many edges in all, and the same required ones. So if you sort each side's other edges by cost, theirs cost at least as much in every position.
+
+### Confirming a large answer
+
+This makes both checks in under 0.1 s for a million edges, however deeply the groups nest. It's demo/confirm.stet, for you to copy, and calls nothing in the package. It takes the trees as given, so it doesn't check that they're spanning trees.
+
+It counts each edge in the smallest group that the edge is inside. To find that group, it climbs from the edge's two ends until they meet. Going from parent to parent could take a step for every group, so it skips along *chains*, in which each group has more than half of the next one's nodes. Leaving a chain at least doubles the nodes, so no end leaves more than 30.
+
+```stet
+// Confirms the cheapest trees' groups, by counting edges and comparing costs.
+
+import lib/forests { CheapestTrees, Graph, Groups }
+
+// What's inside a group. `dearest` is the highest cost of its chosen edges that aren't required.
+data Tally { nodes: Int = 0, chosen: Int = 0, dearest: Int = Int.min_value() }
+
+pub fn confirms(graph: Graph, costs: [Int], required: [Int], plan: CheapestTrees) -> Bool {
+  Groups { group_of, parent_of } = plan.groups
+  var tallies = List.filled(parent_of.size, Tally {})
+  for smallest in group_of {
+    if smallest is some(group) { tallies[group].nodes += 1 }
+  }
+
+  for group, parent in parent_of {
+    outer = parent else continue
+    if outer <= group { return false }
+    tallies[outer].nodes += tallies[group].nodes
+  }
+
+  // A group is on its parent's chain if it has more than half of the parent's nodes.
+  var top_of = List<Size>.filled_by(parent_of.size, group => group)
+  for group, parent in reverse parent_of {
+    if parent is some(outer) and 2 * tallies[group].nodes > tallies[outer].nodes {
+      top_of[group] = top_of[outer]
+    }
+  }
+
+  // Tally each chosen edge in its smallest group, and then pass each group's tally to its parent.
+  homes = graph.edges.map(((a, b)) => smallest_with(plan.groups, top_of, a, b))
+  var is_chosen = List.filled(graph.edges.size, false)
+  required_edges = Set.of(required)
+  for edge in plan.trees.flat_map(tree => tree) {
+    is_chosen[edge] = true
+    group = homes[edge] else continue
+    tallies[group].chosen += 1
+    if not required_edges.has(edge) {
+      tallies[group].dearest = max(tallies[group].dearest, costs[edge])
+    }
+  }
+
+  for group, parent in parent_of {
+    outer = parent else continue
+    tallies[outer].chosen += tallies[group].chosen
+    tallies[outer].dearest = max(tallies[outer].dearest, tallies[group].dearest)
+  }
+
+  // An unused edge only needs comparing with its smallest group.
+  for edge, (a, b) in graph.edges {
+    if is_chosen[edge] or a == b { continue }
+    group = homes[edge] else return false
+    if tallies[group].dearest > costs[edge] { return false }
+  }
+
+  tallies.all(tally => tally.chosen == plan.trees.size * (tally.nodes - 1))
+}
+
+// The smallest group that has both of two nodes. It leaves a whole chain at each step.
+fn smallest_with(groups: Groups, top_of: [Size], a: Int, b: Int) -> Size? {
+  var ours = try groups.group_of[a], theirs = try groups.group_of[b]
+  while top_of[ours] != top_of[theirs] {
+    if top_of[ours] > top_of[theirs] { swap(edit ours, edit theirs) }
+    ours = try groups.parent_of[top_of[ours]]
+  }
+
+  max(ours, theirs)
+}
+```
 
 ### Refusals
 

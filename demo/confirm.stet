@@ -13,11 +13,21 @@ pub fn confirms(graph: Graph, costs: [Int], required: [Int], plan: CheapestTrees
   }
 
   for group, parent in parent_of {
-    if parent is some(outer) { tallies[outer].nodes += tallies[group].nodes }
+    outer = parent else continue
+    if outer <= group { return false }
+    tallies[outer].nodes += tallies[group].nodes
+  }
+
+  // A group is on its parent's chain if it has more than half of the parent's nodes.
+  var top_of = List<Size>.filled_by(parent_of.size, group => group)
+  for group, parent in reverse parent_of {
+    if parent is some(outer) and 2 * tallies[group].nodes > tallies[outer].nodes {
+      top_of[group] = top_of[outer]
+    }
   }
 
   // Tally each chosen edge in its smallest group, and then pass each group's tally to its parent.
-  homes = graph.edges.map(((a, b)) => smallest_with(plan.groups, a, b))
+  homes = graph.edges.map(((a, b)) => smallest_with(plan.groups, top_of, a, b))
   var is_chosen = List.filled(graph.edges.size, false)
   required_edges = Set.of(required)
   for edge in plan.trees.flat_map(tree => tree) {
@@ -45,13 +55,13 @@ pub fn confirms(graph: Graph, costs: [Int], required: [Int], plan: CheapestTrees
   tallies.all(tally => tally.chosen == plan.trees.size * (tally.nodes - 1))
 }
 
-// The smallest group that has both of two nodes.
-fn smallest_with(groups: Groups, a: Int, b: Int) -> Size? {
+// The smallest group that has both of two nodes. It leaves a whole chain at each step.
+fn smallest_with(groups: Groups, top_of: [Size], a: Int, b: Int) -> Size? {
   var ours = try groups.group_of[a], theirs = try groups.group_of[b]
-  while ours != theirs {
-    if ours > theirs { swap(edit ours, edit theirs) }
-    ours = try groups.parent_of[ours]
+  while top_of[ours] != top_of[theirs] {
+    if top_of[ours] > top_of[theirs] { swap(edit ours, edit theirs) }
+    ours = try groups.parent_of[top_of[ours]]
   }
 
-  ours
+  max(ours, theirs)
 }

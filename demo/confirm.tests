@@ -54,3 +54,16 @@ test "it passes just what the two checks pass, when an edge or a cost is changed
 
   expect verdicts.size == 2
 }
+
+test "groups that don't nest confirm nothing" {
+  graph = Graph(2, [(0, 1), (0, 1)])
+  groups = Groups { group_of: [1, 1], parent_of: [1, 0] }
+  expect not confirms(graph, [1, 1], [], CheapestTrees { trees: [[0]], total_cost: 1, groups })
+}
+
+const readme: Str = embed "../README.md"
+const source: Str = embed "confirm.stet"
+
+test "README.md shows this very code" {
+  expect readme.contains("```stet\n{source.replace("import forests", "import lib/forests")}```")
+}
