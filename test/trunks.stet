@@ -5,6 +5,7 @@ import forests { Graph }
 import random
 import ../bench/budget
 import ../bench/networks
+import ../bench/shapes
 
 fn is_short_line_in_time() -> Bool {
   graph = networks.trunk_line(98, 1_040)
@@ -37,12 +38,36 @@ fn layers_in_time(name: Str, graph: Graph, layer_count: Int, time: Duration) -> 
   })
 }
 
+// Graphs of one size should take about as long as each other, whether they have many nodes with
+// light trunks or a few with heavy ones. These have about 150,000 edges.
+fn are_drawn_widths_in_time(edit rng: random.Rng) -> Bool {
+  var has_passed = true
+  for least in [500, 1_000, 2_000, 4_000, 8_000] {
+    width = rng.between(least, 2 * least)
+    node_count = Size(150_000 / width)
+    families = [
+      ("line", networks.trunk_line(node_count, width)),
+      ("grown", networks.grown_trunks(edit rng, node_count, width)),
+    ]
+
+    for (family, graph) in families {
+      name = "{family} of width {width}"
+      in_order = budget.are_both_in_time(name, graph, 400ms)
+      shuffled = budget.are_both_in_time("{name}, shuffled", shapes.shuffled(graph), 400ms)
+      has_passed = has_passed and in_order and shuffled
+    }
+  }
+
+  has_passed
+}
+
 fn main() -> u8 {
   var rng = random.new(1)
   results = [
     is_short_line_in_time(),
     is_wide_line_in_time(),
     layers_in_time("900 grown nodes", networks.grown_trunks(edit rng, 900, 1_111), 1_111, 1s),
+    are_drawn_widths_in_time(edit rng),
   ]
 
   if results.has(false) { 1 } else { 0 }
