@@ -146,7 +146,7 @@ fn insert_by_rank(
   claim never panics
   claim terminates
 
-  var chains = Search(forests.slots.size())
+  var chains = Search(forests)
   order = ordering.order_by_rank(graph, ranks)
   for done, edge in order {
     // Every group stays full, and each edge so far is held or has a group that accounts for it.

@@ -25,8 +25,9 @@ pub type Queue {
   // The first step stands for that edge, and has no cause.
   pub readonly steps: List<Step> = [],
 
-  // The top of the visited subtree, in each forest that the search has come to.
-  pub readonly tops: List<u32> = [],
+  // The top of the visited subtree in each forest. It's stale until the search comes to that
+  // forest.
+  pub readonly tops: List<u32>,
 
   visited: Marks,
 }
@@ -37,19 +38,20 @@ pub spec fn Queue.progress(self, state: State) -> Progress {
 
 pub spec fn Queue.slot_count(self) -> Int { @visited.flags().size }
 
-pub fn Queue.new(slot_count: Size) -> Queue {
-  proved require slot_count <= 2 * max_count
-  claim result.slot_count() == slot_count
+pub fn Queue.new(slot_count: Size, forest_count: Size) -> Queue {
+  proved require slot_count <= 2 * max_count, forest_count <= max_count
+  claim result.slot_count() == slot_count and result.tops.size == forest_count
   claim never panics
 
-  Queue { visited: Marks(slot_count) }
+  Queue { tops: List.filled(forest_count, u32(0)), visited: Marks(slot_count) }
 }
 
-// Begins a search for an edge between `start` and `end`.
-pub fn Queue.restart(edit self, forests: Forests, edge: Size, start: Size, end: Size) {
+// Begins a search for an edge between `start` and `end`, in the forest that follows `after`.
+pub fn Queue.restart(edit self, forests: Forests, edge: Size, start: Size, end: Size, after: u32) {
   spec state = forests.state()
 
   proved require state.is_valid(), @slot_count() == state.slots.total()
+  proved require @tops.size == state.count, after < state.count
   proved require state.joins(edge, start, end), start != end, not state.is_held(edge)
   claim @progress(state).is_valid(0) and @start == start
   claim @steps.size == 1 and @steps[0].edge == edge and @steps[0].node == end
@@ -57,9 +59,8 @@ pub fn Queue.restart(edit self, forests: Forests, edge: Size, start: Size, end: 
 
   @start = u32(start)
   @visited.clear()
-  @tops.clear()
   @steps.clear()
-  @steps.push(Step { edge: u32(edge), forest: u32(forests.count - 1), node: u32(end), cause: 0 })
+  @steps.push(Step { edge: u32(edge), forest: after, node: u32(end), cause: 0 })
 }
 
 // Tries the edge of the step `cause` in the next forest, and queues a step for each new edge on the
@@ -83,10 +84,10 @@ pub fn Queue.try_step(edit self, edit forests: Forests, edit path: Path, cause: 
   node = @steps[cause].node
   forest = (@steps[cause].forest + 1) % forests.count
   prove forest == @progress(state).next_forest(@steps[cause])
-  if forest == @tops.size {
+  if not @visited.has(forests.slots.of(forest, @start)) {
     _ = @visited.add(forests.slots.of(forest, @start))
-    @tops.push(@start)
-    proof progress.entering_keeps_rules((old self).progress(state), @progress(state), cause)
+    @tops[forest] = @start
+    proof progress.entering_keeps_rules((old self).progress(state), @progress(state), forest, cause)
   }
 
   if @visited.has(forests.slots.of(forest, node)) { return }
@@ -106,7 +107,8 @@ fn Queue.follow(edit self, forests: Forests, path: Path, forest: Size, cause: Si
   spec before = (old self).progress(state)
 
   proved require @progress(state).is_valid(cause), cause < @steps.size
-  proved require forest == @progress(state).next_forest(@steps[cause]), forest < @tops.size
+  proved require forest == @progress(state).next_forest(@steps[cause]),
+    @progress(state).has_entered(forest)
   proved require climbs.is_path(
     state,
     forest,
@@ -125,7 +127,9 @@ fn Queue.follow(edit self, forests: Forests, path: Path, forest: Size, cause: Si
   spec goal = before.steps[cause].node
   proof progress.the_top_is_visited(before, forest)
   for at, rung in path.from_top {
-    invariant @progress(state).is_valid(cause) and @extends(old self) and forest < @tops.size
+    invariant @progress(state).is_valid(cause)
+      and @extends(old self)
+      and @progress(state).has_entered(forest)
     invariant @tops[forest] == stop(top, path.from_top, at)
 
     invariant every later in path.from_node { not @progress(state).has(forest, later.child) }
@@ -149,7 +153,9 @@ fn Queue.follow(edit self, forests: Forests, path: Path, forest: Size, cause: Si
   }
 
   for at, rung in reverse path.from_node {
-    invariant @progress(state).is_valid(cause) and @extends(old self) and forest < @tops.size
+    invariant @progress(state).is_valid(cause)
+      and @extends(old self)
+      and @progress(state).has_entered(forest)
     invariant @progress(state).has(forest, stop(goal, path.from_node, at))
     invariant every later in 0..at {
       not @progress(state).has(forest, path.from_node[later].child)

@@ -16,17 +16,32 @@ import ./proofs/state { State }
 import ./queue { Queue }
 
 // Scratch space, which one search leaves for the next.
-pub type Search { queue: Queue, path: Path }
+pub type Search {
+  queue: Queue,
+  path: Path,
 
-pub fn Search.new(slot_count: Size) -> Search {
-  proved require slot_count <= 2 * max_count
-  claim result.queue.slot_count() == slot_count and result.path.slot_count() == slot_count
+  // A search begins in the forest after this one, which is where the last chain ended. If they all
+  // began in the first, each would have to pass every forest that the others had used up.
+  resume_after: u32,
+}
 
-  Search { queue: Queue(slot_count), path: Path(slot_count) }
+pub fn Search.new(forests: Forests) -> Search {
+  proved require forests.state().is_valid()
+  claim result.suits(forests.state())
+
+  slot_count = forests.slots.size()
+  Search {
+    queue: Queue(slot_count, forests.count),
+    path: Path(slot_count),
+    resume_after: u32(forests.count - 1),
+  }
 }
 
 pub spec fn Search.suits(self, state: State) -> Bool {
-  @queue.slot_count() == state.slots.total() and @path.slot_count() == state.slots.total()
+  @queue.slot_count() == state.slots.total()
+    and @path.slot_count() == state.slots.total()
+    and @queue.tops.size == state.count
+    and @resume_after < state.count
 }
 
 // Returns `count` forests that hold as many of the graph's edges as any such forests can. Each edge
@@ -37,7 +52,7 @@ pub fn fill(graph: Graph, order: [u32], count: Size) -> Forests {
   claim never panics
   claim terminates
 
-  var forests = Forests(graph, count), search = Search(forests.slots.size())
+  var forests = Forests(graph, count), search = Search(forests)
 
   // The edges that have room as they are go in first, since each may save a search.
   for done, edge in order {
@@ -91,6 +106,9 @@ pub fn Search.insert(edit self, edit forests: Forests, edge: Size) -> ignorable 
   if forests.has_room(a, b) {
     forests.add(edge)
   } else if @find_chain(edit forests, edge, a, b) is some(last) {
+    proof progress.steps_are_true(@queue.progress(before), last)
+    proof progress.steps_are_true(@queue.progress(before), @queue.steps[last].cause)
+    @resume_after = @queue.steps[@queue.steps[last].cause].forest
     apply_chain(edit forests, @chain_to(last, proof_only(before)))
   } else {
     nodes = @queue.steps.map(step => step.node) + [u32(a)]
@@ -129,7 +147,7 @@ fn Search.find_chain(
   claim never panics
   claim terminates
 
-  @queue.restart(forests, edge, start, end)
+  @queue.restart(forests, edge, start, end, @resume_after)
 
   var cause = 0
   while cause < @queue.steps.size {

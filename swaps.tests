@@ -3,7 +3,7 @@ import ./model
 test "a swap makes room where adding edges in order would leave one out" {
   // Added in order, the first forest is a star, and the second can't take the whole triangle.
   graph = Graph(4, [(0, 1), (0, 2), (0, 3), (1, 2), (2, 3), (1, 3)])
-  var forests = Forests(graph, 2), search = Search(forests.slots.size())
+  var forests = Forests(graph, 2), search = Search(forests)
   for edge in 0..5 { search.insert(edit forests, edge) }
   expect forests.edge_lists() == [[0, 1, 2], [3, 4]] and not forests.has_room(1, 3)
 

@@ -136,8 +136,10 @@ pub proof fn a_dead_end_is_a_clump(progress: Progress, nodes: [u32]) {
   claim merging.can_merge(progress.state, nodes, progress.tops)
 
   state = progress.state
-  steps_visit_every_forest(progress, 0, state.count - 1)
-  prove progress.tops.size == state.count
+  prove every forest in 0..state.count { progress.has_entered(forest) } by {
+    steps_visit_every_forest(progress, 0, forest)
+  }
+
   prove every forest in 0..state.count {
     every at, node in nodes { progress.has(forest, node) }
   } by {

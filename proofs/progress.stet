@@ -21,7 +21,7 @@ pub spec fn Progress.is_valid(self, tried: Int) -> Bool {
 pub spec fn Progress.is_sound(self) -> Bool {
   @state.is_valid()
     and @visited.size == @state.slots.total()
-    and @tops.size <= @state.count
+    and @tops.size == @state.count
     and 0 < @steps.size <= 1 + @visited.count(flag => flag)
     and @starts_right()
     and @has_subtrees()
@@ -29,18 +29,23 @@ pub spec fn Progress.is_sound(self) -> Bool {
     and @has_no_shortcuts()
 }
 
-// The first step has the edge that's being inserted. It's tried in the first forest.
+// The first step has the edge that's being inserted. It may be tried in any forest first.
 pub spec fn Progress.starts_right(self) -> Bool {
   first = @steps.first() else return false
   @state.joins(first.edge, @start, first.node)
     and @state.is_clump(@start)
     and first.node != @start
     and not @state.is_held(first.edge)
-    and first.forest == @state.count - 1
+    and first.forest < @state.count
 }
 
 pub spec fn Progress.has(self, forest: Int, node: Int) -> Bool {
   @state.is_marked(@visited, forest, node)
+}
+
+// Whether the search has come to a forest.
+pub spec fn Progress.has_entered(self, forest: Int) -> Bool {
+  0 <= forest < @state.count and @has(forest, @start)
 }
 
 pub spec fn Progress.next_forest(self, step: Step) -> Int {
@@ -65,12 +70,12 @@ pub spec fn Progress.has_subtrees(self) -> Bool {
   opaque
 
   (every forest, top in @tops {
-    @has(forest, @start) and shape.is_subtree(@state, forest, top, x => @has(forest, x))
+    if @has_entered(forest) { shape.is_subtree(@state, forest, top, x => @has(forest, x)) }
   })
     and every forest in 0..@state.count {
       every node in 0..@state.graph.node_count {
         if @has(forest, node) {
-          forest < @tops.size and @has_reached(forest, node, @steps.size)
+          @has_entered(forest) and @has_reached(forest, node, @steps.size)
         }
       }
     }
@@ -87,7 +92,7 @@ pub spec fn Progress.is_true_step(self, at: Int) -> Bool {
   step = @steps.get(at) else return false
   step.cause < at
     and step.forest == @next_forest(@steps[step.cause])
-    and step.forest < @tops.size
+    and @has_entered(step.forest)
     and @state.holder(step.edge) == step.forest
     and @state.joins(step.edge, @near_end(step), step.node)
     and @state.is_branch(step.edge)
@@ -131,7 +136,7 @@ pub proof fn steps_are_true(progress: Progress, at: Int) {
   claim at == 0 or progress.is_true_step(at)
   claim progress.state.is_clump(step.node) and step.node != progress.start
   claim progress.state.joins(step.edge, progress.near_end(step), step.node)
-  claim step.forest < progress.state.count and progress.next_forest(step) <= progress.tops.size
+  claim step.forest < progress.state.count and progress.next_forest(step) < progress.state.count
 }
 
 // The search can come to the forest that a step is to be tried in.
@@ -152,7 +157,7 @@ pub proof fn the_top_is_visited(progress: Progress, forest: Int) {
   spec top = progress.tops[forest]
   spec state = progress.state
 
-  require progress.is_sound(), 0 <= forest < progress.tops.size
+  require progress.is_sound(), progress.has_entered(forest)
 
   claim progress.has(forest, top)
     and state.is_clump(top)
@@ -200,13 +205,13 @@ proof fn one_more_mark(before: Progress, after: Progress, marked_forest: Int, ma
     == before.visited.count(flag => flag) + Int(not before.has(marked_forest, marked))
 }
 
-pub proof fn entering_keeps_rules(before: Progress, after: Progress, tried: Int) {
-  require before.is_valid(tried), before.tops.size < before.state.count
-  require has_marked(before, after, before.tops.size, before.start)
-  require after.steps == before.steps, after.tops == before.tops + [u32(before.start)]
+pub proof fn entering_keeps_rules(before: Progress, after: Progress, forest: Int, tried: Int) {
+  require before.is_valid(tried), 0 <= forest < before.state.count, not before.has_entered(forest)
+  require has_marked(before, after, forest, before.start), after.steps == before.steps
+  require after.tops == before.tops.with_item_at(forest, u32(before.start))
   claim after.is_valid(tried)
 
-  one_more_mark(before, after, before.tops.size, before.start)
+  one_more_mark(before, after, forest, before.start)
   prove after.has_subtrees()
   prove every at in 1..after.steps.size { after.is_true_step(at) } by { steps_are_true(before, at) }
   prove after.has_no_shortcuts()
@@ -217,7 +222,7 @@ pub spec fn Progress.can_take(self, step: Step, from: Int) -> Bool {
   cause = @steps.get(step.cause) else return false
   @is_valid(step.cause)
     and step.forest == @next_forest(cause)
-    and step.forest < @tops.size
+    and @has_entered(step.forest)
     and @state.holder(step.edge) == step.forest
     and @state.joins(step.edge, from, step.node)
     and @has(step.forest, from)
@@ -267,8 +272,9 @@ proof fn stepping_keeps_subtrees(before: Progress, after: Progress, step: Step, 
     and state.is_clump(from)
     and after.steps[before.steps.size] == step
   prove every forest, its_top in after.tops {
-    after.has(forest, after.start)
-      and shape.is_subtree(state, forest, its_top, x => after.has(forest, x))
+    if after.has_entered(forest) {
+      shape.is_subtree(state, forest, its_top, x => after.has(forest, x))
+    }
   }
 }
 
@@ -347,7 +353,7 @@ proof fn the_near_end_is_visited(progress: Progress, tried: Int, at: Int) {
   spec step = progress.steps[at]
 
   require progress.is_valid(tried), 0 <= at <= tried, at < progress.steps.size
-  require progress.next_forest(step) < progress.tops.size
+  require progress.has_entered(progress.next_forest(step))
 
   claim progress.has(progress.next_forest(step), progress.near_end(step))
   claim progress.state.joins(step.edge, progress.near_end(step), step.node)
