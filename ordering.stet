@@ -13,10 +13,6 @@ import ./proofs/merging { is_among }
 // Evening out a long, thin graph could take very many sweeps, so the searches do what's left.
 const max_sweeps = 300
 
-// A round has one edge too many for a forest, since it has no root. Over more rounds than this,
-// that causes more searches than a shuffled order does.
-const max_rounds = 1_000
-
 // An edge, and the end that it's been given to.
 data Share { edge: u32, owner: u32, other: u32 }
 
@@ -109,7 +105,6 @@ fn comes_before(a: Ranked, b: Ranked) -> Bool {
 }
 
 // Each edge's round. They count down to 1, so the densest parts begin first and all end together.
-// A node that owns too many edges has them all in one round before the rest.
 fn rounds(graph: Graph, order: [u32]) -> List<u32> {
   proved require order.size <= max_count, every edge in order { edge < graph.edges.size }
   claim result.size == graph.edges.size
@@ -122,23 +117,23 @@ fn rounds(graph: Graph, order: [u32]) -> List<u32> {
     if a != b { shares.push(Share { edge, owner: u32(a), other: u32(b) }) }
   }
 
-  loads = even_out(edit shares, graph)
+  even_out(edit shares, graph)
 
   var round_of = List.filled(graph.edges.size, u32(0))
   var dealt = List.filled(graph.node_count, u32(0))
   for Share { edge, owner, .. } in shares {
     dealt[owner] += 1
-    round_of[edge] = if loads[owner] > max_rounds { max_rounds + 1 } else { dealt[owner] }
+    round_of[edge] = dealt[owner]
   }
 
   round_of
 }
 
-// Hands each edge to its other end if that owns fewer, and returns how many each node then owns.
-// Where it owns just one fewer, that gains nothing, but lets a surplus wander to meet a shortage.
-fn even_out(edit shares: [Share], graph: Graph) -> List<u32> {
+// Hands each edge to its other end if that owns fewer. Where it owns just one fewer, that gains
+// nothing, but lets a surplus wander to meet a shortage.
+fn even_out(edit shares: [Share], graph: Graph) {
   proved require are_within(shares, graph)
-  claim are_within(shares, graph) and result.size == graph.node_count
+  claim are_within(shares, graph)
   claim never panics
   claim terminates
 
@@ -162,6 +157,4 @@ fn even_out(edit shares: [Share], graph: Graph) -> List<u32> {
 
     if not has_gained { break }
   }
-
-  loads
 }

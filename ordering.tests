@@ -8,7 +8,8 @@ test "the order has each edge once" (edges: model.SmallEdges) {
 test "a hub's edges go to its leaves" {
   graph = Graph(6, List.filled_by(5, leaf => (5, leaf)))
   var shares = List.filled_by(5, edge => Share { edge: u32(edge), owner: 5, other: u32(edge) })
-  expect even_out(edit shares, graph).max() == 1
+  even_out(edit shares, graph)
+  expect Set.of(shares.map(share => share.owner)).size == 5
 }
 
 fn sorted_rounds(graph: Graph) -> List<u32> { rounds(graph, insertion_order(graph)).sorted() }
@@ -18,9 +19,8 @@ test "a round takes one edge from each owner, and none that joins a node to itse
   expect sorted_rounds(graph) == [0, 0, 1, 1, 1, 2, 2, 3, 3]
 }
 
-test "nodes that own too many edges have them in one round" {
-  expect Set.of(sorted_rounds(Graph(2, List.filled(2 * max_rounds, (0, 1))))).size == max_rounds
-  expect Set.of(sorted_rounds(Graph(2, List.filled(2 * max_rounds + 2, (0, 1))))).size == 1
+test "there's a round for each edge that a node owns, however many" {
+  expect Set.of(sorted_rounds(Graph(2, List.filled(2_002, (0, 1))))).size == 1_001
 }
 
 test "edges are ordered by rank, and those that tie keep their insertion order" {

@@ -5,6 +5,7 @@
 // edge can do the same in the next forest, and so on, until one is displaced that has room as it
 // is. The search for such a chain is breadth first, which is what keeps its swaps from interfering.
 
+import ./drafts
 import ./multigraph { Graph, max_count }
 import ./nested { Forests }
 import ./ordering
@@ -14,6 +15,9 @@ import ./proofs/grouping
 import ./proofs/progress
 import ./proofs/state { State }
 import ./queue { Queue }
+
+// With no more forests than this, a draft usually takes longer than the searches that it saves.
+const max_undrafted = 16
 
 // Scratch space, which one search leaves for the next.
 pub type Search {
@@ -52,22 +56,31 @@ pub fn fill(graph: Graph, order: [u32], count: Size) -> Forests {
   claim never panics
   claim terminates
 
-  var forests = Forests(graph, count), search = Search(forests)
-
-  // The edges that have room as they are go in first, since each may save a search.
-  for done, edge in order {
-    invariant every later in order[done..] { not forests.state().is_held(later) }
-
-    (a, b) = forests.ends(edge)
-    if forests.has_room(a, b) { forests.add(edge) }
-  }
-
+  drafted = if count > max_undrafted { drafts.draft(graph, order, count) } else { [] }
+  var forests = without_swaps(graph, drafted + order, count), search = Search(forests)
   for done, edge in order {
     // The forests keep their rules, and an edge that's settled stays so.
     invariant forests.state().is_valid() and search.suits(forests.state())
     invariant every earlier in order[..done] { forests.state().is_settled(earlier) }
 
     if forests.forest_of[edge] is none { search.insert(edit forests, edge) }
+  }
+
+  forests
+}
+
+// Returns `count` forests with each of some edges that has room as it is. Each may save a search.
+pub fn without_swaps(graph: Graph, edges: [u32], count: Size) -> Forests {
+  proved require 0 < count <= max_count, every edge in edges { edge < graph.edges.size }
+  claim result.state().is_valid() and result.state().graph == graph and result.count == count
+  claim never panics
+  claim terminates
+
+  var forests = Forests(graph, count)
+  for edge in edges {
+    if forests.forest_of[edge] is not none { continue }
+    (a, b) = forests.ends(edge)
+    if forests.has_room(a, b) { forests.add(edge) }
   }
 
   forests

@@ -40,3 +40,10 @@ test "they do so when there are just enough edges to fill them" {
     expect_full(model.random_graph(u64(seed), 7, count * 6), count)
   }
 }
+
+test "they do so when there are enough forests for a draft" {
+  count = each(max_undrafted + 1, 2 * max_undrafted)
+  for seed in 0..10 {
+    expect_full(model.random_graph(u64(seed), 6, count * (4 + seed % 3)), count)
+  }
+}
