@@ -80,7 +80,7 @@ fn yardstick() {
 }
 
 // Unlike the time on a clock, this leaves out any wait for a busy processor.
-fn cpu_time<E>(work: fn() fails E) -> Duration {
+pub fn cpu_time<E>(work: fn() fails E) -> Duration {
   start = unix.Process.read_clock(:thread)
   work()
   Duration.from_ms((unix.Process.read_clock(:thread) - start) / 1_000_000)

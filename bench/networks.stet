@@ -3,6 +3,7 @@
 import forests { Edge, Graph }
 import random
 import ./maps { Plan }
+import ./shapes
 
 // Each leaf in turn is joined to every spine.
 pub fn fabric(spine_count: Int, leaf_count: Int) -> Graph {
@@ -11,11 +12,6 @@ pub fn fabric(spine_count: Int, leaf_count: Int) -> Graph {
   })
 
   Graph(spine_count + leaf_count, edges)
-}
-
-// The edge (a, b) costs a + b, as when each site has a price for a port.
-pub fn priced_by_ends(graph: Graph) -> Plan {
-  Plan { graph, costs: graph.edges.map(((a, b)) => a + b) }
 }
 
 // A line of nodes, each with about `width` edges to the five before it.
@@ -35,4 +31,36 @@ pub fn grown_trunks(edit rng: random.Rng, node_count: Size, degree: Int) -> Grap
   })
 
   Graph(node_count, edges)
+}
+
+// A ring, and then chords between drawn pairs, so some nodes have no chord.
+pub fn uneven_ring(edit rng: random.Rng, node_count: Size, chord_count: Size) -> Graph {
+  ring = List<Edge>.filled_by(node_count, node => (node, (node + 1) % node_count))
+  chords = List<Edge>.filled_by(chord_count, _ => {
+    from = rng.below(node_count)
+    (from, (from + rng.between(1, node_count - 1)) % node_count)
+  })
+
+  Graph(node_count, ring + chords)
+}
+
+pub fn clique(node_count: Size) -> Graph { Graph(node_count, shapes.clique(0, node_count)) }
+
+// Price lists for any graph.
+pub type Tariff =
+  | drawn    // From 0 to a million.
+  | by_ends  // The edge (a, b) costs a + b, as when each site has a price for a port.
+  | rising   // Edge i costs i.
+  | falling  // Of m edges, edge i costs m - i, so newer links are cheaper.
+
+pub fn Tariff.plan(self, graph: Graph) -> Plan {
+  var rng = random.new(1)
+  costs = List.filled_by(graph.edges.size, edge => match self {
+    :drawn => rng.between(0, 1_000_000)
+    :by_ends => graph.edges[edge].0 + graph.edges[edge].1
+    :rising => edge
+    :falling => graph.edges.size - edge
+  })
+
+  Plan { graph, costs }
 }

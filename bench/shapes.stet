@@ -97,7 +97,7 @@ fn hubs(node_count: Int, degree: Int) -> List<Edge> {
   edges
 }
 
-fn clique(from: Int, to: Int) -> List<Edge> {
+pub fn clique(from: Int, to: Int) -> List<Edge> {
   var edges = List<Edge>()
   for a in from..to {
     for b in a + 1..to { edges.push((a, b)) }

@@ -4,11 +4,11 @@ import forests
 import random
 import ../bench/budget
 import ../bench/maps { Layout, Plan, Pricing }
-import ../bench/networks
+import ../bench/networks { Tariff }
 import ../demo/confirm { confirms }
 
 fn is_fabric_confirmed_in_time() -> Bool {
-  Plan { graph, costs } = networks.priced_by_ends(networks.fabric(10, 100_000))
+  Plan { graph, costs } = Tariff.by_ends.plan(networks.fabric(10, 100_000))
   found = forests.cheapest_trees(graph, costs, 3)
   if found.total_cost != 15_003_150_461 { panic("a known answer changed") }
 

@@ -1,0 +1,40 @@
+// Fails if being told that a graph has too few edges takes much longer than packing it.
+
+import forests { Graph, Partition }
+import random
+import ../bench/budget
+import ../bench/networks { Tariff }
+
+fn is_too_sparse(graph: Graph, partition: Partition, tree_count: Int) -> Bool {
+  part_of = partition.part_of
+  graph.edges.count(((a, b)) => part_of[a] != part_of[b]) < tree_count * (Set.of(part_of).size - 1)
+}
+
+fn is_refused_in_time(name: Str, graph: Graph, tariffs: [Tariff], tree_count: Int) -> Bool {
+  packing_time = budget.cpu_time(() => { _ = forests.pack_trees(graph) })
+  results = tariffs.map(tariff => {
+    costs = tariff.plan(graph).costs
+    budget.is_in_time("{name}, {tariff.name}, {tree_count} trees", packing_time + 10ms, () => {
+      _ = forests.cheapest_trees(graph, costs, tree_count) catch forests.TooFewEdges { partition } {
+        if not is_too_sparse(graph, partition, tree_count) { panic("the partition shows nothing") }
+        return
+      }
+
+      panic("there are too few edges for that many trees")
+    })
+  })
+
+  not results.has(false)
+}
+
+fn main() -> u8 {
+  var rng = random.new(1)
+  clique = networks.clique(700)
+  results = [
+    is_refused_in_time("the clique", clique, [:by_ends], 351),
+    is_refused_in_time("the clique and a lone node", Graph(701, clique.edges), [:by_ends], 350),
+    is_refused_in_time("the ring", networks.uneven_ring(edit rng, 250_000, 750_000), [:drawn], 3),
+  ]
+
+  if results.has(false) { 1 } else { 0 }
+}
