@@ -6,12 +6,14 @@
 
 import ./groups { Groups, History }
 import ./layering { Cluster }
+import ./lookout { Lookout }
 import ./multigraph { Graph, max_count }
 import ./nested { Forests }
 import ./ordering
 import ./packing { Partition }
 import ./proofs/greedy
 import ./proofs/grouping
+import ./proofs/merging { is_among }
 import ./proofs/prices
 import ./proofs/state { State }
 import ./rules
@@ -75,13 +77,31 @@ pub fn search(graph: Graph, costs: [Int], tree_count: Int, required: [Int]) -> C
     fail TooFewEdges { partition: packing.each_node_alone(graph) }
   }
 
+  // A lack of edges doesn't depend on the costs. Once it's found, all that's left to know is
+  // whether the required edges fit, since that refusal comes first.
   ranks = ranks_of(costs, required)
+  tie_order = ordering.insertion_order(graph)
+  var watch = Lookout(graph, tie_order, tree_count)
+  order = if watch.shortage is none {
+    ordering.order_by_rank(graph, tie_order, ranks)
+  } else {
+    tie_order.filter(edge => ranks[edge] == required_rank)
+  }
+
   var forests = Forests(graph, tree_count), history = History(graph.node_count)
-  if insert_by_rank(graph, ranks, edit forests, edit history) is some(edge) {
+  if insert_by_rank(order, ranks, edit forests, edit history, edit watch) is some(edge) {
     cluster = cluster_around(graph, ranks, forests.clump_list(), edge)
     proof greedy.a_spare_edge_overloads(forests.state(), required, edge, cluster)
     fail TooManyRequired { cluster }
   }
+
+  prove every edge in required { forests.state().is_held(edge) } by {
+    prove ranks[edge] == required_rank and is_among(tie_order, edge)
+    prove is_among(order, edge)
+  }
+
+  proof greedy.held_required_edges_fit(forests.state(), required)
+  if watch.shortage is some(partition) { fail TooFewEdges { partition } }
 
   match packing.outcome(graph, forests) {
     :packed(trees) => {
@@ -96,10 +116,7 @@ pub fn search(graph: Graph, costs: [Int], tree_count: Int, required: [Int]) -> C
       CheapestTrees { trees, total_cost: held_cost(forests, costs), groups: history.groups }
     }
 
-    :blocked(partition) => {
-      proof greedy.held_required_edges_fit(forests.state(), required, forests.edge_lists())
-      fail TooFewEdges { partition }
-    }
+    :blocked(partition) => fail TooFewEdges { partition }
   }
 }
 
@@ -120,18 +137,25 @@ fn ranks_of(costs: [Int], required: [Int]) -> List<Int> {
   ranks
 }
 
-// Fills empty forests. If a required edge doesn't fit, it stops there and returns that edge.
+// Fills empty forests. If a required edge doesn't fit, it stops there and returns that edge. It
+// also stops if the lookout finds a shortage, once the required edges are in.
 fn insert_by_rank(
-  graph: Graph,
+  order: [u32],
   ranks: [Int],
   edit forests: Forests,
   edit history: History,
+  edit watch: Lookout,
 ) -> Size? {
-  proved require are_in_step(forests.state(), history), forests.state().graph == graph
-  proved require ranks.size == graph.edges.size,
+  spec graph = (old forests).state().graph
+
+  proved require are_in_step(forests.state(), history), order.all_distinct(edge => edge)
+  proved require (every edge in order { edge < ranks.size }), ordering.is_by_rank(ranks, order)
+  proved require ranks.size == forests.state().graph.edges.size,
     every holder in forests.forest_of { holder is none }
+  proved require watch.is_for(forests.state().graph, forests.count)
   claim are_in_step(forests.state(), history) and forests.state().graph == graph
-  claim forests.count == old forests.count
+  claim forests.count == old forests.count and watch.is_for(graph, forests.count)
+  claim if (old watch).shortage is not none { watch.shortage is not none }
   claim match result {
     some(spare) => spare < ranks.size
       and ranks[spare] == required_rank
@@ -140,14 +164,16 @@ fn insert_by_rank(
       and every edge in 0..ranks.size {
         if forests.state().is_held(edge) { ranks[edge] <= required_rank }
       }
-    none => every edge in 0..ranks.size { is_done(forests.state(), history.groups, ranks, edge) }
+    none => every edge in order {
+      is_done(forests.state(), history.groups, ranks, edge)
+        or (watch.shortage is not none and ranks[edge] > required_rank)
+    }
   }
 
   claim never panics
   claim terminates
 
   var chains = Search(forests)
-  order = ordering.order_by_rank(graph, ranks)
   for done, edge in order {
     // Every group stays full, and each edge so far is held or has a group that accounts for it.
     invariant are_in_step(forests.state(), history) and chains.suits(forests.state())
@@ -162,10 +188,16 @@ fn insert_by_rank(
       }
     }
 
+    invariant watch.is_for(graph, forests.count)
+    invariant if (old watch).shortage is not none { watch.shortage is not none }
+
+    if ranks[edge] > required_rank and watch.shortage is not none { break }
+
     spec before = forests.state()
     spec earlier_groups = history.groups
     insert(edit chains, edit forests, edit history, edge)
     if ranks[edge] == required_rank and forests.forest_of[edge] is none { return edge }
+    watch.advance(chains.step_count)
 
     proof greedy.the_latest_is_explained(forests.state(), history.groups, ranks, edge)
     prove every earlier in order[..done] {

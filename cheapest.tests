@@ -50,6 +50,15 @@ test "required edges that don't fit are refused with a cluster, even if edges ar
   ]) fails TooManyRequired { cluster: Cluster { nodes: [1, 2], edge_count: 3 } }
 }
 
+test "which refusal is given depends on just the required edges, where the graph is short too" {
+  graph = Graph(3, List.filled(3, (0, 1)))
+  expect cheapest_trees(graph, [1, 1, 1], 2, [0, 1, 2]) fails TooManyRequired {
+    cluster: Cluster { nodes: [0, 1], edge_count: 3 },
+  }
+
+  expect cheapest_trees(graph, [1, 1, 1], 2, [0, 1]) fails TooFewEdges { .. }
+}
+
 test "a graph with too few trees is refused with a partition" {
   expect cheapest_trees(
     graph_a(),

@@ -36,7 +36,7 @@ pub spec fn is_order_of(graph: Graph, order: [u32]) -> Bool {
 }
 
 pub fn insertion_order(graph: Graph) -> List<u32> {
-  claim is_order_of(graph, result)
+  claim is_order_of(graph, result) and result.size == graph.edges.size
   claim never panics
   claim terminates
 
@@ -59,14 +59,15 @@ pub spec fn is_by_rank(ranks: [Int], order: [u32]) -> Bool {
   }
 }
 
-// The edges from the lowest rank to the highest. Those that tie keep their insertion order.
-pub fn order_by_rank(graph: Graph, ranks: [Int]) -> List<u32> {
-  proved require ranks.size == graph.edges.size
+// The edges from the lowest rank to the highest. Those that tie keep the order that they're in.
+pub fn order_by_rank(graph: Graph, tie_order: [u32], ranks: [Int]) -> List<u32> {
+  proved require ranks.size == graph.edges.size,
+    is_order_of(graph, tie_order),
+    tie_order.size <= max_count
   claim is_order_of(graph, result) and is_by_rank(ranks, result)
   claim never panics
   claim terminates
 
-  tie_order = insertion_order(graph)
   entries = List.filled_by(tie_order.size, place => {
     Ranked { rank: ranks[tie_order[place]], place: u32(place), edge: tie_order[place] }
   })

@@ -25,6 +25,7 @@ test "there's a round for each edge that a node owns, however many" {
 
 test "edges are ordered by rank, and those that tie keep their insertion order" {
   graph = Graph(3, [(0, 1), (1, 2), (0, 2), (0, 1)])
-  expect order_by_rank(graph, [5, -2, 9, 0]) == [1, 3, 0, 2]
-  expect order_by_rank(graph, [7, 7, 7, 7]) == insertion_order(graph)
+  order = insertion_order(graph)
+  expect order_by_rank(graph, order, [5, -2, 9, 0]) == [1, 3, 0, 2]
+  expect order_by_rank(graph, order, [7, 7, 7, 7]) == order
 }

@@ -103,7 +103,11 @@ pub fn outcome(graph: Graph, forests: Forests) -> Attempt {
   :blocked(partition_by(graph, forests.clump_list()))
 }
 
-fn Partition.most_trees(self) -> Size { @crossing_count / (@part_count - 1) }
+pub fn Partition.most_trees(self) -> Size {
+  require @part_count >= 2
+
+  @crossing_count / (@part_count - 1)
+}
 
 // Its parts and its counts are true of the graph.
 pub spec fn Partition.is_of(self, graph: Graph) -> Bool {

@@ -27,6 +27,9 @@ pub type Search {
   // A search begins in the forest after this one, which is where the last chain ended. If they all
   // began in the first, each would have to pass every forest that the others had used up.
   resume_after: u32,
+
+  // The steps that the latest insertion took.
+  pub readonly step_count: Size = 0,
 }
 
 pub fn Search.new(forests: Forests) -> Search {
@@ -56,17 +59,63 @@ pub fn fill(graph: Graph, order: [u32], count: Size) -> Forests {
   claim never panics
   claim terminates
 
-  drafted = if count > max_undrafted { drafts.draft(graph, order, count) } else { [] }
-  var forests = without_swaps(graph, drafted + order, count), search = Search(forests)
-  for done, edge in order {
-    // The forests keep their rules, and an edge that's settled stays so.
-    invariant forests.state().is_valid() and search.suits(forests.state())
-    invariant every earlier in order[..done] { forests.state().is_settled(earlier) }
+  var filling = Filling(graph, order, count)
+  while not filling.is_finished() {
+    invariant filling.is_valid(graph) and filling.forests.count == count
+    decreases filling.order.size - filling.done
 
-    if forests.forest_of[edge] is none { search.insert(edit forests, edge) }
+    filling.settle_next(proof_only(graph))
   }
 
-  forests
+  take filling.forests
+}
+
+// A fill that's under way.
+pub type Filling {
+  pub readonly forests: Forests,
+  pub readonly order: [u32],
+  pub readonly done: Size = 0,
+  search: Search,
+}
+
+// The forests keep their rules, and an edge that's settled stays so.
+pub spec fn Filling.is_valid(self, graph: Graph) -> Bool {
+  state = @forests.state()
+  state.is_valid()
+    and state.graph == graph
+    and @search.suits(state)
+    and ordering.is_order_of(graph, @order)
+    and @done <= @order.size
+    and every earlier in @order[..@done] { state.is_settled(earlier) }
+}
+
+pub fn Filling.new(graph: Graph, order: [u32], count: Size) -> Filling {
+  proved require ordering.is_order_of(graph, order), 0 < count <= max_count
+  claim result.is_valid(graph) and result.forests.count == count
+  claim never panics
+  claim terminates
+
+  drafted = if count > max_undrafted { drafts.draft(graph, order, count) } else { [] }
+  forests = without_swaps(graph, drafted + order, count)
+  Filling { search: Search(forests), forests, order }
+}
+
+pub fn Filling.is_finished(self) -> Bool { @done == @order.size }
+
+// Returns the number of steps that it took.
+pub fn Filling.settle_next(edit self, graph: ProofOnly<Graph>) -> ignorable Size {
+  proved require @is_valid(graph), not @is_finished()
+  claim @is_valid(graph) and @forests.count == old @forests.count
+  claim @order == old @order and @done == old @done + 1
+  claim never panics
+  claim terminates
+
+  edge = @order[@done]
+  @done += 1
+  if @forests.forest_of[edge] is not none { return 0 }
+
+  @search.insert(edit @forests, edge)
+  @search.step_count
 }
 
 // Returns `count` forests with each of some edges that has room as it is. Each may save a search.
@@ -113,24 +162,28 @@ pub fn Search.insert(edit self, edit forests: Forests, edge: Size) -> ignorable 
   claim never panics
   claim terminates
 
+  @step_count = 0
   (a, b) = forests.ends(edge)
   if a == b { return [] }
-
   if forests.has_room(a, b) {
     forests.add(edge)
-  } else if @find_chain(edit forests, edge, a, b) is some(last) {
+    return []
+  }
+
+  ending = @find_chain(edit forests, edge, a, b)
+  @step_count = @queue.steps.size
+  if ending is some(last) {
     proof progress.steps_are_true(@queue.progress(before), last)
     proof progress.steps_are_true(@queue.progress(before), @queue.steps[last].cause)
     @resume_after = @queue.steps[@queue.steps[last].cause].forest
     apply_chain(edit forests, @chain_to(last, proof_only(before)))
-  } else {
-    nodes = @queue.steps.map(step => step.node) + [u32(a)]
-    proof endings.a_dead_end_is_a_clump(@queue.progress(before), nodes)
-    forests.merge(nodes, @queue.tops)
-    return nodes
+    return []
   }
 
-  []
+  nodes = @queue.steps.map(step => step.node) + [u32(a)]
+  proof endings.a_dead_end_is_a_clump(@queue.progress(before), nodes)
+  forests.merge(nodes, @queue.tops)
+  nodes
 }
 
 // Looks for a chain that makes room for an edge between `start` and `end`, and returns the index

@@ -201,13 +201,17 @@ pub proof fn a_spare_edge_overloads(state: State, required: [Int], spare: Int, c
   prove cluster.edge_count > picked_count(graph, cluster.nodes, edge => state.is_held(edge))
 }
 
-pub proof fn held_required_edges_fit(state: State, required: [Int], lists: [List<Size>]) {
-  require state.is_valid(), tallies.are_lists_of(state, lists)
-  require every edge in required { state.is_held(edge) }
+pub proof fn held_required_edges_fit(state: State, required: [Int]) {
+  require state.is_valid(), every edge in required { state.is_held(edge) }
   claim rules.required_edges_fit(state.graph, state.count, required)
 
-  tallies.lists_are_forests(state, lists)
-  prices.held_edges_fit(state.graph, lists, required)
+  prove every cluster: Cluster {
+    not rules.is_overloaded(state.graph, state.count, required, cluster)
+  } by {
+    if cluster.nodes.size > 0 {
+      tallies.forests_have_a_capacity(state, cluster.nodes, state.count)
+    }
+  }
 }
 
 // The cost of the edges that the forests hold, among the first `limit` of the graph's.

@@ -78,7 +78,7 @@ pub proof fn forests_have_a_capacity(graph: Graph, forests: [List<Size>], nodes:
 }
 
 // So forests that hold the required edges rule out a cluster with too many.
-pub proof fn held_edges_fit(graph: Graph, forests: [List<Size>], required: [Int]) {
+proof fn held_edges_fit(graph: Graph, forests: [List<Size>], required: [Int]) {
   require are_apart(graph, forests), every edge in required { is_chosen(forests, edge) }
   claim rules.required_edges_fit(graph, forests.size, required)
 

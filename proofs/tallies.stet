@@ -94,6 +94,42 @@ proof fn listed_once(state: State, forest: Int, edge: Int, limit: Int) {
   if limit > 0 { listed_once(state, forest, edge, limit - 1) }
 }
 
+// Each forest before `limit` holds at most `nodes.size - 1` of the edges among some nodes.
+pub proof fn forests_have_a_capacity(state: State, nodes: [Int], limit: Int) {
+  spec graph = state.graph
+
+  require state.is_valid(), nodes.size > 0, 0 <= limit <= state.count
+  decreases limit
+
+  claim rules.picked_count(graph, nodes, edge => 0 <= state.holder(edge) < limit)
+    <= limit * (nodes.size - 1)
+
+  if limit == 0 { return }
+  forest = limit - 1
+  forests_have_a_capacity(state, nodes, forest)
+  numbers = numbers_in(state, forest, graph.edges.size)
+  held_edges_have_no_loop(state, forest, numbers)
+  counting.forest_is_sparse(rules.edges_of(graph, numbers), nodes)
+  listed_among(state, forest, nodes, graph.edges.size)
+  prove rules.picked_count(graph, nodes, edge => 0 <= state.holder(edge) < limit)
+    == rules.picked_count(graph, nodes, edge => 0 <= state.holder(edge) < forest)
+      + rules.picked_count(graph, nodes, edge => state.holder(edge) == forest)
+}
+
+proof fn listed_among(state: State, forest: Int, nodes: [Int], limit: Int) {
+  spec edges = state.graph.edges
+
+  require 0 <= limit <= edges.size
+  decreases limit
+
+  claim rules.inner_count(rules.edges_of(state.graph, numbers_in(state, forest, limit)), nodes)
+    == range_list(0, limit).count(edge => {
+      state.holder(edge) == forest and nodes.has(edges[edge].0) and nodes.has(edges[edge].1)
+    })
+
+  if limit > 0 { listed_among(state, forest, nodes, limit - 1) }
+}
+
 // In a zone that no edge leaves, each edge stops at most one node from being the lowest of its
 // piece.
 proof fn joining_takes_edges(edges: [Edge?], zone: fn(Int) -> Bool, node_count: Int) {

@@ -35,12 +35,8 @@ fn is_weak_spot_found_in_time(edit rng: random.Rng, name: Str, graph: Graph) -> 
   results = [most, most / 2 + 1].map(tree_count => {
     link_count = if rng.chance(0.5) { tree_count - 1 } else { rng.below(tree_count) }
     links = List<Edge>.filled_by(link_count, _ => (rng.below(graph.node_count), graph.node_count))
-    is_refused_in_time(
-      name,
-      Graph(graph.node_count + 1, graph.edges + links),
-      Tariff.all,
-      tree_count,
-    )
+    weakened = Graph(graph.node_count + 1, copy graph.edges + links)
+    is_refused_in_time(name, weakened, Tariff.all, tree_count)
   })
 
   not results.has(false)
