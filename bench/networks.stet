@@ -33,6 +33,20 @@ pub fn grown_trunks(edit rng: random.Rng, node_count: Size, degree: Int) -> Grap
   Graph(node_count, edges)
 }
 
+// The same, but with no parallel edges once there are enough earlier nodes.
+pub fn grown(edit rng: random.Rng, node_count: Size, degree: Int) -> Graph {
+  var edges = List<Edge>()
+  for node in 1..node_count {
+    start = edges.size
+    while edges.size < start + degree {
+      edge = (node, rng.below(node))
+      if node < degree or not edges[start..].has(edge) { edges.push(edge) }
+    }
+  }
+
+  Graph(node_count, edges)
+}
+
 // A ring, and then chords between drawn pairs, so some nodes have no chord.
 pub fn uneven_ring(edit rng: random.Rng, node_count: Size, chord_count: Size) -> Graph {
   ring = List<Edge>.filled_by(node_count, node => (node, (node + 1) % node_count))
