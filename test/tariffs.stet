@@ -5,6 +5,7 @@ import random
 import ../bench/budget
 import ../bench/maps { Plan }
 import ../bench/networks { Tariff }
+import ../bench/shapes { Shape }
 import ../demo/confirm { confirms }
 
 // Any total will do if none is given, since the groups are confirmed too.
@@ -14,6 +15,39 @@ fn is_in_time(name: Str, plan: Plan, tree_count: Int, time: Duration, total: Int
     if not confirms(plan.graph, plan.costs, [], found) { panic("the groups weren't confirmed") }
     if total is some(known) and found.total_cost != known { panic("a known answer changed") }
   })
+}
+
+// Asks for all the trees that a graph has, and then for a drawn number, with every price list.
+fn is_every_tariff_in_time(edit rng: random.Rng, name: Str, graph: Graph, time: Duration) -> Bool {
+  most = forests.pack_trees(graph).trees.size
+  var has_passed = true
+  for tree_count in [most, rng.between(most / 2, most - 1)] {
+    for tariff in Tariff.all {
+      in_time = is_in_time("{name}, {tariff.name}", tariff.plan(graph), tree_count, time)
+      has_passed = has_passed and in_time
+    }
+  }
+
+  has_passed
+}
+
+// Graphs of about 200,000 edges, from sparse to dense.
+fn are_drawn_graphs_in_time(edit rng: random.Rng) -> Bool {
+  degree = rng.between(2, 8)
+  spine_count = rng.between(100, 400)
+  width = rng.between(1_000, 10_000)
+  graphs = [
+    ("grown", networks.grown(edit rng, Size(200_000 / degree), degree)),
+    ("chords", Shape.sparse.graph(200_000)),
+    ("a clique", networks.clique(Size(rng.between(600, 650)))),
+    ("a fabric", networks.fabric(spine_count, 200_000 / spine_count)),
+    ("a trunk line", networks.trunk_line(Size(200_000 / width), width)),
+    ("grown trunks", networks.grown_trunks(edit rng, Size(200_000 / width), width)),
+    ("a ring of trunks", Shape.trunks.graph(200_000)),
+  ]
+
+  results = graphs.map(((name, graph)) => is_every_tariff_in_time(edit rng, name, graph, 400ms))
+  not results.has(false)
 }
 
 fn main() -> u8 {
@@ -28,6 +62,7 @@ fn main() -> u8 {
     is_in_time("with four edges for each node", denser, 3, 900ms),
     is_in_time("the clique", clique, 350, 400ms, 171_010_350),
     is_in_time("the clique", clique, 349, 400ms, 170_057_445),
+    are_drawn_graphs_in_time(edit rng),
   ]
 
   if results.has(false) { 1 } else { 0 }
