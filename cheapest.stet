@@ -1,9 +1,12 @@
 // Finds the cheapest trees for a given number.
 //
-// The edges are inserted from the cheapest up, after the required ones. A swap may move an edge to
-// another forest but never drops it, so an edge is only left out when edges that cost no more have
-// filled a clump around it. Those clumps are the evidence.
+// The edges are inserted from the cheapest up, after the required ones. An edge is only left out
+// when edges that cost no more have filled a clump around it. Those clumps are the evidence.
+//
+// In that order, most edges could need a long search. So the forests start with a draft's guess at
+// the answer, and an edge from the draft is dropped again if a cheaper one needs its place.
 
+import ./drafts
 import ./groups { Groups, History }
 import ./layering { Cluster }
 import ./lookout { Lookout }
@@ -88,7 +91,8 @@ pub fn search(graph: Graph, costs: [Int], tree_count: Int, required: [Int]) -> C
     tie_order.filter(edge => ranks[edge] == required_rank)
   }
 
-  var forests = Forests(graph, tree_count), history = History(graph.node_count)
+  var forests = swaps.without_swaps(graph, drafts.draft(graph, order, tree_count), tree_count)
+  var history = History(graph.node_count)
   if insert_by_rank(order, ranks, edit forests, edit history, edit watch) is some(edge) {
     cluster = cluster_around(graph, ranks, forests.clump_list(), edge)
     proof greedy.a_spare_edge_overloads(forests.state(), required, edge, cluster)
@@ -137,8 +141,8 @@ fn ranks_of(costs: [Int], required: [Int]) -> List<Int> {
   ranks
 }
 
-// Fills empty forests. If a required edge doesn't fit, it stops there and returns that edge. It
-// also stops if the lookout finds a shortage, once the required edges are in.
+// Fills forests that have no clumps yet. If a required edge doesn't fit, it stops there and returns
+// that edge. It also stops if the lookout finds a shortage, once the required edges are in.
 fn insert_by_rank(
   order: [u32],
   ranks: [Int],
@@ -148,10 +152,10 @@ fn insert_by_rank(
 ) -> Size? {
   spec graph = (old forests).state().graph
 
-  proved require are_in_step(forests.state(), history), order.all_distinct(edge => edge)
+  proved require are_in_step(forests.state(), history)
   proved require (every edge in order { edge < ranks.size }), ordering.is_by_rank(ranks, order)
-  proved require ranks.size == forests.state().graph.edges.size,
-    every holder in forests.forest_of { holder is none }
+  proved require ranks.size == forests.state().graph.edges.size
+  proved require every edge in 0..ranks.size { not forests.state().is_shut_in(edge) }
   proved require watch.is_for(forests.state().graph, forests.count)
   claim are_in_step(forests.state(), history) and forests.state().graph == graph
   claim forests.count == old forests.count and watch.is_for(graph, forests.count)
@@ -162,7 +166,7 @@ fn insert_by_rank(
       and forests.state().is_inner(spare)
       and not forests.state().is_held(spare)
       and every edge in 0..ranks.size {
-        if forests.state().is_held(edge) { ranks[edge] <= required_rank }
+        if forests.state().is_shut_in(edge) { ranks[edge] <= required_rank }
       }
     none => every edge in order {
       is_done(forests.state(), history.groups, ranks, edge)
@@ -181,10 +185,10 @@ fn insert_by_rank(
       is_done(forests.state(), history.groups, ranks, earlier)
     }
 
-    // Nothing that's held has a higher rank than an edge that's still to come.
+    // Nothing that's held inside a clump has a higher rank than an edge that's still to come.
     invariant every later in order[done..] {
-      not forests.state().is_held(later) and every held in 0..ranks.size {
-        if forests.state().is_held(held) { ranks[held] <= ranks[later] }
+      every held in 0..ranks.size {
+        if forests.state().is_shut_in(held) { ranks[held] <= ranks[later] }
       }
     }
 
@@ -192,10 +196,11 @@ fn insert_by_rank(
     invariant if (old watch).shortage is not none { watch.shortage is not none }
 
     if ranks[edge] > required_rank and watch.shortage is not none { break }
+    if forests.forest_of[edge] is not none { continue }
 
     spec before = forests.state()
     spec earlier_groups = history.groups
-    insert(edit chains, edit forests, edit history, edge)
+    insert(edit chains, edit forests, edit history, edge, ranks)
     if ranks[edge] == required_rank and forests.forest_of[edge] is none { return edge }
     watch.advance(chains.step_count)
 
@@ -234,27 +239,41 @@ pub spec fn is_done(state: State, groups: Groups, ranks: [Int], edge: Int) -> Bo
 }
 
 // Adds an edge to the forests if there's any way to, and keeps a group for any clump that it makes.
-fn insert(edit chains: Search, edit forests: Forests, edit history: History, edge: Size) {
+fn insert(
+  edit chains: Search,
+  edit forests: Forests,
+  edit history: History,
+  edge: Size,
+  ranks: [Int],
+) {
   spec before = (old forests).state()
   spec earlier = (old history).groups
 
   proved require are_in_step(forests.state(), history), chains.suits(forests.state())
   proved require edge < forests.state().graph.edges.size, not forests.state().is_held(edge)
   claim are_in_step(forests.state(), history) and chains.suits(forests.state())
-  claim greedy.has_settled(before, forests.state(), edge)
+  claim swaps.has_settled(before, forests.state(), ranks, edge)
     and greedy.extends(earlier, history.groups)
   claim never panics
   claim terminates
 
-  merged = chains.insert(edit forests, edge)
+  merged = chains.insert(edit forests, edge, ranks)
   if merged.is_empty() {
-    proof greedy.groups_stay_filled(before, forests.state(), earlier, earlier, edge, 0)
+    proof greedy.groups_stay_filled(before, forests.state(), earlier, earlier, ranks, edge, 0)
     return
   }
 
   lowest = forests.clump_of(merged[0])
   history.merge(merged, lowest)
-  proof greedy.groups_stay_filled(before, forests.state(), earlier, history.groups, edge, lowest)
+  proof greedy.groups_stay_filled(
+    before,
+    forests.state(),
+    earlier,
+    history.groups,
+    ranks,
+    edge,
+    lowest,
+  )
 }
 
 // The clump that an edge is inside, with its count of required edges.

@@ -12,6 +12,7 @@ import ./ordering
 import ./paths { Path }
 import ./proofs/endings
 import ./proofs/grouping
+import ./proofs/merging { is_among }
 import ./proofs/progress
 import ./proofs/state { State }
 import ./queue { Queue }
@@ -122,6 +123,8 @@ pub fn Filling.settle_next(edit self, graph: ProofOnly<Graph>) -> ignorable Size
 pub fn without_swaps(graph: Graph, edges: [u32], count: Size) -> Forests {
   proved require 0 < count <= max_count, every edge in edges { edge < graph.edges.size }
   claim result.state().is_valid() and result.state().graph == graph and result.count == count
+  claim result.state().clump_of == range_list(0, graph.node_count)
+  claim every edge in 0..graph.edges.size { not result.state().is_shut_in(edge) }
   claim never panics
   claim terminates
 
@@ -135,22 +138,44 @@ pub fn without_swaps(graph: Graph, edges: [u32], count: Size) -> Forests {
   forests
 }
 
+// With no ranks, all the edges tie.
+pub fn outranks(ranks: [Int], edge: Int, other: Int) -> Bool {
+  ranks.get(edge) is some(rank) and ranks.get(other) is some(other_rank) and rank > other_rank
+}
+
+// `after` has settled an edge that wasn't held. Nothing changes inside a clump. An edge of a higher
+// rank may be dropped, but is never shut in, and any other stays as it was.
+pub spec fn has_settled(before: State, after: State, ranks: [Int], edge: Int) -> Bool {
+  after.graph == before.graph
+    and after.count == before.count
+    and after.is_settled(edge)
+    and not before.is_held(edge)
+    and every other in 0..before.graph.edges.size {
+      if before.is_inner(other) {
+        after.is_inner(other) and after.is_held(other) == before.is_held(other)
+      } else if outranks(ranks, other, edge) {
+        not after.is_shut_in(other)
+      } else {
+        other == edge or after.is_held(other) == before.is_held(other)
+      }
+    }
+}
+
 // Adds an edge to the forests if there's any way to, and otherwise leaves its ends in one clump.
-// Returns the clumps that it merged, if any. They may be listed more than once.
-pub fn Search.insert(edit self, edit forests: Forests, edge: Size) -> ignorable List<u32> {
+// It may drop an edge of a higher rank to make room. Returns the clumps that it merged, if any.
+// They may be listed more than once.
+pub fn Search.insert(
+  edit self,
+  edit forests: Forests,
+  edge: Size,
+  ranks: [Int] = [],
+) -> ignorable List<u32> {
   spec before = (old forests).state()
 
   proved require forests.state().is_valid(), @suits(forests.state())
   proved require edge < forests.state().graph.edges.size, not forests.state().is_held(edge)
   claim forests.state().is_valid() and @suits(forests.state())
-  claim forests.state().graph == before.graph and forests.count == before.count
-  claim forests.state().is_settled(edge)
-  claim every other in 0..before.graph.edges.size {
-    (other == edge or forests.state().is_held(other) == before.is_held(other))
-      and if before.is_inner(other) { forests.state().is_inner(other) }
-  }
-
-  claim if before.is_inner(edge) { not forests.state().is_held(edge) }
+  claim has_settled(before, forests.state(), ranks, edge)
   claim if result.is_empty() {
     forests.state().clump_of == before.clump_of
   } else {
@@ -170,7 +195,7 @@ pub fn Search.insert(edit self, edit forests: Forests, edge: Size) -> ignorable 
     return []
   }
 
-  ending = @find_chain(edit forests, edge, a, b)
+  ending = @find_chain(edit forests, edge, a, b, ranks)
   @step_count = @queue.steps.size
   if ending is some(last) {
     proof progress.steps_are_true(@queue.progress(before), last)
@@ -182,18 +207,28 @@ pub fn Search.insert(edit self, edit forests: Forests, edge: Size) -> ignorable 
 
   nodes = @queue.steps.map(step => step.node) + [u32(a)]
   proof endings.a_dead_end_is_a_clump(@queue.progress(before), nodes)
+  prove every other in 0..before.graph.edges.size {
+    (from, to) = before.ends(other)
+    if before.is_branch(other) and is_among(nodes, from) and is_among(nodes, to) {
+      not outranks(ranks, other, edge)
+    }
+  } by {
+    endings.visited_branches_are_steps(@queue.progress(before), other)
+  }
+
   forests.merge(nodes, @queue.tops)
   nodes
 }
 
 // Looks for a chain that makes room for an edge between `start` and `end`, and returns the index
-// of its last step.
+// of its last step. That step's edge either has room as it is, or outranks the new one.
 fn Search.find_chain(
   edit self,
   edit forests: Forests,
   edge: Size,
   start: Size,
   end: Size,
+  ranks: [Int],
 ) -> Size? {
   spec state = (old forests).state()
 
@@ -206,8 +241,11 @@ fn Search.find_chain(
   claim forests.state() == state and @suits(state) and @queue.progress(state).is_sound()
   claim @queue.start == start and @queue.steps[0].edge == edge and @queue.steps[0].node == end
   claim match result {
-    some(last) => endings.finds_room(@queue.progress(state), last)
+    some(last) => endings.can_end_at(@queue.progress(state), last)
+      and (state.has_room(start, @queue.steps[last].node)
+        or outranks(ranks, @queue.steps[last].edge, edge))
     none => @queue.progress(state).is_valid(@queue.steps.size)
+      and every step in @queue.steps { not outranks(ranks, step.edge, edge) }
   }
 
   claim never panics
@@ -219,18 +257,30 @@ fn Search.find_chain(
   while cause < @queue.steps.size {
     invariant forests.state() == state and @suits(state) and @queue.progress(state).is_valid(cause)
     invariant @queue.progress(state).is_blocked(@queue.steps.size)
+    invariant every step in @queue.steps { not outranks(ranks, step.edge, edge) }
     decreases state.slots.total() + 1 - cause
 
     first_new = @queue.steps.size
     @queue.try_step(edit forests, edit @path, cause)
+    var highest = 0
     for at in first_new..@queue.steps.size {
       invariant forests.state() == state and @queue.progress(state).is_blocked(at)
+      invariant 0 <= highest < at
+        and if highest > 0 {
+          outranks(ranks, @queue.steps[highest].edge, edge)
+        } else {
+          every step in @queue.steps[..at] { not outranks(ranks, step.edge, edge) }
+        }
 
       // The last forest connects `start` to every node before this one, such as the edge's other
       // end.
       proof progress.steps_are_true(@queue.progress(state), at)
       if forests.has_room(start, @queue.steps[at].node) { return at }
+      if outranks(ranks, @queue.steps[at].edge, @queue.steps[highest].edge) { highest = at }
     }
+
+    // Looking further for the very highest would often mean searching the whole graph.
+    if highest > 0 { return highest }
 
     cause += 1
   }
@@ -240,8 +290,11 @@ fn Search.find_chain(
 
 // The edges of the chain that ends at a step, from the one that's being inserted to that step's.
 fn Search.chain_to(self, last: Size, state: ProofOnly<State>) -> List<u32> {
-  proved require @queue.progress(state).is_sound(), endings.finds_room(@queue.progress(state), last)
+  proved require @queue.progress(state).is_sound(), endings.can_end_at(@queue.progress(state), last)
   claim endings.is_chain(state, result, 0) and result[0] == @queue.steps[0].edge
+  claim result[result.size - 1] == @queue.steps[last].edge
+  claim state.is_blocked(@queue.steps[last].edge)
+    == not state.has_room(@queue.start, @queue.steps[last].node)
   claim never panics
   claim terminates
 
@@ -264,15 +317,21 @@ fn Search.chain_to(self, last: Size, state: ProofOnly<State>) -> List<u32> {
   chain
 }
 
-// Puts each edge of a chain in the place of the next, and adds the last where it has room. The
-// search is breadth first, so no swap disturbs a loop that's still to be used.
+// Puts each edge of a chain in the place of the next, and adds the last if it has room. The search
+// is breadth first, so no swap disturbs a loop that's still to be used.
 fn apply_chain(edit forests: Forests, chain: [u32]) {
   spec before = (old forests).state()
+  spec last = chain[chain.size - 1]
 
   proved require forests.state().is_valid(), endings.is_chain(forests.state(), chain, 0)
   claim forests.state().is_valid() and forests.state().has_same_clumps(before)
   claim every edge in 0..before.graph.edges.size {
-    forests.state().is_held(edge) == (edge == chain[0] or before.is_held(edge))
+    forests.state().is_held(edge)
+      == if edge == last {
+        not before.is_blocked(last)
+      } else {
+        edge == chain[0] or before.is_held(edge)
+      }
   }
 
   claim never panics
@@ -281,6 +340,7 @@ fn apply_chain(edit forests: Forests, chain: [u32]) {
   for at in 1..chain.size {
     // The rest is still a chain, and begins with the one edge that's out of the forests.
     invariant endings.is_chain(forests.state(), chain, at - 1)
+    invariant forests.state().is_blocked(last) == before.is_blocked(last)
     invariant every edge in 0..before.graph.edges.size {
       (edge == chain[at - 1] or forests.state().is_held(edge))
         == (edge == chain[0] or before.is_held(edge))
@@ -291,5 +351,6 @@ fn apply_chain(edit forests: Forests, chain: [u32]) {
     proof endings.a_swap_shortens_a_chain(earlier, forests.state(), chain, at - 1)
   }
 
-  forests.add(chain[chain.size - 1])
+  (a, b) = forests.ends(chain[chain.size - 1])
+  if forests.has_room(a, b) { forests.add(chain[chain.size - 1]) }
 }

@@ -11,6 +11,16 @@ test "a swap makes room where adding edges in order would leave one out" {
   expect forests.edge_lists() == [[1, 2, 5], [0, 3, 4]]
 }
 
+test "an edge takes the place of one of a higher rank, and never of one that ties" {
+  graph = Graph(4, [(0, 1), (1, 2), (2, 3), (3, 0)])
+  var forests = without_swaps(graph, [0, 1, 2], 1), search = Search(forests)
+  search.insert(edit forests, 3, [6, 9, 7, 5])
+  expect forests.edge_lists() == [[0, 2, 3]] and forests.clump_list() == [0, 1, 2, 3]
+
+  search.insert(edit forests, 1, [6, 7, 7, 5])
+  expect forests.edge_lists() == [[0, 2, 3]] and forests.clump_list() == [0, 0, 0, 0]
+}
+
 test "the nodes around an edge that can't fit become a clump" {
   graph = Graph(5, [(0, 1), (1, 2), (2, 3), (3, 1), (3, 4)])
   expect fill(graph, ordering.insertion_order(graph), 1).clump_list() == [0, 1, 1, 1, 4]

@@ -6,12 +6,11 @@ import ./progress { Progress, steps_are_true }
 import ./shape
 import ./state { State }
 
-// From `first` on, each edge can take the place of the next, and the last has room as it is.
+// From `first` on, each edge can take the place of the next.
 pub spec fn is_chain(state: State, chain: [u32], first: Int) -> Bool {
   0 <= first < chain.size
     and (every edge in chain { edge < state.graph.edges.size })
     and not state.is_held(chain[first])
-    and not state.is_blocked(chain[chain.size - 1])
     and every at in first + 1..chain.size {
       state.is_branch(chain[at])
         and state.is_blocked(chain[at - 1])
@@ -33,20 +32,20 @@ pub spec fn is_descent(progress: Progress, indexes: [Size]) -> Bool {
     }
 }
 
-// Whether a step is the first whose node the start has room to.
-pub spec fn finds_room(progress: Progress, at: Int) -> Bool {
-  progress.steps.get(at) is some(step)
-    and progress.is_blocked(at)
-    and progress.state.has_room(progress.start, step.node)
+// Whether the start has room to none of the nodes before a step's.
+pub spec fn can_end_at(progress: Progress, at: Int) -> Bool {
+  0 <= at < progress.steps.size and progress.is_blocked(at)
 }
 
 pub proof fn a_descent_is_a_chain(progress: Progress, indexes: [Size], chain: [u32]) {
   require progress.is_sound(),
     is_descent(progress, indexes),
-    finds_room(progress, indexes[indexes.size - 1])
+    can_end_at(progress, indexes[indexes.size - 1])
   require chain.size == indexes.size,
     every at, index in indexes { chain[at] == progress.steps[index].edge }
   claim is_chain(progress.state, chain, 0)
+  claim progress.state.is_blocked(chain[chain.size - 1])
+    == not progress.state.has_room(progress.start, progress.steps[indexes[indexes.size - 1]].node)
 
   state = progress.state
   last = indexes[indexes.size - 1]
@@ -54,8 +53,9 @@ pub proof fn a_descent_is_a_chain(progress: Progress, indexes: [Size], chain: [u
     every from in 0..to { indexes[from] < indexes[to] }
   }
 
+  room_is_at_the_far_end(progress, last, last)
   prove every at, edge in chain {
-    edge < state.graph.edges.size and state.is_blocked(edge) == (at < chain.size - 1)
+    edge < state.graph.edges.size and (at == chain.size - 1 or state.is_blocked(edge))
   } by {
     room_is_at_the_far_end(progress, indexes[at], last)
   }
@@ -87,6 +87,7 @@ pub proof fn a_swap_shortens_a_chain(before: State, after: State, chain: [u32], 
   require before.is_valid(), is_chain(before, chain, first), first + 1 < chain.size
   require after.is_swap_of(before, chain[first + 1], chain[first])
   claim is_chain(after, chain, first + 1)
+  claim every edge in chain { after.is_blocked(edge) == before.is_blocked(edge) }
 
   entering = chain[first]
   leaving = chain[first + 1]
@@ -134,6 +135,9 @@ pub proof fn a_dead_end_is_a_clump(progress: Progress, nodes: [u32]) {
   require nodes.size == progress.steps.size + 1, nodes[progress.steps.size] == progress.start
   require every at, step in progress.steps { nodes[at] == step.node }
   claim merging.can_merge(progress.state, nodes, progress.tops)
+  claim every forest in 0..progress.state.count {
+    every node in nodes { progress.has(forest, node) }
+  }
 
   state = progress.state
   prove every forest in 0..state.count { progress.has_entered(forest) } by {
@@ -148,5 +152,51 @@ pub proof fn a_dead_end_is_a_clump(progress: Progress, nodes: [u32]) {
 
   prove every forest in 0..state.count {
     every node in 0..state.graph.node_count { progress.has(forest, node) == is_among(nodes, node) }
+  }
+}
+
+// A forest's edge between two nodes that were visited there is one of the steps' edges.
+pub proof fn visited_branches_are_steps(progress: Progress, branch: Int) {
+  spec state = progress.state
+  spec forest = state.holder(branch)
+  spec a = state.ends(branch).0
+  spec b = state.ends(branch).1
+
+  require progress.is_sound()
+
+  claim if state.is_branch(branch) and progress.has(forest, a) and progress.has(forest, b) {
+    any step in progress.steps { step.edge == branch }
+  }
+
+  if not (state.is_branch(branch) and progress.has(forest, a) and progress.has(forest, b)) {
+    return
+  }
+
+  if any step in progress.steps { step.edge == branch } { return }
+  prove progress.has_reached(forest, a, progress.steps.size)
+    and progress.has_reached(forest, b, progress.steps.size)
+  steps_stay_on_one_side(progress, branch, progress.steps.size)
+  shape.only_a_branch_crosses(state, branch, branch, a, b)
+}
+
+proof fn steps_stay_on_one_side(progress: Progress, branch: Int, limit: Int) {
+  spec state = progress.state
+
+  require progress.is_sound(), state.is_branch(branch), 0 < limit <= progress.steps.size
+  require every step in progress.steps { step.edge != branch }
+  decreases limit
+
+  claim every at, step in progress.steps {
+    if 0 < at < limit and step.forest == state.holder(branch) {
+      state.side(branch, step.node) == state.side(branch, progress.start)
+    }
+  }
+
+  if limit == 1 { return }
+  steps_stay_on_one_side(progress, branch, limit - 1)
+  steps_are_true(progress, limit - 1)
+  latest = progress.steps[limit - 1]
+  if latest.forest == state.holder(branch) {
+    shape.only_a_branch_crosses(state, branch, latest.edge, progress.near_end(latest), latest.node)
   }
 }

@@ -4,6 +4,7 @@ import ../cheapest
 import ../groups { Groups }
 import ../layering { Cluster }
 import ../rules { group_nodes, is_in_group, is_inside, picked_count }
+import ../swaps { has_settled }
 import ./grouping
 import ./merging { is_among }
 import ./nesting
@@ -47,19 +48,6 @@ pub spec fn is_explained(state: State, groups: Groups, ranks: [Int], edge: Int) 
     or any group in 0..groups.parent_of.size { is_outranked(state, groups, ranks, group, edge) }
 }
 
-// `after` has settled one more edge. It's only held if it was between two clumps.
-pub spec fn has_settled(before: State, after: State, edge: Int) -> Bool {
-  after.graph == before.graph
-    and after.count == before.count
-    and after.is_settled(edge)
-    and not before.is_held(edge)
-    and not (after.is_held(edge) and before.is_inner(edge))
-    and every other in 0..before.graph.edges.size {
-      (other == edge or after.is_held(other) == before.is_held(other))
-        and if before.is_inner(other) { after.is_inner(other) }
-    }
-}
-
 // The earlier groups have the same nodes.
 pub spec fn extends(earlier: Groups, later: Groups) -> Bool {
   earlier.parent_of.size <= later.parent_of.size
@@ -81,20 +69,22 @@ pub proof fn explanations_last(
   edge: Int,
   other: Int,
 ) {
-  require before.is_laid_out(), has_settled(before, after, edge), extends(earlier, later)
+  require before.is_laid_out(), has_settled(before, after, ranks, edge), extends(earlier, later)
   require ranks.size == before.graph.edges.size, 0 <= other < ranks.size, 0 <= edge < ranks.size
   require later.group_of.size == before.graph.node_count
   require grouping.groups_are_in_clumps(earlier, before.clump_of)
-  require is_explained(before, earlier, ranks, other)
+  require is_explained(before, earlier, ranks, other), ranks[other] <= ranks[edge]
   claim is_explained(after, later, ranks, other)
 }
 
-// An edge that's left out is in its clump's group, and everything that's held came before it.
+// An edge that's left out is in its clump's group, and all that's held there came before it.
 pub proof fn the_latest_is_explained(state: State, groups: Groups, ranks: [Int], edge: Int) {
   require state.is_laid_out(), ranks.size == state.graph.edges.size, 0 <= edge < ranks.size
   require state.is_settled(edge), grouping.clump_mates_share_a_group(groups, state.clump_of)
+  require groups.group_of.size == state.graph.node_count,
+    grouping.groups_are_in_clumps(groups, state.clump_of)
   require every other in 0..ranks.size {
-    if state.is_held(other) { ranks[other] <= ranks[edge] }
+    if state.is_shut_in(other) { ranks[other] <= ranks[edge] }
   }
 
   claim is_explained(state, groups, ranks, edge)
@@ -125,16 +115,23 @@ proof fn a_group_stays_filled(
   after: State,
   earlier: Groups,
   later: Groups,
+  ranks: [Int],
   edge: Int,
   group: Int,
 ) {
-  require has_settled(before, after, edge), extends(earlier, later), are_filled(before, earlier)
-  require 0 <= group < earlier.parent_of.size
+  require has_settled(before, after, ranks, edge),
+    extends(earlier, later),
+    are_filled(before, earlier)
+  require 0 <= group < earlier.parent_of.size, before.is_laid_out()
+  require grouping.groups_are_in_clumps(earlier, before.clump_of)
   claim group_nodes(later, group).size > 0 and is_filled(after, group_nodes(later, group))
 
   nodes = group_nodes(earlier, group)
   prove nodes.size > 0 and is_filled(before, nodes)
   prove group_nodes(later, group) == nodes
+  prove every other, (a, b) in before.graph.edges {
+    if nodes.has(a) and nodes.has(b) { after.is_held(other) == before.is_held(other) }
+  }
 }
 
 // If there's a new group, it's the clump at `lowest`.
@@ -143,12 +140,14 @@ pub proof fn groups_stay_filled(
   after: State,
   earlier: Groups,
   later: Groups,
+  ranks: [Int],
   edge: Int,
   lowest: Int,
 ) {
   spec added = earlier.parent_of.size
 
-  require after.is_valid(), has_settled(before, after, edge), extends(earlier, later)
+  require after.is_valid(), has_settled(before, after, ranks, edge), extends(earlier, later)
+  require before.is_laid_out(), grouping.groups_are_in_clumps(earlier, before.clump_of)
   require are_filled(before, earlier), later.group_of.size == after.graph.node_count
   require later.parent_of.size == added
     or (later.parent_of.size == added + 1
@@ -162,7 +161,7 @@ pub proof fn groups_stay_filled(
   prove every group in 0..added {
     group_nodes(later, group).size > 0 and is_filled(after, group_nodes(later, group))
   } by {
-    a_group_stays_filled(before, after, earlier, later, edge, group)
+    a_group_stays_filled(before, after, earlier, later, ranks, edge, group)
   }
 
   if later.parent_of.size == added { return }
@@ -188,7 +187,7 @@ pub proof fn a_spare_edge_overloads(state: State, required: [Int], spare: Int, c
   require state.is_valid(), rules.is_edge(graph, spare), not rules.is_self_loop(graph, spare)
   require required.has(spare), state.is_inner(spare), not state.is_held(spare)
   require every edge in 0..graph.edges.size {
-    if state.is_held(edge) { required.has(edge) }
+    if state.is_shut_in(edge) { required.has(edge) }
   }
 
   require layering.are_members(cluster.nodes, state.clump_of, state.ends(spare).0)

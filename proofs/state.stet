@@ -159,6 +159,9 @@ pub spec fn State.holder(self, edge: Int) -> Int {
 
 pub spec fn State.is_held(self, edge: Int) -> Bool { @holder(edge) != nothing }
 
+// Whether an edge is in a forest, and inside a clump, where it will stay.
+pub spec fn State.is_shut_in(self, edge: Int) -> Bool { @is_held(edge) and @is_inner(edge) }
+
 // Whether an edge is in a forest, and between two clumps.
 pub spec fn State.is_branch(self, edge: Int) -> Bool {
   @holder(edge) != nothing and not @is_inner(edge)
