@@ -196,6 +196,10 @@ fn insert_by_rank(
     invariant if (old watch).shortage is not none { watch.shortage is not none }
 
     if ranks[edge] > required_rank and watch.shortage is not none { break }
+    if done == 0 or ranks[order[done - 1]] != ranks[edge] {
+      add_ties(edit forests, history, order[done..], ranks)
+    }
+
     if forests.forest_of[edge] is not none { continue }
 
     spec before = forests.state()
@@ -214,7 +218,6 @@ fn insert_by_rank(
         earlier_groups,
         history.groups,
         ranks,
-        edge,
         earlier,
       )
     }
@@ -238,6 +241,35 @@ pub spec fn is_done(state: State, groups: Groups, ranks: [Int], edge: Int) -> Bo
     and (ranks.get(edge) != required_rank or state.is_held(edge))
 }
 
+// Of the edges that tie with the first, those that have room go in before any needs a search.
+fn add_ties(edit forests: Forests, history: History, edges: [u32], ranks: [Int]) {
+  spec before = (old forests).state()
+
+  proved require are_in_step(forests.state(), history),
+    ranks.size == forests.state().graph.edges.size
+  proved require edges.size > 0, every edge in edges { edge < ranks.size }
+  claim are_in_step(forests.state(), history) and swaps.has_only_added(before, forests.state())
+  claim every edge in 0..ranks.size {
+    if is_done(before, history.groups, ranks, edge) {
+      is_done(forests.state(), history.groups, ranks, edge)
+    }
+  }
+
+  claim never panics
+  claim terminates
+
+  tie_count = edges.find_where(edge => ranks[edge] != ranks[edges[0]]) else edges.size
+  swaps.add_those_with_room(edit forests, edges[..tie_count])
+
+  spec groups = history.groups
+  proof greedy.groups_stay_filled(before, forests.state(), groups, groups, 0)
+  prove every edge in 0..ranks.size {
+    if is_done(before, groups, ranks, edge) { is_done(forests.state(), groups, ranks, edge) }
+  } by {
+    greedy.explanations_last(before, forests.state(), groups, groups, ranks, edge)
+  }
+}
+
 // Adds an edge to the forests if there's any way to, and keeps a group for any clump that it makes.
 fn insert(
   edit chains: Search,
@@ -259,21 +291,13 @@ fn insert(
 
   merged = chains.insert(edit forests, edge, ranks)
   if merged.is_empty() {
-    proof greedy.groups_stay_filled(before, forests.state(), earlier, earlier, ranks, edge, 0)
+    proof greedy.groups_stay_filled(before, forests.state(), earlier, earlier, 0)
     return
   }
 
   lowest = forests.clump_of(merged[0])
   history.merge(merged, lowest)
-  proof greedy.groups_stay_filled(
-    before,
-    forests.state(),
-    earlier,
-    history.groups,
-    ranks,
-    edge,
-    lowest,
-  )
+  proof greedy.groups_stay_filled(before, forests.state(), earlier, history.groups, lowest)
 }
 
 // The clump that an edge is inside, with its count of required edges.

@@ -11,6 +11,10 @@ import random
 import ./multigraph { Graph, max_count }
 import ./slots { Slots }
 
+// An owner's shares are roughly in the order that they came, which suits a wide mesh. With more
+// forests than this they're shuffled, since long runs of parallel edges would close many loops.
+const max_unshuffled = 256
+
 // An edge that a node owns, and the edge's other end.
 data Share { edge: u32, other: u32 }
 
@@ -251,10 +255,10 @@ fn Draft.into_rounds(edit self, count: Size) -> List<u32> {
       invariant @is_valid() and @graph == old @graph
       invariant every each in nodes { @owners[each].load > round }
 
-      // Each owner's shares are shuffled, since those that came together tend to close loops.
-      drawn = @slots.of(rng.between(round, @owners[node].load - 1), node)
-      edges.push(@shares[drawn].edge)
-      @shares[drawn] = @shares[@slots.of(round, node)]
+      last = @owners[node].load - 1 - round
+      turn = if count > max_unshuffled { rng.between(0, last) } else { last }
+      edges.push(@shares[@slots.of(turn, node)].edge)
+      @shares[@slots.of(turn, node)] = @shares[@slots.of(last, node)]
     }
   }
 

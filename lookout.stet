@@ -9,8 +9,8 @@ import ./ordering
 import ./packing { Attempt, Partition }
 import ./swaps { Filling }
 
-// The steps for each edge that a try gets at the start, which is about a second for a million.
-const head_start = 16
+// The steps for each edge that a try gets at the start, which is enough on most graphs.
+const head_start = 4
 
 pub type Lookout {
   graph: read Graph,

@@ -129,13 +129,34 @@ pub fn without_swaps(graph: Graph, edges: [u32], count: Size) -> Forests {
   claim terminates
 
   var forests = Forests(graph, count)
+  add_those_with_room(edit forests, edges)
+  forests
+}
+
+pub fn add_those_with_room(edit forests: Forests, edges: [u32]) {
+  spec before = (old forests).state()
+
+  proved require forests.state().is_valid()
+  proved require every edge in edges { edge < forests.state().graph.edges.size }
+  claim forests.state().is_valid() and has_only_added(before, forests.state())
+  claim never panics
+  claim terminates
+
   for edge in edges {
+    invariant forests.state().is_valid() and has_only_added(before, forests.state())
+
     if forests.forest_of[edge] is not none { continue }
     (a, b) = forests.ends(edge)
     if forests.has_room(a, b) { forests.add(edge) }
   }
+}
 
-  forests
+pub spec fn has_only_added(before: State, after: State) -> Bool {
+  after.has_same_clumps(before)
+    and after.keeps_insides_of(before)
+    and every edge in 0..before.graph.edges.size {
+      if before.is_held(edge) { after.is_held(edge) }
+    }
 }
 
 // With no ranks, all the edges tie.
@@ -143,18 +164,15 @@ pub fn outranks(ranks: [Int], edge: Int, other: Int) -> Bool {
   ranks.get(edge) is some(rank) and ranks.get(other) is some(other_rank) and rank > other_rank
 }
 
-// `after` has settled an edge that wasn't held. Nothing changes inside a clump. An edge of a higher
-// rank may be dropped, but is never shut in, and any other stays as it was.
+// `after` has settled an edge that wasn't held. An edge of a higher rank may be dropped, but isn't
+// shut in if it wasn't already. Any other stays as it was.
 pub spec fn has_settled(before: State, after: State, ranks: [Int], edge: Int) -> Bool {
-  after.graph == before.graph
-    and after.count == before.count
+  after.keeps_insides_of(before)
     and after.is_settled(edge)
     and not before.is_held(edge)
     and every other in 0..before.graph.edges.size {
-      if before.is_inner(other) {
-        after.is_inner(other) and after.is_held(other) == before.is_held(other)
-      } else if outranks(ranks, other, edge) {
-        not after.is_shut_in(other)
+      if outranks(ranks, other, edge) {
+        after.is_shut_in(other) == before.is_shut_in(other)
       } else {
         other == edge or after.is_held(other) == before.is_held(other)
       }

@@ -64,6 +64,7 @@ pub fn clique(node_count: Size) -> Graph { Graph(node_count, shapes.clique(0, no
 pub type Tariff =
   | drawn    // From 0 to a million.
   | by_ends  // The edge (a, b) costs a + b, as when each site has a price for a port.
+  | by_span  // The edge (a, b) costs the gap between a and b, so that many costs tie.
   | rising   // Edge i costs i.
   | falling  // Of m edges, edge i costs m - i, so newer links are cheaper.
 
@@ -72,6 +73,7 @@ pub fn Tariff.plan(self, graph: Graph) -> Plan {
   costs = List.filled_by(graph.edges.size, edge => match self {
     :drawn => rng.between(0, 1_000_000)
     :by_ends => graph.edges[edge].0 + graph.edges[edge].1
+    :by_span => (graph.edges[edge].0 - graph.edges[edge].1).abs()
     :rising => edge
     :falling => graph.edges.size - edge
   })

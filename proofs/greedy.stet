@@ -4,7 +4,6 @@ import ../cheapest
 import ../groups { Groups }
 import ../layering { Cluster }
 import ../rules { group_nodes, is_in_group, is_inside, picked_count }
-import ../swaps { has_settled }
 import ./grouping
 import ./merging { is_among }
 import ./nesting
@@ -66,14 +65,14 @@ pub proof fn explanations_last(
   earlier: Groups,
   later: Groups,
   ranks: [Int],
-  edge: Int,
   other: Int,
 ) {
-  require before.is_laid_out(), has_settled(before, after, ranks, edge), extends(earlier, later)
-  require ranks.size == before.graph.edges.size, 0 <= other < ranks.size, 0 <= edge < ranks.size
+  require before.is_laid_out(), after.keeps_insides_of(before), extends(earlier, later)
+  require ranks.size == before.graph.edges.size, 0 <= other < ranks.size
   require later.group_of.size == before.graph.node_count
   require grouping.groups_are_in_clumps(earlier, before.clump_of)
-  require is_explained(before, earlier, ranks, other), ranks[other] <= ranks[edge]
+  require is_explained(before, earlier, ranks, other)
+  require if before.is_held(other) { after.is_held(other) }
   claim is_explained(after, later, ranks, other)
 }
 
@@ -115,13 +114,9 @@ proof fn a_group_stays_filled(
   after: State,
   earlier: Groups,
   later: Groups,
-  ranks: [Int],
-  edge: Int,
   group: Int,
 ) {
-  require has_settled(before, after, ranks, edge),
-    extends(earlier, later),
-    are_filled(before, earlier)
+  require after.keeps_insides_of(before), extends(earlier, later), are_filled(before, earlier)
   require 0 <= group < earlier.parent_of.size, before.is_laid_out()
   require grouping.groups_are_in_clumps(earlier, before.clump_of)
   claim group_nodes(later, group).size > 0 and is_filled(after, group_nodes(later, group))
@@ -140,13 +135,11 @@ pub proof fn groups_stay_filled(
   after: State,
   earlier: Groups,
   later: Groups,
-  ranks: [Int],
-  edge: Int,
   lowest: Int,
 ) {
   spec added = earlier.parent_of.size
 
-  require after.is_valid(), has_settled(before, after, ranks, edge), extends(earlier, later)
+  require after.is_valid(), after.keeps_insides_of(before), extends(earlier, later)
   require before.is_laid_out(), grouping.groups_are_in_clumps(earlier, before.clump_of)
   require are_filled(before, earlier), later.group_of.size == after.graph.node_count
   require later.parent_of.size == added
@@ -161,7 +154,7 @@ pub proof fn groups_stay_filled(
   prove every group in 0..added {
     group_nodes(later, group).size > 0 and is_filled(after, group_nodes(later, group))
   } by {
-    a_group_stays_filled(before, after, earlier, later, ranks, edge, group)
+    a_group_stays_filled(before, after, earlier, later, group)
   }
 
   if later.parent_of.size == added { return }

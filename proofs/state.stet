@@ -134,6 +134,13 @@ pub spec fn State.has_same_clumps(self, other: State) -> Bool {
     and @clump_of == other.clump_of
 }
 
+// Nothing has changed inside the clumps that there were.
+pub spec fn State.keeps_insides_of(self, before: State) -> Bool {
+  @graph == before.graph and @count == before.count and every edge in 0..@graph.edges.size {
+    if before.is_inner(edge) { @is_inner(edge) and @is_held(edge) == before.is_held(edge) }
+  }
+}
+
 // Whether a node stands for its clump.
 pub spec fn State.is_clump(self, node: Int) -> Bool {
   0 <= node < @graph.node_count and @clump(node) == node

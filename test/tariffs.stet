@@ -56,12 +56,15 @@ fn main() -> u8 {
   spared = Tariff.falling.plan(Graph(100_000, [(0, 1)] + grown.graph.edges))
   denser = Tariff.falling.plan(networks.grown(edit rng, 100_000, 4))
   clique = Tariff.by_ends.plan(networks.clique(700))
+  cables = Shape.cables.graph(400_000)
   results = [
     is_in_time("the grown network", grown, 3, 600ms, 44_999_250_003),
     is_in_time("with a spare edge", spared, 3, 600ms, 44_999_250_003),
     is_in_time("with four edges for each node", denser, 3, 900ms),
     is_in_time("the clique", clique, 350, 400ms, 171_010_350),
     is_in_time("the clique", clique, 349, 400ms, 170_057_445),
+    is_in_time("cables, with many ties", Tariff.by_span.plan(cables), 12, 300ms),
+    is_in_time("cables, row by row", Tariff.rising.plan(cables), 14, 300ms),
     are_drawn_graphs_in_time(edit rng),
   ]
 
