@@ -17,9 +17,6 @@ import ./proofs/progress
 import ./proofs/state { State }
 import ./queue { Queue }
 
-// With no more forests than this, a draft usually takes longer than the searches that it saves.
-const max_undrafted = 16
-
 // Scratch space, which one search leaves for the next.
 pub type Search {
   queue: Queue,
@@ -96,9 +93,17 @@ pub fn Filling.new(graph: Graph, order: [u32], count: Size) -> Filling {
   claim never panics
   claim terminates
 
-  drafted = if count > max_undrafted { drafts.draft(graph, order, count) } else { [] }
+  drafted = if is_worth_drafting(graph, count) { drafts.draft(graph, order, count) } else { [] }
   forests = without_swaps(graph, drafted + order, count)
   Filling { search: Search(forests), forests, order }
+}
+
+// With few forests and edges to spare, a draft takes longer than the searches that it saves.
+fn is_worth_drafting(graph: Graph, count: Size) -> Bool {
+  proved require count <= max_count
+
+  room = count * graph.node_count
+  count > 16 or graph.edges.size <= room + room / 10
 }
 
 pub fn Filling.is_finished(self) -> Bool { @done == @order.size }

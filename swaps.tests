@@ -51,8 +51,8 @@ test "they do so when there are just enough edges to fill them" {
   }
 }
 
-test "they do so when there are enough forests for a draft" {
-  count = each(max_undrafted + 1, 2 * max_undrafted)
+test "they do so when there are many forests" {
+  count = each(17, 32)
   for seed in 0..10 {
     expect_full(model.random_graph(u64(seed), 6, count * (4 + seed % 3)), count)
   }
