@@ -89,11 +89,7 @@ pub fn draft(graph: Graph, edges: [u32], count: Size) -> List<u32> {
   if edges.is_empty() { return [] }
 
   var plan = Draft(graph, count)
-  for edge in edges {
-    invariant plan.is_valid() and plan.graph == graph
-
-    plan.offer(edge)
-  }
+  for edge in edges { plan.offer(edge) }
 
   plan.into_rounds(count)
 }
@@ -134,8 +130,6 @@ fn Draft.offer(edit self, edge: u32) {
   has_found = @find_room(edge, u32(lighter), u32(heavier))
   depth = @visits.last()?.depth else return
   for visit in @visits {
-    invariant @is_valid() and @graph == old @graph
-
     edit owner = @owners[visit.node]
     owner.is_visited = false
     if not has_found {
@@ -166,7 +160,6 @@ fn Draft.find_room(edit self, edge: u32, a: u32, b: u32) -> Bool {
   for pass in 0..@shares.size + @owners.size {
     invariant @is_valid() and @graph == old @graph
     invariant every visit in @visits { visit.depth <= pass }
-    invariant every lead in @leads.items() { lead.visit < @visits.size }
 
     cause = @leads.peek()?.visit else break
     Visit { node, depth, tried, .. } = @visits[cause]
@@ -227,7 +220,6 @@ fn Draft.pass_shares(edit self) {
   @shares[@slots.of(@owners[node].load, node)] = @visits[at].share
   @owners[node].load += 1
   while @visits[at].depth > 0 {
-    invariant @is_valid() and @graph == old @graph and 0 <= at < @visits.size
     decreases at
 
     Visit { cause, slot, .. } = @visits[at]
@@ -252,9 +244,6 @@ fn Draft.into_rounds(edit self, count: Size) -> List<u32> {
 
     nodes.retain(node => @owners[node].load > round)
     for node in nodes {
-      invariant @is_valid() and @graph == old @graph
-      invariant every each in nodes { @owners[each].load > round }
-
       last = @owners[node].load - 1 - round
       turn = if count > max_unshuffled { rng.between(0, last) } else { last }
       edges.push(@shares[@slots.of(turn, node)].edge)

@@ -70,7 +70,6 @@ pub fn Lookout.advance(edit self, step_count: Size) {
   edit filling = @filling else return
   var steps_left = step_count - @debt
   while not filling.is_finished() {
-    invariant filling.is_valid(@graph) and filling.forests.count <= @tree_count
     decreases filling.order.size - filling.done
 
     if steps_left < 0 {

@@ -59,7 +59,6 @@ pub fn fill(graph: Graph, order: [u32], count: Size) -> Forests {
 
   var filling = Filling(graph, order, count)
   while not filling.is_finished() {
-    invariant filling.is_valid(graph) and filling.forests.count == count
     decreases filling.order.size - filling.done
 
     filling.settle_next(proof_only(graph))

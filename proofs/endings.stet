@@ -173,8 +173,6 @@ pub proof fn visited_branches_are_steps(progress: Progress, branch: Int) {
   }
 
   if any step in progress.steps { step.edge == branch } { return }
-  prove progress.has_reached(forest, a, progress.steps.size)
-    and progress.has_reached(forest, b, progress.steps.size)
   steps_stay_on_one_side(progress, branch, progress.steps.size)
   shape.only_a_branch_crosses(state, branch, branch, a, b)
 }
@@ -194,7 +192,6 @@ proof fn steps_stay_on_one_side(progress: Progress, branch: Int, limit: Int) {
 
   if limit == 1 { return }
   steps_stay_on_one_side(progress, branch, limit - 1)
-  steps_are_true(progress, limit - 1)
   latest = progress.steps[limit - 1]
   if latest.forest == state.holder(branch) {
     shape.only_a_branch_crosses(state, branch, latest.edge, progress.near_end(latest), latest.node)

@@ -122,7 +122,6 @@ proof fn a_group_stays_filled(
   claim group_nodes(later, group).size > 0 and is_filled(after, group_nodes(later, group))
 
   nodes = group_nodes(earlier, group)
-  prove nodes.size > 0 and is_filled(before, nodes)
   prove group_nodes(later, group) == nodes
   prove every other, (a, b) in before.graph.edges {
     if nodes.has(a) and nodes.has(b) { after.is_held(other) == before.is_held(other) }

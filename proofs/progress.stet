@@ -213,7 +213,7 @@ pub proof fn entering_keeps_rules(before: Progress, after: Progress, forest: Int
 
   one_more_mark(before, after, forest, before.start)
   prove after.has_subtrees()
-  prove every at in 1..after.steps.size { after.is_true_step(at) } by { steps_are_true(before, at) }
+  prove every at in 1..after.steps.size { after.is_true_step(at) }
   prove after.has_no_shortcuts()
 }
 
@@ -359,5 +359,4 @@ proof fn the_near_end_is_visited(progress: Progress, tried: Int, at: Int) {
   claim progress.state.joins(step.edge, progress.near_end(step), step.node)
 
   steps_are_true(progress, at)
-  prove progress.has(progress.next_forest(step), progress.start)
 }

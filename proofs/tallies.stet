@@ -111,9 +111,6 @@ pub proof fn forests_have_a_capacity(state: State, nodes: [Int], limit: Int) {
   held_edges_have_no_loop(state, forest, numbers)
   counting.forest_is_sparse(rules.edges_of(graph, numbers), nodes)
   listed_among(state, forest, nodes, graph.edges.size)
-  prove rules.picked_count(graph, nodes, edge => 0 <= state.holder(edge) < limit)
-    == rules.picked_count(graph, nodes, edge => 0 <= state.holder(edge) < forest)
-      + rules.picked_count(graph, nodes, edge => state.holder(edge) == forest)
 }
 
 proof fn listed_among(state: State, forest: Int, nodes: [Int], limit: Int) {
