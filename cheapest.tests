@@ -1,5 +1,4 @@
 import random
-import ./demo/confirm
 import ./forests { cheapest_trees }
 import ./model
 import ./packing { TooFewNodes }
@@ -260,19 +259,6 @@ test "the evidence confirms the outcome on graphs too large for the model" {
 
   expect outcomes.any(outcome => outcome is :total(_))
   expect outcomes.has(:too_many_required) and outcomes.has(:too_few_edges)
-}
-
-test "the evidence confirms the trees where the draft has too many edges in a dense part" {
-  tree_count = each(2, 7, 300)
-  spread = each(1, 1_000)
-  var rng = random.new(1)
-
-  // The draft's root is only in one of the triangles.
-  pairs = model.clique(0, 3) + model.clique(3, 6) + model.clique(6, 9) + [(2, 3), (5, 6)]
-  graph = Graph(9, pairs.flat_map(pair => List.filled(tree_count + 1, pair)))
-  costs = graph.edges.map(_ => rng.between(-spread, spread))
-  found = cheapest_trees(graph, costs, tree_count, [0, tree_count])
-  expect confirm.confirms(graph, costs, [0, tree_count], found)
 }
 
 test "the same request gets the same answer, however the required edges are listed" {

@@ -55,6 +55,19 @@ test "it passes just what the two checks pass, when an edge or a cost is changed
   expect verdicts.size == 2
 }
 
+test "it confirms the trees where the draft has too many edges in a dense part" {
+  tree_count = each(2, 7, 300)
+  spread = each(1, 1_000)
+  var rng = random.new(1)
+
+  // The draft's root is only in one of the triangles.
+  pairs = model.clique(0, 3) + model.clique(3, 6) + model.clique(6, 9) + [(2, 3), (5, 6)]
+  graph = Graph(9, pairs.flat_map(pair => List.filled(tree_count + 1, pair)))
+  costs = graph.edges.map(_ => rng.between(-spread, spread))
+  found = forests.cheapest_trees(graph, costs, tree_count, [0, tree_count])
+  expect confirms(graph, costs, [0, tree_count], found)
+}
+
 test "groups that don't nest confirm nothing" {
   graph = Graph(2, [(0, 1), (0, 1)])
   groups = Groups { group_of: [1, 1], parent_of: [1, 0] }
