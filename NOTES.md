@@ -22,11 +22,13 @@ None.
 ## Other rules
 - Packing refuses a graph with fewer than two nodes, since a tree with no edges spans it and there's no most. Layering accepts it.
 - A graph may have a self-loop. No packed tree uses it, however cheap it is, and layering refuses the graph and names the edge.
-- The times in README.md are acceptable, even the 100 s that a million edges can take when they only just fill the forests. Three cheapest trees from 10,000 nodes and 100,000 edges take seconds at most, and so does keeping a tree on 100,000 edges.
+- A million edges may take about 100 s when they only just fill the forests. Three cheapest trees from 10,000 nodes and 100,000 edges take seconds at most, and so does keeping a tree on 100,000 edges.
+- The cheapest trees take seconds on a grown network or a clique, whatever the costs. Heavy trunks take about as long as lighter ones with as many edges in all.
+- Both calls that take edge numbers refuse a bad one in the same words: "edge 9 isn't in the graph".
 - The cheapest trees refuse a negative number of trees just as they do zero.
 - Only the given tree is kept. The trees after it may all change when the graph does.
 - Memory is linear in the nodes and edges, however many trees are asked for. A node with no edges takes memory like any other, so callers renumber sparse ids.
-- Where there are several best answers, or several partitions, clusters or sets of groups that would do as evidence, any of them may be returned. The cluster isn't always the densest or the smallest.
+- Where there are several best answers, or several partitions, clusters or sets of groups that would do as evidence, any of them may be returned. So `TooFewEdges` may just have each node alone, even if a node has no edges. The cluster isn't always the densest or the smallest.
 - The layers aren't balanced, and the last may hold a single edge. Nor are the cheapest trees' costs, since only their total is least.
 - A partition's parts are numbered in order of their lowest nodes, and a cluster's nodes are in increasing order.
 - If several edges are at fault, a failure names the first. A graph that's too large fails with `TooLarge`, whatever its edges are.

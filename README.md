@@ -70,7 +70,7 @@ fn main() {
 ```
 ```text
 [[0, 3, 5], [1, 2, 4]]
-keep it for [[0, 1, 2]], or change it for [[0, 4, 5], [1, 2, 3]]
+keep it for [[0, 1, 2]], or change it for [[0, 3, 5], [1, 2, 4]]
 ```
 
 Each refusal is a type of its own, and the first that applies is given. A list is never repaired.
@@ -243,47 +243,79 @@ Each is a type of its own, and the first that applies is given.
 - The answer is the best: no packing has more trees, no layering has fewer layers, and no other choice of trees costs less. `TooManyRequired` and `TooFewEdges` are only given when no trees could meet the request.
 - Each tree, layer and cluster is in increasing order, and a partition's parts are numbered in order of their lowest nodes.
 
-The claims are in forests.stet, multigraph.stet and groups.stet, and rules.stet defines their terms. To read the proof of the search, start with the forests' rules in proofs/state.stet, and then the search's in proofs/progress.stet. For the cheapest trees, proofs/greedy.stet shows that the search's groups are evidence, and proofs/prices.stet that any such evidence rules out cheaper trees. For a kept tree, proofs/leftovers.stet shows that it's enough to pack the edges that it leaves.
+The claims are in forests.stet, multigraph.stet and groups.stet, and rules.stet defines their terms. To read the proof of the search, start with the forests' rules in proofs/state.stet, and then the search's in proofs/progress.stet. For the cheapest trees, proofs/greedy.stet shows that the search's groups are evidence, and proofs/prices.stet that any such evidence rules out cheaper trees. For a kept tree, proofs/leftovers.stet shows that it's enough to pack the edges that it leaves. The proofs hold whatever the draft (drafts.stet) guesses, so a poor guess can only cost time.
 
 **Where the proofs stop.**
-- They don't say how long a call takes or how much memory it needs, so a large graph can still run out of either. REVIEWS.md has graphs of under half a million edges that take minutes, far longer than the times below.
+- They don't say how long a call takes or how much memory it needs, so a large graph can still run out of either. The slowest that we know of are under [Speed](#speed).
 - They rely on the claims of Stet's own libraries, such as its union-find, its shuffle, its sort and its heap.
-- `stet add` still mentions 7 loops that may not terminate, since its count doesn't go by the claims. They're proved to end, and a program that says `must terminate` and `must not panic` can use the package.
+- `stet add` still mentions 10 loops that may not terminate, since its count doesn't go by the claims. They're proved to end, and a program that says `must terminate` and `must not panic` can use the package.
 
 **Also checked on every call.** As a second line of defense, checks.stet confirms the trees or layers and the evidence of each packing or layering, including those in `TreeInTheWay`. It also confirms that the cheapest trees are spanning trees that share no edge. The rest relies on the proofs alone, such as that the first tree is yours, or that no trees are cheaper. The checks are proved to pass exactly the right answers, so they could only panic through a fault outside this package.
 
-**Only tested.** The speed, the wording of the failures' messages, and that the order of the required list or of a kept tree's list makes no difference to an answer. Of memory, only the number of slots (slots.stet) is tested, and the figures below were measured by hand. The tests also compare the answers with brute force on small graphs, and test/large.stet packs and layers thousands of larger ones.
+**Only tested.** The speed, the wording of the failures' messages, the code under [Confirming a large answer](#confirming-a-large-answer), and that the order of the required list or of a kept tree's list makes no difference to an answer. Of memory, only the number of slots (slots.stet) is tested, and the figures below were measured by hand. The tests also compare the answers with brute force on small graphs, and test/large.stet packs and layers thousands of larger ones.
 
 ## Speed
 
-The package inserts edges one at a time, making room by chains of swaps between forests (swaps.stet), in an order that needs few swaps (ordering.stet). These are the times of the slower of packing and layering, with its checks.
+The package inserts edges one at a time, making room by chains of swaps between forests (swaps.stet), in an order that needs few swaps (ordering.stet and drafts.stet). The times here are examples, and not limits.
+
+### Packing, layering and keeping a tree
+
+These are the times of the slower of packing and layering, with its checks.
 
 | Graph | 100,000 edges | 1,000,000 edges |
 |-|-:|-:|
-| A clique, or three nodes with many parallel edges | 0.04 s | 0.7 s |
+| A clique, or three nodes with many parallel edges | 0.04 s | 1 s |
+| A random graph with 10 edges for each node | 0.13 s | 1 s |
+| Nodes that each have about 1,000 edges to drawn earlier ones | 0.04 s | 1 s |
 | A flat mesh of triangles | 0.05 s | 2 s |
-| A random graph with 10 edges for each node | 0.12 s | 2 s |
-| A ring with random chords, and just enough edges for 4 trees | 0.1 s | 8 s |
-| A grid that wraps around, with just enough edges for 2 trees | 0.14 s | 12 s |
-| A network with hubs | 0.16 s | 20 s |
-| A flat mesh of triangles, with 7 parallel edges for each link | 0.7 s | 45 s |
+| A ring with random chords, and just enough edges for 4 trees | 0.07 s | 2 s |
+| A network with hubs | 0.07 s | 2 s |
+| A line of nodes, each with a trunk of 1,000 to 5,000 edges | 0.15 s | 6 s |
+| A grid that wraps around, with just enough edges for 2 trees | 0.16 s | 10 s |
+| A flat mesh of triangles, with 7 parallel edges for each link | 0.3 s | 12 s |
 
-These are examples, and not limits. Time grows much faster than the graph when a large part of it has within a few percent of just enough edges to fill the forests, since many edges may then each search most of it. The slowest that we've found take about 100 s for a million edges.
+Keeping a tree packs twice, with its edges and without, so it usually takes about twice as long as packing. At 100,000 edges, that's 0.3 s at most for the graphs above, except 0.7 s for the last. The slowest that we've found at that size are the scattered sites with nearby links and the grid below, which take 2.5 s.
 
-Keeping a tree packs twice, with its edges and without, so it usually takes about twice as long as packing. At 100,000 edges, that's 0.15 s at most for the graphs above, except 0.9 s for the last. The slowest that we've found are the scattered sites with nearby links and the grid below, which take about 1.3 s to pack and 2.5 s with a kept tree.
+### The cheapest trees
 
-The cheapest trees have to take the edges in order of cost. These are the times for three trees, on maps with 10 edges for each node (bench/maps.stet). Each cell has the time for 100,000 edges, and then for a million.
+These are the times for three trees, on maps with 10 edges for each node (bench/maps.stet). Each cell has the time for 100,000 edges, and then for a million.
 
 | Map | Drawn costs | Equal costs | Distances |
 |-|-:|-:|-:|
-| A line, a ring or a thin strip | 0.03 s, 1 s | 0.03 s, 0.5 s | 0.03 s, 0.8 s |
-| Scattered sites, with links to those nearby | 0.05 s, 1 s | 0.06 s, 3.4 s | 0.04 s, 0.9 s |
-| A grid | 0.05 s, 1.2 s | 0.07 s, 4 s | 0.08 s, 2.2 s |
-| Towns, with a few links between them | 0.11 s, 20 s | 0.06 s, 3.6 s | 0.03 s, 0.9 s |
-| Scattered sites, with links to any others | 0.14 s, 25 s | 0.02 s, 0.3 s | 0.16 s, 30 s |
+| A line, a ring or a thin strip | 0.03 s, 1 s | 0.03 s, 0.7 s | 0.03 s, 1 s |
+| Scattered sites, with links to those nearby | 0.04 s, 1 s | 0.04 s, 1 s | 0.04 s, 1 s |
+| A grid | 0.04 s, 1 s | 0.03 s, 0.7 s | 0.04 s, 0.8 s |
+| Towns, with a few links between them | 0.05 s, 3 s | 0.04 s, 0.9 s | 0.04 s, 0.9 s |
+| Scattered sites, with links to any others | 0.03 s, 0.9 s | 0.02 s, 0.5 s | 0.03 s, 0.9 s |
 
-More trees can take much longer. At 100,000 edges, we've seen 2 s for all 223 trees of a clique, and 7 s for 49,999 trees on three nodes.
+These have a million edges each, and few to spare.
 
-Memory is linear in the numbers of nodes and edges, however many forests there are. A million edges take about 100 MB, or up to about 140 MB for the cheapest trees. Each node takes about 25 bytes even if it has no edges, so 2^30 nodes would need 25 GB. If your ids are sparse, renumber them from 0.
+| Graph | Costs | Trees | Time |
+|-|-|-:|-:|
+| A grown network, where each node has three edges to earlier ones | Newer edges are cheaper | 3 | 1 s |
+| A ring of 250,000 nodes, with exactly three chords from each | Drawn | 3 | 2 s |
+| A clique of 1,414 nodes | The sum of an edge's ends | 707 | 2 s |
+| A line of 200 nodes, with trunks of about 5,000 edges | Newer edges are cheaper | 4,951 | 7 s |
 
-test/speed.stet, test/keeping.stet and test/cheapest.stet fail if a call takes more than five times the time for 100,000 edges, allowing for a slower machine, and slow/million.stet does the same for a million, though not with a kept tree. test/drawn.stet times graphs of drawn kinds, and test/bottlenecks.stet times packing where a weak spot allows few trees. To time it yourself, build the benchmark with `stet build bench/main.stet -o tmp/bench`, and run `tmp/bench 100000`. For the cheapest trees, build bench/cheapest.stet, and give it `10000 3`.
+`TooFewEdges` comes about as fast as packing the graph, whatever the costs (lookout.stet). Where packing is slow, it can take two or three times as long. Many required edges add the time to find out whether they fit.
+
+### The slowest kinds of input
+
+Time grows much faster than the graph when the graph is **wide and flat, with only local links, and has within a few percent of just enough edges** to fill the forests. Thousands of edges then each search much of it. For the cheapest trees, costs drawn at random make that worse, and so does asking for nearly all the trees that fit. These are the slowest that we've found for a million edges.
+
+| Graph | Call | Time |
+|-|-|-:|
+| A flat mesh of triangles, with 30 parallel edges for each link | Layering | 35 s |
+| Scattered sites, with links to those nearby | Packing | 40 s |
+| A grid that wraps around, with its nodes numbered at random | Both its trees, at drawn costs | 40 s |
+| A grid with 8 parallel edges for each link | All 15 trees, at drawn costs | 70 s |
+| A grid with 32 parallel edges for each link | All 63 trees, at drawn costs | 110 s |
+| Scattered sites, with links to those nearby | 10 trees, at drawn costs | 125 s |
+
+### Memory, and timing it yourself
+
+Memory is linear in the numbers of nodes and edges, however many forests there are. A million edges take about 100 MB, or up to about 190 MB for the cheapest trees. Each node takes up to about 30 bytes even if it has no edges, so 2^30 nodes could need over 30 GB. If your ids are sparse, renumber them from 0.
+
+The scripts in test/ fail if a call takes about five times as long as it should, allowing for a slower machine. They time graphs of 100,000 edges (speed, drawn, keeping and cheapest), weak spots (bottlenecks), heavy trunks (trunks), price lists (tariffs), `TooFewEdges` against packing (refusals), and confirming the groups (groups). slow/million.stet does the same for a million edges, though not with a kept tree or for the slowest kinds.
+
+To time it yourself, build the benchmark with `stet build bench/main.stet -o tmp/bench`, and run `tmp/bench 100000`. For the cheapest trees, build bench/cheapest.stet, and give it `10000 3`.

@@ -3,30 +3,54 @@
 //
 //     stet build slow/million.stet -o tmp/million && tmp/million
 
+import forests
+import random
 import ../bench/budget { Budget, MapBudget }
+import ../bench/maps { Plan }
+import ../bench/networks { Tariff }
+import ../bench/shapes { Shape }
 
 const budgets: List<Budget> = [
   Budget { shape: :clique, time: 700ms },
   Budget { shape: :triangle, time: 700ms },
   Budget { shape: :mesh, time: 2s },
-  Budget { shape: :scattered, time: 2s },
-  Budget { shape: :sparse, time: 8s },
-  Budget { shape: :torus, time: 12s },
-  Budget { shape: :hubs, time: 20s },
-  Budget { shape: :cables, time: 45s },
+  Budget { shape: :scattered, time: 1s },
+  Budget { shape: :sparse, time: 2s },
+  Budget { shape: :torus, time: 10s },
+  Budget { shape: :hubs, time: 2s },
+  Budget { shape: :cables, time: 12s },
 ]
 
 const map_budgets: List<MapBudget> = [
-  MapBudget { layout: :country, time: 3500ms },
-  MapBudget { layout: :far_links, time: 30s },
-  MapBudget { layout: :grid, time: 4s },
+  MapBudget { layout: :country, time: 1s },
+  MapBudget { layout: :far_links, time: 900ms },
+  MapBudget { layout: :grid, time: 1s },
   MapBudget { layout: :coast, time: 1s },
   MapBudget { layout: :ring_road, time: 800ms },
-  MapBudget { layout: :towns, time: 20s },
+  MapBudget { layout: :towns, time: 3s },
   MapBudget { layout: :line, time: 800ms },
 ]
 
+fn is_cheapest_in_time(name: Str, plan: Plan, tree_count: Int, time: Duration) -> Bool {
+  budget.is_in_time(name, time, () => {
+    _ = forests.cheapest_trees(plan.graph, plan.costs, tree_count)
+  })
+}
+
 fn main() -> u8 {
-  results = [budget.check(1_000_000, budgets), budget.check_maps(100_000, map_budgets)]
+  var rng = random.new(1)
+  line = networks.trunk_line(200, 5_000)
+  grown = networks.grown(edit rng, 333_334, 3)
+  results = [
+    budget.check(1_000_000, budgets),
+    budget.check_maps(100_000, map_budgets),
+    budget.are_both_in_time("grown trunks", networks.grown_trunks(edit rng, 900, 1_111), 1s),
+    budget.are_both_in_time("trunk line", line, 6s),
+    is_cheapest_in_time("grown", Tariff.falling.plan(grown), 3, 1s),
+    is_cheapest_in_time("even chords", Tariff.drawn.plan(Shape.sparse.graph(1_000_000)), 3, 2s),
+    is_cheapest_in_time("clique", Tariff.by_ends.plan(networks.clique(1_414)), 707, 2s),
+    is_cheapest_in_time("trunk line", Tariff.falling.plan(line), 4_951, 7s),
+  ]
+
   if results.has(false) { 1 } else { 0 }
 }

@@ -7,12 +7,12 @@ import ../bench/maps { Layout }
 import ../bench/shapes { Shape }
 
 const budgets: List<MapBudget> = [
-  MapBudget { layout: :country, time: 70ms },
-  MapBudget { layout: :far_links, time: 170ms },
-  MapBudget { layout: :grid, time: 80ms },
+  MapBudget { layout: :country, time: 50ms },
+  MapBudget { layout: :far_links, time: 40ms },
+  MapBudget { layout: :grid, time: 40ms },
   MapBudget { layout: :coast, time: 40ms },
   MapBudget { layout: :ring_road, time: 40ms },
-  MapBudget { layout: :towns, time: 120ms },
+  MapBudget { layout: :towns, time: 50ms },
   MapBudget { layout: :line, time: 40ms },
 ]
 

@@ -21,7 +21,7 @@ fn check_line() {
 fn main() -> u8 {
   check_line()
   on_shapes = Shape.all.map(shape => {
-    time = if shape is :cables { 900ms } else { 150ms }
+    time = if shape is :cables { 700ms } else { 150ms }
     service.are_kept_in_time(shape.name, shape.graph(100_000), time)
   })
 

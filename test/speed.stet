@@ -7,10 +7,10 @@ const budgets: List<Budget> = [
   Budget { shape: :triangle, time: 40ms },
   Budget { shape: :mesh, time: 50ms },
   Budget { shape: :scattered, time: 120ms },
-  Budget { shape: :sparse, time: 100ms },
+  Budget { shape: :sparse, time: 70ms },
   Budget { shape: :torus, time: 140ms },
-  Budget { shape: :hubs, time: 160ms },
-  Budget { shape: :cables, time: 700ms },
+  Budget { shape: :hubs, time: 70ms },
+  Budget { shape: :cables, time: 300ms },
 
   // README.md doesn't list these.
   Budget { shape: :dense, time: 40ms },
