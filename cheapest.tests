@@ -34,6 +34,32 @@ test "a self-loop is never used, however cheap" {
   expect cheapest_trees(graph_b(), costs_b, 3).choice() == ([0, 1, 2, 3, 4, 5], 66)
 }
 
+test "negative costs are compared like any others" {
+  graph = Graph(3, [(0, 1), (1, 2), (0, 2)])
+  costs = [-5, -3, -1]
+  expect cheapest_trees(graph, costs, 1).choice() == ([0, 1], -8)
+  expect cheapest_trees(graph, costs, 1, [2]).choice() == ([0, 2], -6)
+  expect cheapest_trees(graph, costs, 1, [0, 1, 2]) fails TooManyRequired {
+    cluster: Cluster { nodes: [0, 1, 2], edge_count: 3 },
+  }
+}
+
+fn numbers(from: Int, to: Int) -> List<Size> { List<Size>.filled_by(to - from, at => from + at) }
+
+test "hundreds of trees take the cheapest edges of three trunks, until there are none left" {
+  sides: List<(Int, Int)> = [(0, 1), (1, 2), (0, 2)]
+  graph = Graph(3, sides.flat_map(side => List.filled(300, side)))
+  costs = List.filled_by(900, edge => edge)
+  expect cheapest_trees(graph, costs, 260).choice()
+    == (numbers(0, 260) + numbers(300, 560), 145_340)
+  expect cheapest_trees(graph, costs, 260, [899]).choice()
+    == (numbers(0, 260) + numbers(300, 559) + [899], 145_680)
+  expect cheapest_trees(graph, costs, 450).choice() == (numbers(0, 900), 404_550)
+  expect cheapest_trees(graph, costs, 451) fails TooFewEdges {
+    partition: Partition { part_of: [0, 1, 2], part_count: 3, crossing_count: 900 },
+  }
+}
+
 test "each unused edge has a group that accounts for it" {
   found = cheapest_trees(graph_b(), costs_b, 2)
   expect found.choice() == ([0, 1, 3, 4], 33)
@@ -57,6 +83,18 @@ test "which refusal is given depends on just the required edges, where the graph
   }
 
   expect cheapest_trees(graph, [1, 1, 1], 2, [0, 1]) fails TooFewEdges { .. }
+}
+
+test "the required edges come first too where counting all the edges shows no shortage" {
+  graph = Graph(3, List.filled(5, (0, 1)) + [(1, 2)])
+  costs = List.filled(6, 1)
+  expect cheapest_trees(graph, costs, 2, [0, 1, 2]) fails TooManyRequired {
+    cluster: Cluster { nodes: [0, 1], edge_count: 3 },
+  }
+
+  expect cheapest_trees(graph, costs, 2, [0, 1]) fails TooFewEdges {
+    partition: Partition { part_of: [0, 0, 1], part_count: 2, crossing_count: 1 },
+  }
 }
 
 test "a graph with too few trees is refused with a partition" {

@@ -101,6 +101,15 @@ test "no layer can hold an edge from a node to itself" {
   expect split_into_layers(Graph(2, [(0, 1), (1, 1), (0, 0)])) fails SelfLoop { edge: 1 }
 }
 
+test "a graph of only self-loops has no tree and no layering" {
+  graph = Graph(2, [(0, 0), (1, 1)])
+  apart = Partition { part_of: [0, 1], part_count: 2, crossing_count: 0 }
+  expect pack_trees(graph) == Packing { trees: [], partition: apart }
+  expect cheapest_trees(graph, [1, 1], 1) fails TooFewEdges { partition: apart }
+  expect split_into_layers(graph) fails SelfLoop { edge: 0 }
+  expect pack_trees_keeping(graph, []) fails UnreachedNode { node: 1 }
+}
+
 test "a refusal's message says what's wrong" {
   expect SelfLoop { edge: 3 }.text() == "edge 3 joins a node to itself, so no layer can hold it"
   expect TooFewNodes {}.text() == "trees can only be packed in a graph of two or more nodes"

@@ -37,6 +37,20 @@ test "a tree that takes every edge at a node is in the way of a second" {
   }
 }
 
+test "a star can cost one of five trees, where a path costs none" {
+  spokes: List<(Int, Int)> = [(0, 1), (0, 2), (0, 3)]
+  rim = model.clique(1, 4)
+  graph = Graph(4, spokes + spokes + rim + rim + rim)
+  expect refusal(graph, [0, 1, 2]) == "the graph has 5 trees, but only 4 if the given tree is kept"
+  expect pack_trees_keeping(graph, [0, 1, 2]) fails TreeInTheWay {
+    partition: Partition { part_of: [0, 1, 1, 1], part_count: 2, crossing_count: 3 },
+    ..,
+  }
+
+  trees = pack_trees_keeping(graph, [0, 6, 8]).trees
+  expect trees.size == 5 and trees[0] == [0, 6, 8]
+}
+
 test "a tree that the package packed can be in the way once a link is added" {
   links: List<(Int, Int)> = [(0, 1), (0, 2), (0, 3), (1, 2), (2, 3)]
   expect pack_trees(Graph(4, links)).trees == [[0, 1, 2]]

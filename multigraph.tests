@@ -18,6 +18,10 @@ test "node numbers have to fit in the search's tables" {
   expect Graph(max_count + 1, []) fails TooLarge {}
 }
 
+test "a graph that's too large is refused for that, and not for its edges" {
+  expect Graph(max_count + 1, [(-1, 0)]) fails TooLarge {}
+}
+
 test "a degree counts parallel edges, but not an edge from a node to itself" {
   expect Graph(4, [(0, 1), (1, 0), (1, 2), (2, 2)]).degrees() == [2, 3, 1, 0]
 }
