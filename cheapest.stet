@@ -1,32 +1,27 @@
-// Finds the cheapest trees for a given number.
+// Answers a request for the cheapest trees, or refuses one that no trees could meet. The search for
+// the trees is in selection.stet, and this file only decides when to give up on it.
 //
-// The edges are inserted from the cheapest up, after the required ones. An edge is only left out
-// when edges that cost no more have filled a clump around it. Those clumps are the evidence.
+// There are too many required edges if the search has to leave one out. That refusal comes first,
+// so the required edges are inserted even when it's already known that edges are lacking.
 //
-// In that order, most edges could need a long search. So the forests start with a draft's guess at
-// the answer, and an edge from the draft is dropped again if a cheaper one needs its place.
+// There are too few edges if the search ends with forests that aren't spanning trees. But some
+// costs make that very slow to find out, though it doesn't depend on them. So a lookout
+// (lookout.stet) ignores the costs and looks for a shortage, both before the search and in step
+// with it.
 
-import ./drafts
-import ./groups { Groups, History }
+import ./groups { Groups }
 import ./layering { Cluster }
 import ./lookout { Lookout }
 import ./multigraph { Graph, max_count }
 import ./nested { Forests }
 import ./ordering
-import ./packing { Partition }
+import ./packing { Attempt, Partition }
 import ./proofs/greedy
-import ./proofs/grouping
 import ./proofs/merging { is_among }
 import ./proofs/prices
-import ./proofs/state { State }
+import ./proofs/tallies
 import ./rules
-import ./swaps { Search }
-
-// A cost may be this far from zero, in either direction.
-pub const max_cost = 1 << 32
-
-// An edge's rank is its cost, or this if it's required.
-const required_rank = -max_cost - 1
+import ./selection { Selection, are_ranks, max_cost, ranks_of, required_rank }
 
 // The trees, the cost of all their edges, and groups of nodes that show that no others cost less.
 // Each tree is the numbers of its edges, in increasing order.
@@ -74,230 +69,150 @@ pub fn search(graph: Graph, costs: [Int], tree_count: Int, required: [Int]) -> C
   claim never panics
   claim terminates
 
-  // Each edge could have a forest to itself, and there would still be an empty one.
-  if tree_count > graph.edges.size {
-    proof prices.few_edges_fit(graph, tree_count, required)
-    fail TooFewEdges { partition: packing.each_node_alone(graph) }
-  }
+  check_tree_count(graph, tree_count, required)
 
-  // A lack of edges doesn't depend on the costs. Once it's found, all that's left to know is
-  // whether the required edges fit, since that refusal comes first.
   ranks = ranks_of(costs, required)
   tie_order = ordering.insertion_order(graph)
-  var watch = Lookout(graph, tie_order, tree_count)
-  order = if watch.shortage is none {
-    ordering.order_by_rank(graph, tie_order, ranks)
-  } else {
-    tie_order.filter(edge => ranks[edge] == required_rank)
+  var lookout = Lookout(graph, tie_order, tree_count)
+  if lookout.shortage is some(partition) {
+    // This is the refusal if the required edges fit, so only they are tried.
+    shortage = TooFewEdges { partition }
+    required_order = tie_order.filter(edge => ranks[edge] == required_rank)
+    prove every edge in required { is_among(required_order, edge) } by {
+      prove ranks[edge] == required_rank and is_among(tie_order, edge)
+    }
+
+    var trial = Selection(graph, ranks, required_order, tree_count)
+    insert_required(graph, required, edit trial, edit lookout)
+    fail shortage
   }
 
-  var forests = swaps.without_swaps(graph, drafts.draft(graph, order, tree_count), tree_count)
-  var history = History(graph.node_count)
-  if insert_by_rank(order, ranks, edit forests, edit history, edit watch) is some(edge) {
-    cluster = cluster_around(graph, ranks, forests.clump_list(), edge)
-    proof greedy.a_spare_edge_overloads(forests.state(), required, edge, cluster)
-    fail TooManyRequired { cluster }
-  }
-
-  prove every edge in required { forests.state().is_held(edge) } by {
-    prove ranks[edge] == required_rank and is_among(tie_order, edge)
-    prove is_among(order, edge)
-  }
-
-  proof greedy.held_required_edges_fit(forests.state(), required)
-  if watch.shortage is some(partition) { fail TooFewEdges { partition } }
-
-  match packing.outcome(graph, forests) {
+  order = ordering.order_by_rank(graph, tie_order, ranks)
+  var selection = Selection(graph, ranks, order, tree_count)
+  insert_required(graph, required, edit selection, edit lookout)
+  match insert_others(graph, edit selection, edit lookout) {
     :packed(trees) => {
+      groups = selection.history.groups
       proof greedy.groups_are_evidence(
-        forests.state(),
-        history.groups,
+        selection.forests.state(),
+        groups,
         costs,
         required,
         ranks,
         trees,
       )
-      CheapestTrees { trees, total_cost: held_cost(forests, costs), groups: history.groups }
+      CheapestTrees { trees, total_cost: held_cost(selection.forests, costs), groups }
     }
 
     :blocked(partition) => fail TooFewEdges { partition }
   }
 }
 
-pub spec fn are_ranks(ranks: [Int], costs: [Int], required: [Int]) -> Bool {
-  ranks.size == costs.size and every edge, rank in ranks {
-    rank == if required.has(edge) { required_rank } else { costs[edge] }
-  }
-}
-
-fn ranks_of(costs: [Int], required: [Int]) -> List<Int> {
-  proved require every edge in required { 0 <= edge < costs.size }
-  claim are_ranks(result, costs, required)
-  claim never panics
-
-  var ranks = copy costs
-  for edge in required { ranks[edge] = required_rank }
-
-  ranks
-}
-
-// Fills forests that have no clumps yet. If a required edge doesn't fit, it stops there and returns
-// that edge. It also stops if the lookout finds a shortage, once the required edges are in.
-fn insert_by_rank(
-  order: [u32],
-  ranks: [Int],
-  edit forests: Forests,
-  edit history: History,
-  edit watch: Lookout,
-) -> Size? {
-  spec graph = (old forests).state().graph
-
-  proved require are_in_step(forests.state(), history)
-  proved require (every edge in order { edge < ranks.size }), ordering.is_by_rank(ranks, order)
-  proved require ranks.size == forests.state().graph.edges.size
-  proved require every edge in 0..ranks.size { not forests.state().is_shut_in(edge) }
-  proved require watch.is_for(forests.state().graph, forests.count)
-  claim are_in_step(forests.state(), history) and forests.state().graph == graph
-  claim forests.count == old forests.count and watch.is_for(graph, forests.count)
-  claim if (old watch).shortage is not none { watch.shortage is not none }
-  claim match result {
-    some(spare) => spare < ranks.size
-      and ranks[spare] == required_rank
-      and forests.state().is_inner(spare)
-      and not forests.state().is_held(spare)
-      and every edge in 0..ranks.size {
-        if forests.state().is_shut_in(edge) { ranks[edge] <= required_rank }
-      }
-    none => every edge in order {
-      is_done(forests.state(), history.groups, ranks, edge)
-        or (watch.shortage is not none and ranks[edge] > required_rank)
-    }
+// Refuses more trees than there are edges. The lookout's count would show that shortage too, but
+// the required edges would then be tried in that many forests, which might not fit in memory.
+// There's no need to try them, since each could have a forest to itself.
+fn check_tree_count(graph: Graph, tree_count: Int, required: [Int]) fails TooFewEdges {
+  proved require graph.node_count >= 2
+  claim fails == (tree_count > graph.edges.size)
+  claim if fails TooFewEdges { partition } {
+    Attempt.blocked(partition).settles(graph, tree_count)
+      and rules.required_edges_fit(graph, tree_count, required)
   }
 
   claim never panics
-  claim terminates
 
-  var chains = Search(forests)
-  for done, edge in order {
-    // Every group stays full, and each edge so far is held or has a group that accounts for it.
-    invariant are_in_step(forests.state(), history) and chains.suits(forests.state())
-    invariant every earlier in order[..done] {
-      is_done(forests.state(), history.groups, ranks, earlier)
-    }
+  if tree_count <= graph.edges.size { return }
+  proof prices.few_edges_fit(graph, tree_count, required)
+  fail TooFewEdges { partition: packing.each_node_alone(graph) }
+}
 
-    // Nothing that's held inside a clump has a higher rank than an edge that's still to come.
-    invariant every later in order[done..] {
-      every held in 0..ranks.size {
-        if forests.state().is_shut_in(held) { ranks[held] <= ranks[later] }
-      }
-    }
+// The search has left out no required edge so far.
+spec fn holds_required(selection: Selection) -> Bool {
+  every edge in selection.order[..selection.done] {
+    selection.ranks[edge] != required_rank or selection.forests.state().is_held(edge)
+  }
+}
 
-    invariant watch.is_for(graph, forests.count)
-    invariant if (old watch).shortage is not none { watch.shortage is not none }
+// The search is past the required edges.
+spec fn is_past_required(selection: Selection) -> Bool {
+  holds_required(selection)
+    and every edge in selection.order[selection.done..] { selection.ranks[edge] != required_rank }
+}
 
-    if ranks[edge] > required_rank and watch.shortage is not none { break }
-    if done == 0 or ranks[order[done - 1]] != ranks[edge] {
-      add_ties(edit forests, history, order[done..], ranks)
-    }
+// Runs a new search through the required edges, which come first, and refuses if one doesn't fit.
+fn insert_required(graph: Graph, required: [Int], edit selection: Selection, edit lookout: Lookout)
+    fails TooManyRequired {
+  spec count = (old selection).forests.count
 
-    if forests.forest_of[edge] is not none { continue }
-
-    spec before = forests.state()
-    spec earlier_groups = history.groups
-    insert(edit chains, edit forests, edit history, edge, ranks)
-    if ranks[edge] == required_rank and forests.forest_of[edge] is none { return edge }
-    watch.advance(chains.step_count)
-
-    proof greedy.the_latest_is_explained(forests.state(), history.groups, ranks, edge)
-    prove every earlier in order[..done] {
-      is_done(forests.state(), history.groups, ranks, earlier)
-    } by {
-      greedy.explanations_last(
-        before,
-        forests.state(),
-        earlier_groups,
-        history.groups,
-        ranks,
-        earlier,
-      )
-    }
+  proved require selection.is_valid(), selection.done == 0, selection.forests.state().graph == graph
+  proved require lookout.is_for(graph, selection.forests.count)
+  proved require every edge in required {
+    is_among(selection.order, edge) and not rules.is_self_loop(graph, edge)
   }
 
-  none
-}
+  proved require every edge, rank in selection.ranks {
+    rank >= required_rank and (rank == required_rank) == required.has(edge)
+  }
 
-// The history is of these forests' clumps, and all its groups are full.
-spec fn are_in_step(state: State, history: History) -> Bool {
-  state.is_valid()
-    and history.is_valid()
-    and history.clump_of == state.clump_of
-    and greedy.are_filled(state, history.groups)
-}
+  claim selection.continues(old selection) and lookout.is_for(graph, count)
+  claim if succeeds {
+    is_past_required(selection) and rules.required_edges_fit(graph, count, required)
+  }
 
-// An edge is held, or else it isn't required and there's a reason to leave it out.
-pub spec fn is_done(state: State, groups: Groups, ranks: [Int], edge: Int) -> Bool {
-  state.is_settled(edge)
-    and greedy.is_explained(state, groups, ranks, edge)
-    and (ranks.get(edge) != required_rank or state.is_held(edge))
-}
-
-// Of the edges that tie with the first, those that have room go in before any needs a search.
-fn add_ties(edit forests: Forests, history: History, edges: [u32], ranks: [Int]) {
-  spec before = (old forests).state()
-
-  proved require are_in_step(forests.state(), history),
-    ranks.size == forests.state().graph.edges.size
-  proved require edges.size > 0, every edge in edges { edge < ranks.size }
-  claim are_in_step(forests.state(), history) and swaps.has_only_added(before, forests.state())
-  claim every edge in 0..ranks.size {
-    if is_done(before, history.groups, ranks, edge) {
-      is_done(forests.state(), history.groups, ranks, edge)
-    }
+  claim if fails TooManyRequired { cluster } {
+    rules.is_overloaded(graph, count, required, cluster)
   }
 
   claim never panics
   claim terminates
 
-  tie_count = edges.find_where(edge => ranks[edge] != ranks[edges[0]]) else edges.size
-  swaps.add_those_with_room(edit forests, edges[..tie_count])
+  while not selection.is_finished() {
+    invariant selection.continues(old selection) and lookout.is_for(graph, count)
+    invariant holds_required(selection)
+    decreases selection.order.size - selection.done
 
-  spec groups = history.groups
-  proof greedy.groups_stay_filled(before, forests.state(), groups, groups, 0)
-  prove every edge in 0..ranks.size {
-    if is_done(before, groups, ranks, edge) { is_done(forests.state(), groups, ranks, edge) }
-  } by {
-    greedy.explanations_last(before, forests.state(), groups, groups, ranks, edge)
+    edge = selection.order[selection.done]
+    if selection.ranks[edge] != required_rank { break }
+
+    steps = selection.settle_next()
+    if selection.forests.forest_of[edge] is none {
+      cluster = cluster_around(graph, selection.ranks, selection.forests.clump_list(), edge)
+      proof greedy.a_spare_edge_overloads(selection.forests.state(), required, edge, cluster)
+      fail TooManyRequired { cluster }
+    }
+
+    if steps is some(step_count) { lookout.advance(step_count) }
   }
+
+  proof greedy.held_required_edges_fit(selection.forests.state(), required)
 }
 
-// Adds an edge to the forests if there's any way to, and keeps a group for any clump that it makes.
-fn insert(
-  edit chains: Search,
-  edit forests: Forests,
-  edit history: History,
-  edge: Size,
-  ranks: [Int],
-) {
-  spec before = (old forests).state()
-  spec earlier = (old history).groups
+// Runs the search to its end, unless the lookout finds a shortage first.
+fn insert_others(graph: Graph, edit selection: Selection, edit lookout: Lookout) -> Attempt {
+  spec count = (old selection).forests.count
 
-  proved require are_in_step(forests.state(), history), chains.suits(forests.state())
-  proved require edge < forests.state().graph.edges.size, not forests.state().is_held(edge)
-  claim are_in_step(forests.state(), history) and chains.suits(forests.state())
-  claim swaps.has_settled(before, forests.state(), ranks, edge)
-    and greedy.extends(earlier, history.groups)
+  proved require selection.is_valid(), selection.forests.state().graph == graph
+  proved require ordering.is_order_of(graph, selection.order), is_past_required(selection)
+  proved require lookout.is_for(graph, selection.forests.count)
+  claim selection.continues(old selection) and result.settles(graph, count)
+  claim if result is :packed(trees) {
+    selection.is_finished()
+      and holds_required(selection)
+      and tallies.are_lists_of(selection.forests.state(), trees)
+  }
+
   claim never panics
   claim terminates
 
-  merged = chains.insert(edit forests, edge, ranks)
-  if merged.is_empty() {
-    proof greedy.groups_stay_filled(before, forests.state(), earlier, earlier, 0)
-    return
-  }
+  loop {
+    invariant selection.continues(old selection) and lookout.is_for(graph, count)
+    invariant is_past_required(selection)
+    decreases selection.order.size - selection.done
 
-  lowest = forests.clump_of(merged[0])
-  history.merge(merged, lowest)
-  proof greedy.groups_stay_filled(before, forests.state(), earlier, history.groups, lowest)
+    if lookout.shortage is some(partition) { return :blocked(partition) }
+    if selection.is_finished() { return packing.outcome(graph, selection.forests) }
+    if selection.settle_next() is some(step_count) { lookout.advance(step_count) }
+  }
 }
 
 // The clump that an edge is inside, with its count of required edges.

@@ -1,8 +1,8 @@
 // Refuses a request for the cheapest trees that makes no sense, before any search.
 
-import ./cheapest { max_cost }
 import ./multigraph { Graph }
 import ./packing { TooFewNodes }
+import ./selection { max_cost }
 
 pub data TooFewTrees {}
 

@@ -1,9 +1,9 @@
 // The rules that hold while the edges are inserted in order of rank, and what follows from them.
 
-import ../cheapest
 import ../groups { Groups }
 import ../layering { Cluster }
 import ../rules { group_nodes, is_in_group, is_inside, picked_count }
+import ../selection
 import ./grouping
 import ./merging { is_among }
 import ./nesting
@@ -236,8 +236,9 @@ pub proof fn groups_are_evidence(
   require state.is_valid(), tallies.are_lists_of(state, trees), are_filled(state, groups)
   require rules.is_nest(groups, graph.node_count),
     rules.is_request(graph, costs, state.count, required)
-  require cheapest.are_ranks(ranks, costs, required)
-  require every edge in 0..ranks.size { cheapest.is_done(state, groups, ranks, edge) }
+  require selection.are_ranks(ranks, costs, required)
+  require every edge in 0..ranks.size { selection.is_done(state, groups, ranks, edge) }
+  require every edge in required { state.is_held(edge) }
 
   claim every edge in required { rules.is_chosen(trees, edge) }
   claim rules.total_cost(costs, trees) == held_cost(state, costs, costs.size)
