@@ -254,3 +254,11 @@ fn Draft.into_rounds(edit self, count: Size) -> List<u32> {
   edges.reverse()
   edges
 }
+
+// With few forests and edges to spare, a draft takes longer than the searches that it saves.
+pub fn is_worth_drafting(graph: Graph, count: Size) -> Bool {
+  proved require count <= max_count
+
+  room = count * graph.node_count
+  count > 16 or graph.edges.size <= room + room / 10
+}

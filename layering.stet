@@ -1,10 +1,10 @@
 // Finds the fewest loop-free layers that hold every edge.
 
+import ./filling
 import ./multigraph { Graph }
 import ./ordering
 import ./proofs/tallies { edges_in, nodes_in }
 import ./rules
-import ./swaps
 
 // The layers, and a cluster that's too dense for fewer. Each layer is the numbers of its edges, in
 // increasing order. A graph with no edges has no layers, and needs no cluster.
@@ -55,7 +55,7 @@ pub fn search(graph: Graph) -> Layering {
     invariant cluster.is_of(graph) and cluster.nodes.size >= 2 and cluster.edge_count > 0
     decreases graph.edges.size - cluster.fewest_layers()
 
-    forests = swaps.fill(graph, order, cluster.fewest_layers())
+    forests = filling.fill(graph, order, cluster.fewest_layers())
     spare = forests.forest_of.find(none) else {
       layers = forests.edge_lists()
       proof tallies.lists_are_forests(forests.state(), layers)

@@ -4,10 +4,10 @@
 // It usually knows at once. But packing can be slow on a graph where the order of the costs happens
 // to be quick. So after a head start, it only keeps pace with the search for the cheapest trees.
 
+import ./filling { Filling }
 import ./multigraph { Graph, max_count }
 import ./ordering
 import ./packing { Attempt, Partition }
-import ./swaps { Filling }
 
 // The steps for each edge that a try gets at the start, which is enough on most graphs.
 const head_start = 4

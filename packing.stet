@@ -1,12 +1,12 @@
 // Finds the most spanning trees that share no edge.
 
 import ./counting
+import ./filling
 import ./multigraph { Graph, max_count }
 import ./nested { Forests }
 import ./ordering
 import ./proofs/tallies { clump_count }
 import ./rules
-import ./swaps
 
 // The trees, and a partition that has too few crossing edges for one more. Each tree is the numbers
 // of its edges, in increasing order.
@@ -67,7 +67,7 @@ fn try_trees(graph: Graph, order: [u32], count: Size) -> Attempt {
   claim never panics
   claim terminates
 
-  outcome(graph, swaps.fill(graph, order, count))
+  outcome(graph, filling.fill(graph, order, count))
 }
 
 pub spec fn Attempt.settles(self, graph: Graph, count: Int) -> Bool {

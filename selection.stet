@@ -8,6 +8,7 @@
 // the answer, and an edge from the draft is dropped again if a cheaper one needs its place.
 
 import ./drafts
+import ./filling
 import ./groups { Groups, History }
 import ./multigraph { Graph, max_count }
 import ./nested { Forests }
@@ -99,7 +100,7 @@ pub fn Selection.new(graph: Graph, ranks: [Int], order: [u32], count: Size) -> S
   claim never panics
   claim terminates
 
-  forests = swaps.without_swaps(graph, drafts.draft(graph, order, count), count)
+  forests = filling.without_swaps(graph, drafts.draft(graph, order, count), count)
   Selection { ranks, order, history: History(graph.node_count), chains: Search(forests), forests }
 }
 
@@ -149,7 +150,7 @@ fn add_ties(edit forests: Forests, history: History, edges: [u32], ranks: [Int])
   proved require are_in_step(forests.state(), history),
     ranks.size == forests.state().graph.edges.size
   proved require edges.size > 0, every edge in edges { edge < ranks.size }
-  claim are_in_step(forests.state(), history) and swaps.has_only_added(before, forests.state())
+  claim are_in_step(forests.state(), history) and filling.has_only_added(before, forests.state())
   claim every edge in 0..ranks.size {
     if is_done(before, history.groups, ranks, edge) {
       is_done(forests.state(), history.groups, ranks, edge)
@@ -160,7 +161,7 @@ fn add_ties(edit forests: Forests, history: History, edges: [u32], ranks: [Int])
   claim terminates
 
   tie_count = edges.find_where(edge => ranks[edge] != ranks[edges[0]]) else edges.size
-  swaps.add_those_with_room(edit forests, edges[..tie_count])
+  filling.add_those_with_room(edit forests, edges[..tie_count])
 
   spec groups = history.groups
   proof greedy.groups_stay_filled(before, forests.state(), groups, groups, 0)
