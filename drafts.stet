@@ -1,15 +1,26 @@
 // Drafts the forests: guesses which edges they'll hold, and in what order those will mostly have
-// room as they are. No answer depends on the guess, but a good one leaves very few searches.
+// room as they are. The answer is right whatever the guess, but a good one leaves few searches.
 //
-// In a tree, each node but the root owns one edge. So the draft lets each node but one own an edge
-// for every forest, and accepts each edge in turn if it can be given an owner. If both its ends are
-// full, one of them passes an edge to that edge's other end, and so on to a node that has room.
-// That's far quicker than a chain of swaps, since it ignores loops. For the same reason it accepts
-// too many edges in a dense part that doesn't have the root, but only one for each forest.
+// ordering.stet explains owners and rounds, and how a draft is combined with the insertion order.
+//
+// The draft lets each node but the root own an edge for every forest, and accepts each edge in turn
+// if it can be given an owner. If both its ends are full, one of them passes an edge to that edge's
+// other end, and so on to a node that has room. That's far quicker than a chain of swaps, since it
+// ignores loops. For the same reason it accepts too many edges in a dense part that doesn't have
+// the root, but only one for each forest.
 
 import random
 import ./multigraph { Graph, max_count }
 import ./slots { Slots }
+
+// Without a draft, the searches take longer the more forests there are. When timed on lines and
+// grown networks, a draft breaks even at about this many, and is ten times as quick at 256.
+const max_undrafted = 16
+
+// The edges are a tight fit if they exceed the forests' room by at most one part in this many.
+// Nearly all of them then have to go in, so the searches are long even with few forests, and a
+// draft makes layering a network with hubs three times as quick. A tenth is only a rough cutoff.
+const tight_fit = 10
 
 // An owner's shares are roughly in the order that they came, which suits a wide mesh. With more
 // forests than this they're shuffled, since long runs of parallel edges would close many loops.
@@ -77,6 +88,15 @@ spec fn is_visit_of(graph: Graph, visit: Visit, at: Int, slot_count: Int) -> Boo
   visit.node < graph.node_count
     and is_share_of(graph, visit.share)
     and (visit.depth == 0 or (visit.cause < at and visit.slot < slot_count))
+}
+
+// Whether a draft is likely to take less time than the searches that it saves in a fill. That's so
+// with many forests, or with few edges to spare.
+pub fn is_worth_drafting(graph: Graph, count: Size) -> Bool {
+  proved require count <= max_count
+
+  room = count * graph.node_count
+  count > max_undrafted or graph.edges.size <= room + room / tight_fit
 }
 
 // Drafts `count` forests from some edges, of which the earlier are preferred.
@@ -228,7 +248,7 @@ fn Draft.pass_shares(edit self) {
   }
 }
 
-// The edges in rounds that take one from each owner, and all end together, as in ordering.stet.
+// The edges in rounds. A node that owns fewer joins in later, so that they all end together.
 fn Draft.into_rounds(edit self, count: Size) -> List<u32> {
   proved require @is_valid()
   claim every edge in result { edge < (old @graph).edges.size }
@@ -253,12 +273,4 @@ fn Draft.into_rounds(edit self, count: Size) -> List<u32> {
 
   edges.reverse()
   edges
-}
-
-// With few forests and edges to spare, a draft takes longer than the searches that it saves.
-pub fn is_worth_drafting(graph: Graph, count: Size) -> Bool {
-  proved require count <= max_count
-
-  room = count * graph.node_count
-  count > 16 or graph.edges.size <= room + room / 10
 }

@@ -1,9 +1,18 @@
 // Chooses the order in which the edges are inserted. Any order gives as full a result, but a poor
 // one can take hundreds of times as long.
 //
-// In a tree, each node but the root owns one edge, the one to its parent. So the edges are shared
-// out evenly among their ends, and then inserted in rounds that take one from each owner. A round
-// is nearly a forest as it is, which leaves few edges that need a search.
+// In a tree, each node but the root *owns* one edge, the one to its parent. So a *round* that takes
+// one edge from each owner is nearly a forest as it is, and leaves few edges that need a search.
+//
+// Two orders are made from such rounds.
+// - The insertion order, here, has every edge, and gives each node about as many as its neighbors.
+//   It's worked out once, and serves for any number of forests. But its rounds are rough, and the
+//   searches that they leave add up when there are many forests or few edges to spare.
+// - A draft (drafts.stet) is for one number of forests, and has only the edges that they're likely
+//   to hold. Its rounds fit far better, but it's made afresh for each number.
+//
+// The insertion order is made first, and is sorted by rank for the cheapest trees. A draft picks
+// its edges from that order, and they go into the forests first. The order then supplies the rest.
 
 import random
 import sorted
@@ -14,17 +23,15 @@ import ./proofs/merging { is_among }
 const max_sweeps = 300
 
 // An edge, and the end that it's been given to.
-data Share { edge: u32, owner: u32, other: u32 }
+data OwnedEdge { edge: u32, owner: u32, other: u32 }
 
 data Turn { round: u32, edge: u32 }
 
 data Ranked { rank: Int, place: u32, edge: u32 }
 
-spec fn are_within(shares: [Share], graph: Graph) -> Bool {
-  shares.size <= max_count and every share in shares {
-    share.edge < graph.edges.size
-      and share.owner < graph.node_count
-      and share.other < graph.node_count
+spec fn are_within(owned: [OwnedEdge], graph: Graph) -> Bool {
+  owned.size <= max_count and every each in owned {
+    each.edge < graph.edges.size and each.owner < graph.node_count and each.other < graph.node_count
   }
 }
 
@@ -112,17 +119,17 @@ fn rounds(graph: Graph, order: [u32]) -> List<u32> {
   claim never panics
   claim terminates
 
-  var shares = List<Share>()
+  var owned = List<OwnedEdge>()
   for edge in order {
     (a, b) = graph.edges[edge]
-    if a != b { shares.push(Share { edge, owner: u32(a), other: u32(b) }) }
+    if a != b { owned.push(OwnedEdge { edge, owner: u32(a), other: u32(b) }) }
   }
 
-  even_out(edit shares, graph)
+  even_out(edit owned, graph)
 
   var round_of = List.filled(graph.edges.size, u32(0))
   var dealt = List.filled(graph.node_count, u32(0))
-  for Share { edge, owner, .. } in shares {
+  for OwnedEdge { edge, owner, .. } in owned {
     dealt[owner] += 1
     round_of[edge] = dealt[owner]
   }
@@ -132,27 +139,27 @@ fn rounds(graph: Graph, order: [u32]) -> List<u32> {
 
 // Hands each edge to its other end if that owns fewer. Where it owns just one fewer, that gains
 // nothing, but lets a surplus wander to meet a shortage.
-fn even_out(edit shares: [Share], graph: Graph) {
-  proved require are_within(shares, graph)
-  claim are_within(shares, graph)
+fn even_out(edit owned: [OwnedEdge], graph: Graph) {
+  proved require are_within(owned, graph)
+  claim are_within(owned, graph)
   claim never panics
   claim terminates
 
   var loads = List.filled(graph.node_count, u32(0))
-  for share in shares { loads[share.owner] += 1 }
+  for each in owned { loads[each.owner] += 1 }
 
   for _ in 0..max_sweeps {
     var has_gained = false
-    for edit share in shares {
+    for edit each in owned {
       // The loads stay true, so none overflows.
-      invariant every node, load in loads { load == shares.count(each => each.owner == node) }
+      invariant every node, load in loads { load == owned.count(one => one.owner == node) }
 
-      gap = Int(loads[share.owner]) - loads[share.other]
+      gap = Int(loads[each.owner]) - loads[each.other]
       if gap > 1 { has_gained = true }
       if gap > 0 {
-        loads[share.owner] -= 1
-        loads[share.other] += 1
-        swap(edit share.owner, edit share.other)
+        loads[each.owner] -= 1
+        loads[each.other] += 1
+        swap(edit each.owner, edit each.other)
       }
     }
 

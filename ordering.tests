@@ -7,9 +7,9 @@ test "the order has each edge once" (edges: model.SmallEdges) {
 
 test "a hub's edges go to its leaves" {
   graph = Graph(6, List.filled_by(5, leaf => (5, leaf)))
-  var shares = List.filled_by(5, edge => Share { edge: u32(edge), owner: 5, other: u32(edge) })
-  even_out(edit shares, graph)
-  expect Set.of(shares.map(share => share.owner)).size == 5
+  var owned = List.filled_by(5, edge => OwnedEdge { edge: u32(edge), owner: 5, other: u32(edge) })
+  even_out(edit owned, graph)
+  expect Set.of(owned.map(each => each.owner)).size == 5
 }
 
 fn sorted_rounds(graph: Graph) -> List<u32> { rounds(graph, insertion_order(graph)).sorted() }
