@@ -17,7 +17,7 @@ import ./nested { Forests }
 import ./ordering
 import ./packing { Attempt, Partition }
 import ./proofs/greedy
-import ./proofs/merging { is_among }
+import ./proofs/lists { is_among }
 import ./proofs/prices
 import ./proofs/tallies
 import ./rules

@@ -1,8 +1,9 @@
 import random
 import ./forests { cheapest_trees }
 import ./model
+import ./multigraph { NoSuchEdge }
 import ./packing { TooFewNodes }
-import ./requests { CostOutOfRange, NoSuchEdge, RequiredSelfLoop, TooFewTrees, WrongCostCount }
+import ./requests { CostOutOfRange, RequiredSelfLoop, TooFewTrees, WrongCostCount }
 
 fn graph_a() -> Graph {
   Graph(4, [(0, 1), (0, 2), (0, 3), (1, 2), (1, 3), (2, 3), (0, 1)])

@@ -2,10 +2,10 @@
 // proved to pass exactly what the definitions in rules.stet allow.
 
 import graph { UnionFind }
-import ./counting
 import ./layering { Cluster }
 import ./multigraph { Edge, Graph, has_ends_below, max_count }
 import ./packing { Partition }
+import ./proofs/counting
 import ./rules { connects, edges_of, has_no_loop, is_forest, times_used }
 
 pub fn confirm_trees(graph: Graph, trees: [List<Size>]) -> Bool {

@@ -5,7 +5,6 @@ pub module
 must not panic
 must terminate
 
-import ./best
 import ./cheapest
 import ./checks
 import ./groups
@@ -13,6 +12,7 @@ import ./keeping
 import ./layering
 import ./multigraph
 import ./packing
+import ./proofs/best
 import ./proofs/leftovers
 import ./proofs/prices
 import ./requests
@@ -21,6 +21,7 @@ import ./rules
 pub type Edge = multigraph.Edge
 pub type Graph = multigraph.Graph
 pub type NoSuchNode = multigraph.NoSuchNode
+pub type NoSuchEdge = multigraph.NoSuchEdge
 pub type TooLarge = multigraph.TooLarge
 
 pub type Packing = packing.Packing
@@ -40,7 +41,6 @@ pub type Groups = groups.Groups
 pub type TooFewTrees = requests.TooFewTrees
 pub type WrongCostCount = requests.WrongCostCount
 pub type CostOutOfRange = requests.CostOutOfRange
-pub type NoSuchEdge = requests.NoSuchEdge
 pub type RequiredSelfLoop = requests.RequiredSelfLoop
 pub type TooManyRequired = cheapest.TooManyRequired
 pub type TooFewEdges = cheapest.TooFewEdges
@@ -219,7 +219,11 @@ pub fn cheapest_trees(
   tree_count: Int,
   required: [Int] = [],
 ) -> CheapestTrees
-    fails TooFewNodes | TooFewTrees | WrongCostCount | CostOutOfRange | NoSuchEdge | RequiredSelfLoop | TooManyRequired | TooFewEdges {
+    fails TooFewNodes | TooFewTrees | WrongCostCount | CostOutOfRange
+      // No tree could hold one of the required edges.
+      | NoSuchEdge | RequiredSelfLoop
+        // The request makes sense, but no trees can meet it.
+        | TooManyRequired | TooFewEdges {
   claim if succeeds {
     rules.is_choice(graph, tree_count, required, result.trees)
       and result.total_cost == rules.total_cost(costs, result.trees)

@@ -3,7 +3,6 @@
 
 import ./multigraph { max_count }
 import ./proofs/grouping
-import ./proofs/merging { is_among }
 import ./rules
 
 // Any two groups share no node, or one contains the other. They're numbered from 0, and each comes

@@ -1,10 +1,9 @@
 // Checks the tree that's in service, and sets it apart from the edges that are left to pack.
 
 import graph { UnionFind }
-import ./counting
-import ./multigraph { Graph }
+import ./multigraph { Graph, NoSuchEdge }
 import ./packing { Packing, Partition, TooFewNodes }
-import ./requests { NoSuchEdge }
+import ./proofs/counting
 import ./rules { connects, has_no_loop }
 
 pub data ClosesLoop { edge: Size }

@@ -10,8 +10,9 @@ import ./rules
 // increasing order. A graph with no edges has no layers, and needs no cluster.
 pub data Layering { layers: List<List<Size>>, cluster: Cluster? }
 
-// Two or more nodes, in increasing order. A layer can hold at most `nodes.size - 1` of the
-// `edge_count` edges that have both ends among them.
+// Two or more nodes, in increasing order, with a count of edges that have both ends among them. A
+// forest can hold at most `nodes.size - 1` of those. In a `Layering` the count is of all such
+// edges, and in `TooManyRequired` it's of just the required ones.
 pub data Cluster { nodes: List<Int>, edge_count: Size }
 
 // An edge from a node to itself is a loop, so no layer can hold it.

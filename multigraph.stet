@@ -19,6 +19,13 @@ NoSuchNode is Shown {
   }
 }
 
+// A caller gave a number that isn't an edge's, in a kept tree or among the required edges.
+pub data NoSuchEdge { edge: Int }
+
+NoSuchEdge is Shown {
+  fn text(self) -> Text { "edge {@edge} isn't in the graph" }
+}
+
 pub data TooLarge {}
 
 TooLarge is Shown {

@@ -11,7 +11,8 @@
 import graph { UnionFind }
 import ./multigraph { Graph, max_count }
 import ./proofs/changes
-import ./proofs/merging { is_among }
+import ./proofs/lists { is_among }
+import ./proofs/merging
 import ./proofs/shape
 import ./proofs/state { State, nothing }
 import ./proofs/tallies

@@ -17,7 +17,7 @@
 import random
 import sorted
 import ./multigraph { Graph, max_count }
-import ./proofs/merging { is_among }
+import ./proofs/lists { is_among }
 
 // Evening out a long, thin graph could take very many sweeps, so the searches do what's left.
 const max_sweeps = 300

@@ -1,10 +1,10 @@
 // Finds the most spanning trees that share no edge.
 
-import ./counting
 import ./filling
 import ./multigraph { Graph, max_count }
 import ./nested { Forests }
 import ./ordering
+import ./proofs/counting
 import ./proofs/tallies { clump_count }
 import ./rules
 

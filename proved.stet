@@ -1,9 +1,9 @@
 // The harms that an answer must never allow, each worded another way than the rule in rules.stet
 // that prevents it, so that a slip in one of those would show. Nothing imports this file.
 
-import ./counting
 import ./groups { Groups }
 import ./multigraph { Edge, Graph }
+import ./proofs/counting
 import ./proofs/leftovers
 import ./proofs/nesting
 import ./rules

@@ -1,6 +1,6 @@
 // Refuses a request for the cheapest trees that makes no sense, before any search.
 
-import ./multigraph { Graph }
+import ./multigraph { Graph, NoSuchEdge }
 import ./packing { TooFewNodes }
 import ./selection { max_cost }
 
@@ -24,12 +24,6 @@ CostOutOfRange is Shown {
   fn text(self) -> Text {
     "the cost of edge {@edge} isn't from {-max_cost} to {max_cost}"
   }
-}
-
-pub data NoSuchEdge { edge: Int }
-
-NoSuchEdge is Shown {
-  fn text(self) -> Text { "edge {@edge} isn't in the graph" }
 }
 
 pub data RequiredSelfLoop { edge: Size }

@@ -13,7 +13,7 @@ import ./nested { Forests }
 import ./paths { Path }
 import ./proofs/endings
 import ./proofs/grouping
-import ./proofs/merging { is_among }
+import ./proofs/lists { is_among }
 import ./proofs/progress
 import ./proofs/state { State }
 import ./queue { Queue }

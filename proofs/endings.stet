@@ -1,7 +1,8 @@
 // A search ends with a chain whose swaps can all be made, or with nodes that can be made a clump.
 
 import ./changes
-import ./merging { is_among }
+import ./lists { is_among }
+import ./merging
 import ./progress { Progress, steps_are_true }
 import ./shape
 import ./state { State }

@@ -5,7 +5,7 @@ import ../layering { Cluster }
 import ../rules { group_nodes, is_in_group, is_inside, picked_count }
 import ../selection
 import ./grouping
-import ./merging { is_among }
+import ./lists { count_by_number }
 import ./nesting
 import ./prices
 import ./state { State }
@@ -98,7 +98,7 @@ pub proof fn a_clump_is_filled(state: State, clump: Int, nodes: [Int]) {
   claim nodes.size > 0 and is_filled(state, nodes)
 
   tallies.clumps_are_full(state, each => each == clump, state.count)
-  tallies.count_by_number(state.clump_of, each => each == clump)
+  count_by_number(state.clump_of, each => each == clump)
   count_differs_at(
     range_list(0, state.graph.node_count),
     clump,
@@ -164,7 +164,7 @@ pub proof fn groups_stay_filled(
     nesting.listed_nodes_are_in_the_group(later, added, node)
   }
 
-  tallies.count_by_number(after.clump_of, each => each == lowest)
+  count_by_number(after.clump_of, each => each == lowest)
   prove nodes.size
     == range_list(0, after.graph.node_count).count(node => after.clump_of[node] == lowest)
   a_clump_is_filled(after, lowest, nodes)

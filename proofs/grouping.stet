@@ -2,7 +2,7 @@
 
 import ../groups { Groups }
 import ../rules { encloses, is_in_group }
-import ./merging { is_among }
+import ./lists { is_among }
 import ./nesting
 import ./tallies { clump_count }
 

@@ -1,13 +1,13 @@
 // The packings that begin with a given tree are just the packings of the edges that it leaves.
 
-import ../best
-import ../counting
 import ../multigraph { Graph, is_without }
 import ../packing { Packing }
 import ../rules {
   connects, edges_of, has_same_edges, is_forest, is_packing, reaches_every_node, times_used,
 }
-import ./tallies
+import ./best
+import ./counting
+import ./lists { count_by_number }
 
 // A spanning tree is still one in another order.
 pub proof fn order_is_ignored(graph: Graph, list: [Int], tree: [Size]) {
@@ -97,5 +97,5 @@ pub proof fn kept_edges_never_cross(
   claim rules.is_too_sparse_without(graph, list, others.partition, others.trees.size + 1)
 
   part_of = others.partition.part_of
-  tallies.count_by_number(rest.edges, ((a, b)) => part_of.get(a) != part_of.get(b))
+  count_by_number(rest.edges, ((a, b)) => part_of.get(a) != part_of.get(b))
 }

@@ -1,12 +1,9 @@
 // Making one clump of some nodes keeps the rules in state.stet.
 
+import ./lists { is_among }
 import ./pieces { piece }
 import ./shape
 import ./state { State, nothing }
-
-pub spec fn is_among(nodes: [u32], node: Int) -> Bool {
-  any other in nodes { other == node }
-}
 
 // The nodes form a subtree in every forest, and `tops` has the top of each.
 pub spec fn can_merge(state: State, nodes: [u32], tops: [u32]) -> Bool {

@@ -1,13 +1,13 @@
 // Proves that the evidence settles the cheapest trees: no other trees, however they're found, cost
 // less, and none fit where they're refused.
 
-import ../best
-import ../counting
 import ../groups { Groups }
 import ../layering { Cluster }
 import ../multigraph { Graph }
 import ../packing { Partition }
 import ../rules { cost_of, edges_of, is_choice, is_chosen, is_inside, picked_count, times_used }
+import ./best
+import ./counting
 import ./nesting { gain_on, is_covered }
 
 // Forests of the graph that share no edge.

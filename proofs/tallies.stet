@@ -1,9 +1,10 @@
 // Counts the edges of full forests, to show that they're an answer or that their clumps rule one
 // out.
 
-import ../counting
 import ../multigraph { Edge }
 import ../rules
+import ./counting
+import ./lists { count_by_number, counts_add_up }
 import ./pieces { piece, without }
 import ./state { State }
 
@@ -187,20 +188,6 @@ pub proof fn clumps_are_full(state: State, zone: fn(Int) -> Bool, limit: Int) {
     edge => is_held_inside(state, zone, forest, edge),
     edge => inner.get(edge) is some(some((a, _))) and zone(state.clump(a)),
   )
-}
-
-proof fn counts_add_up(
-  items: [Int],
-  whole: fn(Int) -> Bool,
-  first: fn(Int) -> Bool,
-  second: fn(Int) -> Bool,
-) {
-  require every item in items { Int(whole(item)) == Int(first(item)) + Int(second(item)) }
-  claim items.count(whole) == items.count(first) + items.count(second)
-}
-
-pub proof fn count_by_number<T: Exact>(items: [T], counts: fn(T) -> Bool) {
-  claim items.count(counts) == range_list(0, items.size).count(at => counts(items[at]))
 }
 
 // Layers

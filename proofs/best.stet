@@ -1,10 +1,10 @@
 // Proves that the evidence settles the matter: no other answer, however it's found, does better.
 
-import ./counting
-import ./multigraph { Edge, Graph }
-import ./rules {
+import ../multigraph { Edge, Graph }
+import ../rules {
   crossing_count, edges_of, has_parts, inner_count, is_layering, is_packing, times_used,
 }
+import ./counting
 
 // Each tree has at least `part_count - 1` of the edges that cross a partition, and no two share
 // one.

@@ -1,7 +1,7 @@
 // Lemmas on how many edges a forest can have.
 
-import ./multigraph { Edge, Graph, has_ends_below }
-import ./rules {
+import ../multigraph { Edge, Graph, has_ends_below }
+import ../rules {
   connects, crossing_count, edges_of, has_no_loop, has_parts, inner_count, is_forest,
   reaches_every_node, times_used,
 }
