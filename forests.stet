@@ -103,7 +103,7 @@ pub fn pack_trees_keeping(graph: Graph, tree: [Int]) -> Packing
     fails TooFewNodes
   } else if tree.first_where(number => not rules.is_edge(graph, number)) is some(first) {
     fails NoSuchEdge { edge } and edge == first
-  } else if not rules.has_no_loop(rules.listed_edges(graph, tree)) {
+  } else if not rules.has_no_loop(rules.edges_of(graph, tree)) {
     fails ClosesLoop { edge } and rules.closes_first_loop(graph, tree, edge)
   } else if not rules.is_spanning_tree(graph, tree) {
     fails UnreachedNode { node } and rules.is_first_unreached(graph, tree, node)

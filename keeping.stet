@@ -31,7 +31,7 @@ TreeInTheWay is Shown {
 
 // Refuses a list that isn't a spanning tree of the graph.
 pub fn check(graph: Graph, tree: [Int]) {
-  spec edges = rules.listed_edges(graph, tree)
+  spec edges = rules.edges_of(graph, tree)
 
   claim if graph.node_count < 2 {
     fails TooFewNodes

@@ -137,7 +137,7 @@ pub proof fn no_list_is_repaired(graph: Graph, list: [Int], tree: [Size]) {
     tree.size == list.size
   }
 
-  edges = rules.listed_edges(graph, list)
+  edges = rules.edges_of(graph, list)
   nodes = range_list(0, graph.node_count)
   counting.forest_is_sparse(edges, nodes)
   counting.spanning_edges_cross(edges, nodes, graph.node_count)

@@ -22,17 +22,23 @@ pub spec fn has_no_loop(edges: [Edge]) -> Bool {
   has_no_loop(earlier) and not connects(earlier, a, b)
 }
 
+pub spec fn is_edge(graph: Graph, number: Int) -> Bool { 0 <= number < graph.edges.size }
+
 // The graph's edges that have the given numbers. `is_forest` rules out any other number.
-pub spec fn edges_of(graph: Graph, numbers: [Size]) -> [Edge] {
+pub spec fn edges_of(graph: Graph, numbers: [Int]) -> [Edge] {
   numbers.map(number => graph.edges.get(number) else (0, 0))
 }
 
-pub spec fn is_forest(graph: Graph, numbers: [Size]) -> Bool {
-  (every number in numbers { number < graph.edges.size }) and has_no_loop(edges_of(graph, numbers))
+pub spec fn is_forest(graph: Graph, numbers: [Int]) -> Bool {
+  (every number in numbers { is_edge(graph, number) }) and has_no_loop(edges_of(graph, numbers))
 }
 
-pub spec fn reaches_every_node(graph: Graph, numbers: [Size]) -> Bool {
+pub spec fn reaches_every_node(graph: Graph, numbers: [Int]) -> Bool {
   every node in 0..graph.node_count { connects(edges_of(graph, numbers), 0, node) }
+}
+
+pub spec fn is_spanning_tree(graph: Graph, numbers: [Int]) -> Bool {
+  is_forest(graph, numbers) and reaches_every_node(graph, numbers)
 }
 
 pub spec fn is_increasing(numbers: [Size]) -> Bool {
@@ -45,7 +51,7 @@ pub spec fn times_used(forests: [List<Size>], edge: Int) -> Int {
 
 // Spanning trees that share no edge.
 pub spec fn is_packing(graph: Graph, trees: [List<Size>]) -> Bool {
-  (every tree in trees { is_forest(graph, tree) and reaches_every_node(graph, tree) })
+  (every tree in trees { is_spanning_tree(graph, tree) })
     and every edge in 0..graph.edges.size { times_used(trees, edge) <= 1 }
 }
 
@@ -100,8 +106,6 @@ pub spec fn is_too_sparse(graph: Graph, partition: Partition, tree_count: Int) -
 // The cheapest trees
 
 pub spec fn is_cost(cost: Int) -> Bool { -(1 << 32) <= cost <= 1 << 32 }
-
-pub spec fn is_edge(graph: Graph, number: Int) -> Bool { 0 <= number < graph.edges.size }
 
 pub spec fn is_self_loop(graph: Graph, edge: Int) -> Bool {
   graph.edges.get(edge) is some((a, b)) and a == b
@@ -239,20 +243,9 @@ pub spec fn shows_cheapest(
 
 // The tree that's in service
 
-// Like `edges_of`, for a list that may hold any numbers.
-pub spec fn listed_edges(graph: Graph, list: [Int]) -> [Edge] {
-  list.map(number => graph.edges.get(number) else (0, 0))
-}
-
-pub spec fn is_spanning_tree(graph: Graph, list: [Int]) -> Bool {
-  (every number in list { is_edge(graph, number) })
-    and has_no_loop(listed_edges(graph, list))
-    and every node in 0..graph.node_count { connects(listed_edges(graph, list), 0, node) }
-}
-
 // The edge is the first in the list to close a loop with those before it.
 pub spec fn closes_first_loop(graph: Graph, list: [Int], edge: Int) -> Bool {
-  edges = listed_edges(graph, list)
+  edges = edges_of(graph, list)
   any at in 0..list.size {
     list[at] == edge and has_no_loop(edges[..at]) and not has_no_loop(edges[..at + 1])
   }
@@ -260,7 +253,7 @@ pub spec fn closes_first_loop(graph: Graph, list: [Int], edge: Int) -> Bool {
 
 // The node is the lowest that the list's edges don't join to node 0.
 pub spec fn is_first_unreached(graph: Graph, list: [Int], node: Int) -> Bool {
-  edges = listed_edges(graph, list)
+  edges = edges_of(graph, list)
   0 <= node < graph.node_count
     and not connects(edges, 0, node)
     and every lower in 0..node { connects(edges, 0, lower) }

@@ -3,7 +3,7 @@
 import ../multigraph { Edge, Graph, has_ends_below }
 import ../rules {
   connects, crossing_count, edges_of, has_no_loop, has_parts, inner_count, is_forest,
-  reaches_every_node, times_used,
+  is_spanning_tree, reaches_every_node, times_used,
 }
 
 // One node from the piece that a node is in. Comparing these shows that `connects` is an
@@ -91,7 +91,7 @@ pub proof fn forest_is_small(graph: Graph, forest: [Size]) {
 }
 
 pub proof fn spanning_tree_is_full(graph: Graph, tree: [Size]) {
-  require is_forest(graph, tree), reaches_every_node(graph, tree), graph.node_count > 0
+  require is_spanning_tree(graph, tree), graph.node_count > 0
   claim tree.size == graph.node_count - 1
 
   nodes = range_list(0, graph.node_count)

@@ -2,20 +2,18 @@
 
 import ../multigraph { Graph, is_without }
 import ../packing { Packing }
-import ../rules {
-  connects, edges_of, has_same_edges, is_forest, is_packing, reaches_every_node, times_used,
-}
+import ../rules { connects, edges_of, has_same_edges, is_packing, is_spanning_tree, times_used }
 import ./best
 import ./counting
 import ./lists { count_by_number }
 
 // A spanning tree is still one in another order.
 pub proof fn order_is_ignored(graph: Graph, list: [Int], tree: [Size]) {
-  require rules.is_spanning_tree(graph, list), graph.node_count > 0
+  require is_spanning_tree(graph, list), graph.node_count > 0
   require has_same_edges(tree, list), tree.all_distinct(edge => edge)
-  claim is_forest(graph, tree) and reaches_every_node(graph, tree)
+  claim is_spanning_tree(graph, tree)
 
-  listed = rules.listed_edges(graph, list)
+  listed = edges_of(graph, list)
   edges = edges_of(graph, tree)
   prove every node in 0..graph.node_count { connects(edges, 0, node) } by {
     counting.more_edges_connect(listed, edges, 0, node)
@@ -34,7 +32,7 @@ pub proof fn kept_tree_joins_the_others(
   rest: Graph,
   others: [List<Size>],
 ) {
-  require is_forest(graph, kept), reaches_every_node(graph, kept), kept.all_distinct(edge => edge)
+  require is_spanning_tree(graph, kept), kept.all_distinct(edge => edge)
   require is_without(rest, graph, kept), is_packing(rest, others)
   claim is_packing(graph, [kept] + others)
 
