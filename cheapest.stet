@@ -184,7 +184,10 @@ fn insert_required(graph: Graph, required: [Int], edit selection: Selection, edi
     if steps is some(step_count) { lookout.advance(step_count) }
   }
 
-  proof greedy.held_required_edges_fit(selection.forests.state(), required)
+  // The forests themselves show that the required edges fit.
+  spec lists = tallies.lists_of(selection.forests.state())
+  proof tallies.lists_are_forests(selection.forests.state(), lists)
+  proof prices.chosen_edges_fit(graph, lists, required)
 }
 
 // Runs the search to its end, unless the lookout finds a shortage first.

@@ -5,6 +5,7 @@ import ../rules {
   crossing_count, edges_of, has_parts, inner_count, is_layering, is_packing, times_used,
 }
 import ./counting
+import ./lists { count_by_number }
 
 // Each tree has at least `part_count - 1` of the edges that cross a partition, and no two share
 // one.
@@ -93,8 +94,4 @@ proof fn count_one_by_edge(graph: Graph, forest: [Size], counts: fn(Edge) -> Boo
     edge => if counts(graph.edges[edge]) { forest.count(number => number == edge) } else { 0 },
     edge => if counts(graph.edges[edge]) { earlier.count(number => number == edge) } else { 0 },
   )
-}
-
-proof fn count_by_number(edges: [Edge], counts: fn(Edge) -> Bool) {
-  claim edges.count(counts) == range_list(0, edges.size).sum(edge => Int(counts(edges[edge])))
 }

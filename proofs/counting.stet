@@ -139,24 +139,24 @@ pub proof fn spanning_edges_cross(edges: [Edge], part_of: [Int], part_count: Int
     // Otherwise node 0 couldn't reach both the first part and the last.
     prove part_of.has(0) and part_of.has(last)
     if part_of.find(0) is some(outside) and part_of.find(last) is some(inside) {
-      paths_stay_in_part(edges, part_of, last, 0, outside)
-      paths_stay_in_part(edges, part_of, last, 0, inside)
+      paths_keep_a_label(edges, node => Int(part_of.get(node) == last), 0, outside)
+      paths_keep_a_label(edges, node => Int(part_of.get(node) == last), 0, inside)
     }
   }
 }
 
-// If no edge leaves a part, then no path does.
-proof fn paths_stay_in_part(edges: [Edge], part_of: [Int], part: Int, x: Int, y: Int) {
-  require every (a, b) in edges { (part_of.get(a) == part) == (part_of.get(b) == part) }
-  claim if connects(edges, x, y) { (part_of.get(x) == part) == (part_of.get(y) == part) }
+// If each edge has the same label at both ends, then so does each path.
+pub proof fn paths_keep_a_label(edges: [Edge], label: fn(Int) -> Int, x: Int, y: Int) {
+  require every (a, b) in edges { label(a) == label(b) }
+  claim if connects(edges, x, y) { label(x) == label(y) }
 
   (a, b) = edges.last() else return
   earlier = edges[..edges.size - 1]
-  paths_stay_in_part(earlier, part_of, part, x, y)
-  paths_stay_in_part(earlier, part_of, part, x, a)
-  paths_stay_in_part(earlier, part_of, part, x, b)
-  paths_stay_in_part(earlier, part_of, part, a, y)
-  paths_stay_in_part(earlier, part_of, part, b, y)
+  paths_keep_a_label(earlier, label, x, y)
+  paths_keep_a_label(earlier, label, x, a)
+  paths_keep_a_label(earlier, label, x, b)
+  paths_keep_a_label(earlier, label, a, y)
+  paths_keep_a_label(earlier, label, b, y)
 }
 
 // Edges connect all that some of them do, in whatever order they're listed.

@@ -24,8 +24,9 @@ pub spec fn are_filled(state: State, groups: Groups) -> Bool {
   }
 }
 
-// Whether an edge is inside a group where no edge that's held has a higher rank.
-pub spec fn is_outranked(
+// Whether a group accounts for an edge: the edge is inside it, and no edge that's held there has a
+// higher rank.
+pub spec fn is_accounted_for(
   state: State,
   groups: Groups,
   ranks: [Int],
@@ -44,7 +45,7 @@ pub spec fn is_explained(state: State, groups: Groups, ranks: [Int], edge: Int) 
 
   state.is_held(edge)
     or (state.graph.edges.get(edge) is some((a, b)) and a == b)
-    or any group in 0..groups.parent_of.size { is_outranked(state, groups, ranks, group, edge) }
+    or any group in 0..groups.parent_of.size { is_accounted_for(state, groups, ranks, group, edge) }
 }
 
 // The earlier groups have the same nodes.
@@ -192,19 +193,6 @@ pub proof fn a_spare_edge_overloads(state: State, required: [Int], spare: Int, c
   prove cluster.edge_count > picked_count(graph, cluster.nodes, edge => state.is_held(edge))
 }
 
-pub proof fn held_required_edges_fit(state: State, required: [Int]) {
-  require state.is_valid(), every edge in required { state.is_held(edge) }
-  claim rules.required_edges_fit(state.graph, state.count, required)
-
-  prove every cluster: Cluster {
-    not rules.is_overloaded(state.graph, state.count, required, cluster)
-  } by {
-    if cluster.nodes.size > 0 {
-      tallies.forests_have_a_capacity(state, cluster.nodes, state.count)
-    }
-  }
-}
-
 // The cost of the edges that the forests hold, among the first `limit` of the graph's.
 pub spec fn held_cost(state: State, costs: [Int], limit: Int) -> Int {
   nesting.gain_on(limit, edge => rules.cost_of(costs, edge), edge => state.is_held(edge))
@@ -253,7 +241,7 @@ pub proof fn groups_are_evidence(
 
   prove every edge in 0..graph.edges.size {
     every group in 0..groups.parent_of.size {
-      if not state.is_held(edge) and is_outranked(state, groups, ranks, group, edge) {
+      if not state.is_held(edge) and is_accounted_for(state, groups, ranks, group, edge) {
         rules.is_within_cost(
           graph,
           costs,

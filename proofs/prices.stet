@@ -78,7 +78,7 @@ pub proof fn forests_have_a_capacity(graph: Graph, forests: [List<Size>], nodes:
 }
 
 // So forests that hold the required edges rule out a cluster with too many.
-proof fn held_edges_fit(graph: Graph, forests: [List<Size>], required: [Int]) {
+pub proof fn chosen_edges_fit(graph: Graph, forests: [List<Size>], required: [Int]) {
   require are_apart(graph, forests), every edge in required { is_chosen(forests, edge) }
   claim rules.required_edges_fit(graph, forests.size, required)
 
@@ -104,7 +104,7 @@ pub proof fn trees_leave_no_obstacle(graph: Graph, required: [Int], trees: [List
   require is_choice(graph, trees.size, required, trees)
   claim has_no_obstacle(graph, trees.size, required)
 
-  held_edges_fit(graph, trees, required)
+  chosen_edges_fit(graph, trees, required)
   prove every partition: Partition {
     not rules.is_too_sparse(graph, partition, trees.size - 1)
   } by {

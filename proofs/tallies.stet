@@ -23,6 +23,14 @@ pub spec fn are_lists_of(state: State, lists: [List<Size>]) -> Bool {
     and every forest, list in lists { list == numbers_in(state, forest, state.graph.edges.size) }
 }
 
+// Each forest's edges, for a proof about forests that the code doesn't list.
+pub spec fn lists_of(state: State) -> [List<Size>] {
+  require state.count >= 0
+  claim are_lists_of(state, result)
+
+  range_list(0, state.count).map(forest => { numbers_in(state, forest, state.graph.edges.size) })
+}
+
 pub proof fn lists_are_forests(state: State, lists: [List<Size>]) {
   require state.is_valid(), are_lists_of(state, lists)
   claim every list in lists {
@@ -58,20 +66,7 @@ proof fn held_edges_have_no_loop(state: State, forest: Int, numbers: [Size]) {
   (a, b) = state.graph.edges[last]
   rest = without(state.held(forest), last)
   pieces.ends_share_a_piece(rest)
-  paths_keep_a_label(rules.edges_of(state.graph, earlier), x => piece(rest, x), a, b)
-}
-
-proof fn paths_keep_a_label(edges: [Edge], label: fn(Int) -> Int, x: Int, y: Int) {
-  require every (a, b) in edges { label(a) == label(b) }
-  claim if rules.connects(edges, x, y) { label(x) == label(y) }
-
-  (a, b) = edges.last() else return
-  earlier = edges[..edges.size - 1]
-  paths_keep_a_label(earlier, label, x, y)
-  paths_keep_a_label(earlier, label, x, a)
-  paths_keep_a_label(earlier, label, x, b)
-  paths_keep_a_label(earlier, label, a, y)
-  paths_keep_a_label(earlier, label, b, y)
+  counting.paths_keep_a_label(rules.edges_of(state.graph, earlier), x => piece(rest, x), a, b)
 }
 
 proof fn only_the_holder_lists(state: State, lists: [List<Size>], edge: Int, limit: Int) {
@@ -93,39 +88,6 @@ proof fn listed_once(state: State, forest: Int, edge: Int, limit: Int) {
     == range_list(0, limit).count(number => state.holder(number) == forest)
 
   if limit > 0 { listed_once(state, forest, edge, limit - 1) }
-}
-
-// Each forest before `limit` holds at most `nodes.size - 1` of the edges among some nodes.
-pub proof fn forests_have_a_capacity(state: State, nodes: [Int], limit: Int) {
-  spec graph = state.graph
-
-  require state.is_valid(), nodes.size > 0, 0 <= limit <= state.count
-  decreases limit
-
-  claim rules.picked_count(graph, nodes, edge => 0 <= state.holder(edge) < limit)
-    <= limit * (nodes.size - 1)
-
-  if limit == 0 { return }
-  forest = limit - 1
-  forests_have_a_capacity(state, nodes, forest)
-  numbers = numbers_in(state, forest, graph.edges.size)
-  held_edges_have_no_loop(state, forest, numbers)
-  counting.forest_is_sparse(rules.edges_of(graph, numbers), nodes)
-  listed_among(state, forest, nodes, graph.edges.size)
-}
-
-proof fn listed_among(state: State, forest: Int, nodes: [Int], limit: Int) {
-  spec edges = state.graph.edges
-
-  require 0 <= limit <= edges.size
-  decreases limit
-
-  claim rules.inner_count(rules.edges_of(state.graph, numbers_in(state, forest, limit)), nodes)
-    == range_list(0, limit).count(edge => {
-      state.holder(edge) == forest and nodes.has(edges[edge].0) and nodes.has(edges[edge].1)
-    })
-
-  if limit > 0 { listed_among(state, forest, nodes, limit - 1) }
 }
 
 // In a zone that no edge leaves, each edge stops at most one node from being the lowest of its
