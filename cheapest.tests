@@ -1,20 +1,23 @@
 import random
+import ./answers
 import ./forests { cheapest_trees }
 import ./model
 import ./multigraph { NoSuchEdge }
 import ./packing { TooFewNodes }
 import ./requests { CostOutOfRange, RequiredSelfLoop, TooFewTrees, WrongCostCount }
 
-fn graph_a() -> Graph {
+// Four nodes that are each joined to the others, with a second edge between 0 and 1.
+fn clique() -> Graph {
   Graph(4, [(0, 1), (0, 2), (0, 3), (1, 2), (1, 3), (2, 3), (0, 1)])
 }
 
-fn graph_b() -> Graph {
+// Its sides have three edges, two and one, and node 2 has a self-loop.
+fn triangle() -> Graph {
   Graph(3, [(0, 1), (0, 1), (0, 1), (1, 2), (0, 2), (1, 2), (2, 2)])
 }
 
-const costs_a: List<Int> = [1, 1, 1, 5, 6, 7, 9]
-const costs_b: List<Int> = [1, 2, 3, 10, 20, 30, -5]
+const clique_costs: List<Int> = [1, 1, 1, 5, 6, 7, 9]
+const triangle_costs: List<Int> = [1, 2, 3, 10, 20, 30, -5]
 
 // The edges of all the trees together, and their total.
 fn CheapestTrees.choice(self) -> (List<Size>, Int) {
@@ -22,17 +25,17 @@ fn CheapestTrees.choice(self) -> (List<Size>, Int) {
 }
 
 test "two trees cost less together than taking the cheapest one first" {
-  expect cheapest_trees(graph_a(), costs_a, 1).choice() == ([0, 1, 2], 3)
-  expect cheapest_trees(graph_a(), costs_a, 2).choice() == ([0, 1, 2, 3, 4, 5], 21)
+  expect cheapest_trees(clique(), clique_costs, 1).choice() == ([0, 1, 2], 3)
+  expect cheapest_trees(clique(), clique_costs, 2).choice() == ([0, 1, 2, 3, 4, 5], 21)
 }
 
 test "a required edge is used, and counts once however often it's listed" {
-  expect cheapest_trees(graph_a(), costs_a, 2, [6, 6]).choice() == ([0, 1, 2, 3, 4, 6], 23)
-  expect cheapest_trees(graph_b(), costs_b, 2, [2]).choice() == ([0, 2, 3, 4], 34)
+  expect cheapest_trees(clique(), clique_costs, 2, [6, 6]).choice() == ([0, 1, 2, 3, 4, 6], 23)
+  expect cheapest_trees(triangle(), triangle_costs, 2, [2]).choice() == ([0, 2, 3, 4], 34)
 }
 
 test "a self-loop is never used, however cheap" {
-  expect cheapest_trees(graph_b(), costs_b, 3).choice() == ([0, 1, 2, 3, 4, 5], 66)
+  expect cheapest_trees(triangle(), triangle_costs, 3).choice() == ([0, 1, 2, 3, 4, 5], 66)
 }
 
 test "negative costs are compared like any others" {
@@ -62,13 +65,13 @@ test "hundreds of trees take the cheapest edges of three trunks, until there are
 }
 
 test "each unused edge has a group that accounts for it" {
-  found = cheapest_trees(graph_b(), costs_b, 2)
+  found = cheapest_trees(triangle(), triangle_costs, 2)
   expect found.choice() == ([0, 1, 3, 4], 33)
   expect found.groups.nodes_in(0) == [0, 1] and found.groups.nodes_in(1) == [0, 1, 2]
 }
 
 test "required edges that don't fit are refused with a cluster, even if edges are lacking too" {
-  expect cheapest_trees(graph_b(), costs_b, 2, [0, 1, 2]) fails TooManyRequired {
+  expect cheapest_trees(triangle(), triangle_costs, 2, [0, 1, 2]) fails TooManyRequired {
     cluster: Cluster { nodes: [0, 1], edge_count: 3 },
   }
 
@@ -100,8 +103,8 @@ test "the required edges come first too where counting all the edges shows no sh
 
 test "a graph with too few trees is refused with a partition" {
   expect cheapest_trees(
-    graph_a(),
-    costs_a,
+    clique(),
+    clique_costs,
     each(3, 7, 8, 10.pow(18), Int.max_value()),
     [],
   ) fails TooFewEdges {
@@ -141,9 +144,15 @@ test "a cost out of range is refused, by naming the first" {
 }
 
 test "a required number that no tree could hold is refused, by naming the first in the list" {
-  expect cheapest_trees(graph_b(), costs_b, 2, [0, 1, 2, 6]) fails RequiredSelfLoop { edge: 6 }
-  expect cheapest_trees(graph_b(), costs_b, 2, [6, 9, 7]) fails NoSuchEdge { edge: 9 }
-  expect cheapest_trees(graph_b(), costs_b, 10.pow(18), [0, -1]) fails NoSuchEdge { edge: -1 }
+  expect cheapest_trees(triangle(), triangle_costs, 2, [0, 1, 2, 6]) fails RequiredSelfLoop {
+    edge: 6,
+  }
+
+  expect cheapest_trees(triangle(), triangle_costs, 2, [6, 9, 7]) fails NoSuchEdge { edge: 9 }
+  expect cheapest_trees(triangle(), triangle_costs, 10.pow(18), [0, -1]) fails NoSuchEdge {
+    edge: -1,
+  }
+
   expect cheapest_trees(Graph(2, [(0, 0), (1, 1)]), [0, 0], 1, [1, 0]) fails RequiredSelfLoop {
     edge: 1,
   }
@@ -151,33 +160,38 @@ test "a required number that no tree could hold is refused, by naming the first 
 
 test "the nodes are checked first, then the number of trees, and then the number of costs" {
   expect cheapest_trees(Graph(each(0, 1), []), [], 0) fails TooFewNodes {}
-  expect cheapest_trees(graph_a(), costs_a[..6], each(0, -1, Int.min_value())) fails TooFewTrees {}
-  expect cheapest_trees(graph_a(), costs_a[..6], 2) fails WrongCostCount {
+  expect cheapest_trees(
+    clique(),
+    clique_costs[..6],
+    each(0, -1, Int.min_value()),
+  ) fails TooFewTrees {}
+  expect cheapest_trees(clique(), clique_costs[..6], 2) fails WrongCostCount {
     cost_count: 6,
     edge_count: 7,
   }
 
-  expect cheapest_trees(graph_a(), costs_a + [1 << 40], 2) fails WrongCostCount {
+  expect cheapest_trees(clique(), clique_costs + [1 << 40], 2) fails WrongCostCount {
     cost_count: 8,
     edge_count: 7,
   }
 }
 
 fn refusal(costs: [Int], tree_count: Int, required: [Int]) -> Text {
-  _ = cheapest_trees(graph_b(), costs, tree_count, required) catch e { return "{e}" }
+  _ = cheapest_trees(triangle(), costs, tree_count, required) catch e { return "{e}" }
   "no refusal"
 }
 
 test "a refusal's message says what's wrong" {
-  expect refusal(costs_b, 0, []) == "the number of trees has to be at least one"
+  expect refusal(triangle_costs, 0, []) == "the number of trees has to be at least one"
   expect refusal([1], 1, []) == "the number of costs is 1, but the number of edges is 7"
   expect refusal(List.filled(7, 1 << 33), 1, [])
     == "the cost of edge 0 isn't from -4294967296 to 4294967296"
-  expect refusal(costs_b, 1, [7]) == "edge 7 isn't in the graph"
-  expect refusal(costs_b, 1, [6])
+  expect refusal(triangle_costs, 1, [7]) == "edge 7 isn't in the graph"
+  expect refusal(triangle_costs, 1, [6])
     == "edge 6 is required, but joins a node to itself, so no tree can hold it"
-  expect refusal(costs_b, 2, [0, 1, 2]) == "the trees can't hold 3 required edges among 2 nodes"
-  expect refusal(costs_b, 4, [])
+  expect refusal(triangle_costs, 2, [0, 1, 2])
+    == "the trees can't hold 3 required edges among 2 nodes"
+  expect refusal(triangle_costs, 4, [])
     == "too few edges for the trees: 3 parts of the graph are joined by 6"
 }
 
@@ -190,51 +204,21 @@ test "a required number that isn't an edge gets the same words as one in a kept 
   expect message == "edge -1 isn't in the graph"
 }
 
-// Confirms the groups as a user would, by counting edges and comparing costs.
-fn expect_evidence(graph: Graph, costs: [Int], required: [Size], found: CheapestTrees) {
-  chosen = found.choice().0
-  expect found.groups.group_of.size == graph.node_count
-  expect found.groups.parent_of.size < graph.node_count
-
-  node_sets = List.filled_by(found.groups.parent_of.size, at => Set.of(found.groups.nodes_in(at)))
-  var is_accounted_for = graph.edges.map(((a, b)) => a == b)
-  for nodes in node_sets {
-    expect node_sets.all(other => {
-      not nodes.has_any(other) or nodes.has_all(other) or other.has_all(nodes)
-    })
-
-    inside = List<Size>
-      .filled_by(graph.edges.size, edge => edge)
-      .filter(edge => nodes.has(graph.edges[edge].0) and nodes.has(graph.edges[edge].1))
-    expect inside.count(edge => chosen.has(edge)) == found.trees.size * (nodes.size - 1)
-
-    compared = inside.filter(edge => chosen.has(edge) and not required.has(edge))
-    for edge in inside {
-      if compared.all(other => costs[other] <= costs[edge]) { is_accounted_for[edge] = true }
-    }
-  }
-
-  for edge, has_group in is_accounted_for { expect has_group or chosen.has(edge) }
-}
-
 type Outcome = total(Int) | too_many_required | too_few_edges
 
 // Makes the call, and confirms its answer or its refusal by the model's rules.
 fn confirmed(graph: Graph, costs: [Int], tree_count: Int, required: [Size]) -> Outcome {
-  found = cheapest_trees(graph, costs, tree_count, required.map(edge => Int(edge))) catch e {
+  listed = required.map(edge => Int(edge))
+  found = cheapest_trees(graph, costs, tree_count, listed) catch e {
     match e {
-      TooManyRequired(TooManyRequired { cluster: Cluster { nodes, edge_count } }) => {
-        expect nodes.size >= 2 and nodes.is_sorted() and Set.of(nodes).size == nodes.size
-        expect edge_count
-          == model.inner_count(model.subgraph(graph, Set.of(required).keys()), nodes)
-        expect edge_count > tree_count * (nodes.size - 1)
+      TooManyRequired { cluster } => {
+        required_only = model.subgraph(graph, Set.of(required).keys())
+        answers.expect_too_dense(required_only, cluster, tree_count)
         return :too_many_required
       }
 
-      TooFewEdges(TooFewEdges { partition: Partition { part_of, part_count, crossing_count } }) => {
-        expect part_of.size == graph.node_count and Set.of(part_of).size == part_count
-        expect crossing_count == model.crossing_count(graph, part_of)
-        expect crossing_count < tree_count * (part_count - 1)
+      TooFewEdges { partition } => {
+        answers.expect_too_sparse(graph, partition, tree_count)
         return :too_few_edges
       }
 
@@ -243,14 +227,10 @@ fn confirmed(graph: Graph, costs: [Int], tree_count: Int, required: [Size]) -> O
   }
 
   (chosen, total) = found.choice()
-  expect found.trees.size == tree_count and Set.of(chosen).size == chosen.size
-  for tree in found.trees {
-    expect model.has_no_loop(graph, tree) and model.piece_count(graph, tree) == 1
-    expect tree.is_sorted()
-  }
-
+  expect found.trees.size == tree_count
   expect required.all(edge => chosen.has(edge)) and total == chosen.sum(edge => costs[edge])
-  expect_evidence(graph, costs, required, found)
+  answers.expect_trees(graph, found.trees)
+  answers.expect_groups(graph, costs, listed, found)
   :total(total)
 }
 

@@ -1,21 +1,11 @@
+import ./answers
 import ./model
 
 // Packs a graph, confirms the answer by the model's rules, and returns the number of trees.
 fn tree_count(graph: Graph) -> Int {
-  Packing { trees, partition } = pack_trees(graph)
-  used = trees.flat_map(tree => tree)
-  expect Set.of(used).size == used.size
-  for tree in trees {
-    expect model.has_no_loop(graph, tree) and model.piece_count(graph, tree) == 1
-    expect tree.is_sorted()
-  }
-
-  part_of = partition.part_of
-  expect part_of.size == graph.node_count
-  expect Set.of(part_of).keys() == List.filled_by(partition.part_count, part => part)
-  expect partition.crossing_count == model.crossing_count(graph, part_of)
-  expect partition.crossing_count < (trees.size + 1) * (partition.part_count - 1)
-  trees.size
+  found = pack_trees(graph)
+  answers.expect_packing(graph, found)
+  found.trees.size
 }
 
 test "a clique has a tree for every two nodes" {
@@ -66,12 +56,7 @@ fn layer_count(graph: Graph) -> Int {
   expect layers.all(layer => model.has_no_loop(graph, layer) and layer.is_sorted())
 
   expect (cluster is none) == layers.is_empty()
-  if cluster is some(Cluster { nodes, edge_count }) {
-    expect nodes.size >= 2 and nodes.is_sorted() and Set.of(nodes).size == nodes.size
-    expect edge_count == model.inner_count(graph, nodes)
-    expect edge_count > (layers.size - 1) * (nodes.size - 1)
-  }
-
+  if cluster is some(dense) { answers.expect_too_dense(graph, dense, layers.size - 1) }
   layers.size
 }
 

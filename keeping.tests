@@ -1,20 +1,21 @@
 import random
+import ./answers
 import ./forests { pack_trees, pack_trees_keeping }
 import ./model
 import ./multigraph { max_count }
 
 // Its edges are (0, 1), (0, 2), (0, 3), (1, 2), (1, 3) and (2, 3).
-fn graph_k() -> Graph { Graph(4, model.clique(0, 4)) }
+fn four_clique() -> Graph { Graph(4, model.clique(0, 4)) }
 
 fn two_nodes() -> Graph { Graph(2, [(0, 1), (1, 1), (0, 1), (1, 0)]) }
 
 test "the given tree comes first, in increasing order" {
-  expect pack_trees_keeping(graph_k(), [5, 0, 3]) == Packing {
+  expect pack_trees_keeping(four_clique(), [5, 0, 3]) == Packing {
     trees: [[0, 3, 5], [1, 2, 4]],
     partition: Partition { part_of: [0, 1, 2, 3], part_count: 4, crossing_count: 6 },
   }
 
-  expect pack_trees_keeping(graph_k(), [1, 2, 4]).trees == [[1, 2, 4], [0, 3, 5]]
+  expect pack_trees_keeping(four_clique(), [1, 2, 4]).trees == [[1, 2, 4], [0, 3, 5]]
 }
 
 test "the tree stays as it is when edges are added" {
@@ -30,7 +31,7 @@ test "the very edge that was given is kept, and not one that's parallel to it" {
 }
 
 test "a tree that takes every edge at a node is in the way of a second" {
-  expect pack_trees_keeping(graph_k(), [2, 0, 1]) fails TreeInTheWay {
+  expect pack_trees_keeping(four_clique(), [2, 0, 1]) fails TreeInTheWay {
     trees: [[0, 1, 2]],
     partition: Partition { part_of: [0, 1, 1, 1], part_count: 2, crossing_count: 0 },
     best: Packing { trees: [_, _], .. },
@@ -77,35 +78,35 @@ test "too few nodes are refused before the list is read" {
 }
 
 test "the first number that isn't an edge is named, even after a loop" {
-  expect pack_trees_keeping(graph_k(), [0, 3, 1, 9, -1]) fails NoSuchEdge { edge: 9 }
+  expect pack_trees_keeping(four_clique(), [0, 3, 1, 9, -1]) fails NoSuchEdge { edge: 9 }
 
   edge = each(-1, 6, Int.min_value(), Int.max_value())
-  expect pack_trees_keeping(graph_k(), [5, 0, 3, edge]) fails NoSuchEdge { edge }
+  expect pack_trees_keeping(four_clique(), [5, 0, 3, edge]) fails NoSuchEdge { edge }
 }
 
 test "the first edge that closes a loop is named, even if a node is unreached" {
-  expect pack_trees_keeping(graph_k(), [0, 3, 1, 5]) fails ClosesLoop { edge: 1 }
-  expect pack_trees_keeping(graph_k(), [1, 3, 0, 1]) fails ClosesLoop { edge: 0 }
+  expect pack_trees_keeping(four_clique(), [0, 3, 1, 5]) fails ClosesLoop { edge: 1 }
+  expect pack_trees_keeping(four_clique(), [1, 3, 0, 1]) fails ClosesLoop { edge: 0 }
 }
 
 test "a self-loop, a parallel edge and a second listing each close a loop" {
   expect pack_trees_keeping(two_nodes(), [1]) fails ClosesLoop { edge: 1 }
   expect pack_trees_keeping(two_nodes(), [3, 0]) fails ClosesLoop { edge: 0 }
-  expect pack_trees_keeping(graph_k(), [0, 3, 5, 3]) fails ClosesLoop { edge: 3 }
+  expect pack_trees_keeping(four_clique(), [0, 3, 5, 3]) fails ClosesLoop { edge: 3 }
 }
 
 test "the lowest node that isn't joined to node 0 is named" {
-  expect pack_trees_keeping(graph_k(), [0, 5]) fails UnreachedNode { node: 2 }
-  expect pack_trees_keeping(graph_k(), [3, 5]) fails UnreachedNode { node: 1 }
-  expect pack_trees_keeping(graph_k(), [3, 0]) fails UnreachedNode { node: 3 }
-  expect pack_trees_keeping(graph_k(), []) fails UnreachedNode { node: 1 }
+  expect pack_trees_keeping(four_clique(), [0, 5]) fails UnreachedNode { node: 2 }
+  expect pack_trees_keeping(four_clique(), [3, 5]) fails UnreachedNode { node: 1 }
+  expect pack_trees_keeping(four_clique(), [3, 0]) fails UnreachedNode { node: 3 }
+  expect pack_trees_keeping(four_clique(), []) fails UnreachedNode { node: 1 }
   expect pack_trees_keeping(Graph(max_count, [(1, 0)]), [0]) fails UnreachedNode { node: 2 }
 }
 
 test "a refusal's message says what's wrong with the tree" {
   expect ClosesLoop { edge: 1 }.text() == "edge 1 closes a loop, so the edges aren't a tree"
   expect UnreachedNode { node: 2 }.text() == "the tree doesn't join node 2 to node 0"
-  expect refusal(graph_k(), [0, 1, 2])
+  expect refusal(four_clique(), [0, 1, 2])
     == "the graph has 2 trees, but only 1 if the given tree is kept"
 }
 
@@ -115,7 +116,7 @@ fn refusal(graph: Graph, list: [Int]) -> Text {
 }
 
 test "a mistyped edge is only said not to be in the graph" {
-  expect refusal(graph_k(), [0, 3, 9]) == "edge 9 isn't in the graph"
+  expect refusal(four_clique(), [0, 3, 9]) == "edge 9 isn't in the graph"
 }
 
 fn fault_of(graph: Graph, list: [Int]) -> model.Fault? {
@@ -175,21 +176,6 @@ fn outcome(graph: Graph, tree: [Size]) -> Outcome {
   })
 }
 
-fn confirm_trees(graph: Graph, trees: [List<Size>]) {
-  used = trees.flat_map(tree => tree)
-  expect Set.of(used).size == used.size
-  for tree in trees {
-    expect model.has_no_loop(graph, tree) and model.piece_count(graph, tree) == 1
-    expect tree.is_sorted()
-  }
-}
-
-fn confirm_partition(graph: Graph, partition: Partition, tree_count: Int) {
-  expect Set.of(partition.part_of).keys() == List.filled_by(partition.part_count, part => part)
-  expect partition.crossing_count == model.crossing_count(graph, partition.part_of)
-  expect partition.crossing_count < (tree_count + 1) * (partition.part_count - 1)
-}
-
 // Keeps a tree, confirms the outcome by the model's rules, and returns the numbers of trees with
 // that one and at best.
 fn tree_counts(graph: Graph, tree: [Size]) -> (Int, Int) {
@@ -200,15 +186,14 @@ fn tree_counts(graph: Graph, tree: [Size]) -> (Int, Int) {
     :kept(packing) => (packing.trees, packing)
     :refused(refusal) => {
       expect refusal.trees.size < refusal.best.trees.size
-      confirm_partition(model.remainder(graph, tree), refusal.partition, refusal.trees.size - 1)
+      answers.expect_too_sparse(model.remainder(graph, tree), refusal.partition, refusal.trees.size)
       (refusal.trees, refusal.best)
     }
   }
 
   expect trees[0] == tree.sorted()
-  confirm_trees(graph, trees)
-  confirm_trees(graph, best.trees)
-  confirm_partition(graph, best.partition, best.trees.size)
+  answers.expect_trees(graph, trees)
+  answers.expect_packing(graph, best)
   (trees.size, best.trees.size)
 }
 

@@ -107,6 +107,44 @@ pub fn least_cost(graph: Graph, costs: [Int], tree_count: Int, required: [Size])
     .min()
 }
 
+// Each group's nodes, found by going up from every node through the groups around it.
+pub fn group_nodes(group_of: [Size?], parent_of: [Size?]) -> List<List<Int>> {
+  var groups = List.filled(parent_of.size, List<Int>())
+  for node, smallest in group_of {
+    var around = smallest
+    while around is some(group) {
+      groups[group].push(node)
+      around = parent_of[group]
+    }
+  }
+
+  groups
+}
+
+// README.md's two checks: each group is full, and each unused edge is accounted for.
+pub fn shows_cheapest(
+  graph: Graph,
+  costs: [Int],
+  required: [Int],
+  trees: [List<Size>],
+  groups: [List<Int>],
+) -> Bool {
+  chosen = trees.flat_map(tree => tree)
+  edges = List<Size>.filled_by(graph.edges.size, edge => edge)
+  var is_accounted_for = graph.edges.map(((a, b)) => a == b)
+  for nodes in groups {
+    inside = edges.filter(edge => nodes.has(graph.edges[edge].0) and nodes.has(graph.edges[edge].1))
+    if inside.count(edge => chosen.has(edge)) != trees.size * (nodes.size - 1) { return false }
+
+    compared = inside.filter(edge => chosen.has(edge) and not required.has(edge))
+    for edge in inside {
+      if compared.all(other => costs[other] <= costs[edge]) { is_accounted_for[edge] = true }
+    }
+  }
+
+  edges.all(edge => is_accounted_for[edge] or chosen.has(edge))
+}
+
 // Why a list isn't a spanning tree.
 pub type Fault = too_few_nodes | no_such_edge(Int) | closes_loop(Int) | unreached(Int)
 

@@ -1,30 +1,6 @@
 import random
 import ../model
 
-// The two checks as README.md words them, with each group's nodes listed in full.
-fn passes_both_checks(graph: Graph, costs: [Int], required: [Int], plan: CheapestTrees) -> Bool {
-  chosen = plan.trees.flat_map(tree => tree)
-  var is_accounted_for = graph.edges.map(((a, b)) => a == b)
-  for group in 0..plan.groups.parent_of.size {
-    nodes = plan.groups.nodes_in(group)
-    inside = List<Size>
-      .filled_by(graph.edges.size, edge => edge)
-      .filter(edge => nodes.has(graph.edges[edge].0) and nodes.has(graph.edges[edge].1))
-    if inside.count(edge => chosen.has(edge)) != plan.trees.size * (nodes.size - 1) { return false }
-
-    compared = inside.filter(edge => chosen.has(edge) and not required.has(edge))
-    for edge in inside {
-      if compared.all(other => costs[other] <= costs[edge]) { is_accounted_for[edge] = true }
-    }
-  }
-
-  for edge, has_group in is_accounted_for {
-    if not has_group and not chosen.has(edge) { return false }
-  }
-
-  true
-}
-
 test "it passes just what the two checks pass, when an edge or a cost is changed" {
   tree_count = each(1, 2)
   var verdicts = Set<Bool>()
@@ -37,6 +13,7 @@ test "it passes just what the two checks pass, when an edge or a cost is changed
     plan = forests.cheapest_trees(graph, costs, tree_count, required)
     expect confirms(graph, costs, required, plan)
 
+    groups = model.group_nodes(plan.groups.group_of, plan.groups.parent_of)
     for _ in 0..10 {
       var changed = copy plan, new_costs = copy costs
       edge = Size(rng.below(costs.size))
@@ -47,7 +24,7 @@ test "it passes just what the two checks pass, when an edge or a cost is changed
       }
 
       verdict = confirms(graph, new_costs, required, changed)
-      expect verdict == passes_both_checks(graph, new_costs, required, changed)
+      expect verdict == model.shows_cheapest(graph, new_costs, required, changed.trees, groups)
       verdicts.add(verdict)
     }
   }
