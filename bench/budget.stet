@@ -3,7 +3,8 @@
 import forests { Graph }
 import random
 import unix
-import ./maps { Layout, Pricing }
+import ./maps { Layout }
+import ./prices
 import ./shapes { Shape }
 
 // The time that the slower call takes on a graph of some shape.
@@ -38,8 +39,8 @@ pub fn check(size: Int, budgets: [Budget]) -> Bool {
 pub fn check_maps(site_count: Int, budgets: [MapBudget]) -> Bool {
   var has_passed = true
   for MapBudget { layout, time } in budgets {
-    for pricing in Pricing.all {
-      plan = layout.plan(site_count, pricing)
+    for pricing in prices.for_maps {
+      plan = pricing.plan_map(layout, site_count)
       in_time = is_in_time("{layout.name}, {pricing.name}", time, () => {
         _ = forests.cheapest_trees(plan.graph, plan.costs, 3)
       })

@@ -3,14 +3,15 @@
 //     cheapest SITES TREES
 
 import forests
-import ./maps { Layout, Pricing }
+import ./maps { Layout }
+import ./prices { Plan }
 
 fn usage() -> u8 {
   Log.line("usage: cheapest SITES TREES, with at least 100 sites")
   2
 }
 
-fn outcome(plan: maps.Plan, tree_count: Int) -> Text {
+fn outcome(plan: Plan, tree_count: Int) -> Text {
   found = forests.cheapest_trees(plan.graph, plan.costs, tree_count) catch e { return "{e}" }
   "a total of {found.total_cost}"
 }
@@ -22,8 +23,8 @@ fn main() -> u8 {
   if site_count < 100 { return usage() }
 
   for layout in Layout.all {
-    for pricing in Pricing.all {
-      plan = layout.plan(site_count, pricing)
+    for pricing in prices.for_maps {
+      plan = pricing.plan_map(layout, site_count)
       start = Clock.monotonic()
       said = outcome(plan, tree_count)
       time = "{(Clock.monotonic() - start).ms()} ms"

@@ -1,4 +1,4 @@
-// Sites on a map with about ten candidate links each, and ways to price the links.
+// Sites on a map with about ten candidate links each.
 
 import forests { Edge, Graph }
 import random
@@ -13,19 +13,16 @@ pub type Layout =
   | towns  // Crowds of sites, with a few links between them.
   | line   // Each site links to the next ten.
 
-pub type Pricing = drawn | equal | distance
+pub data Site { x: Int, y: Int }
 
-data Site { x: Int, y: Int }
-
-pub data Plan { graph: Graph, costs: List<Int> }
+pub data SiteMap { graph: Graph, sites: List<Site> }
 
 const links_per_site = 10
 
 // The distance between neighboring sites, roughly.
 const spacing = 1_000
 
-pub fn Layout.plan(self, site_count: Int, pricing: Pricing) -> Plan {
-  var rng = random.new(1)
+pub fn Layout.draw(self, edit rng: random.Rng, site_count: Int) -> SiteMap {
   sites = List.filled_by(site_count, at => place(self, edit rng, at, site_count))
   edges = match self {
     :country | :grid | :coast | :ring_road => nearest_links(sites, links_per_site)
@@ -34,13 +31,7 @@ pub fn Layout.plan(self, site_count: Int, pricing: Pricing) -> Plan {
     :line => links_in_line(site_count)
   }
 
-  costs = edges.map(((a, b)) => match pricing {
-    :drawn => rng.between(-(1 << 32), 1 << 32)
-    :equal => 7
-    :distance => distance(sites[a], sites[b])
-  })
-
-  Plan { graph: Graph(site_count, edges), costs }
+  SiteMap { graph: Graph(site_count, edges), sites }
 }
 
 fn place(layout: Layout, edit rng: random.Rng, at: Int, site_count: Int) -> Site {
@@ -67,7 +58,7 @@ fn place(layout: Layout, edit rng: random.Rng, at: Int, site_count: Int) -> Site
 
 fn rounded(value: F64) -> Int { value.round().to_int() else panic("the map is small") }
 
-fn distance(a: Site, b: Site) -> Int { ((a.x - b.x).pow(2) + (a.y - b.y).pow(2)).isqrt() }
+pub fn distance(a: Site, b: Site) -> Int { ((a.x - b.x).pow(2) + (a.y - b.y).pow(2)).isqrt() }
 
 // Each site in turn links to the nearest few that it has no link to yet. It only looks at those
 // that are close to it from west to east, which keeps a large map quick to draw.

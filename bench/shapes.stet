@@ -1,4 +1,6 @@
-// Large graphs, of shapes that are hard for the search in different ways.
+// Large graphs, of shapes that are hard for the search in different ways. A `Shape` only needs a
+// size, and the functions at the end let a script choose the proportions too. Graphs whose nodes
+// have positions are in maps.stet.
 
 import forests { Edge, Graph }
 import random
@@ -27,7 +29,7 @@ fn edges_of(shape: Shape, size: Int) -> List<Edge> {
     :dense => ring_with_chords(size.isqrt() * 4, size)
     :scattered => scattered(size / 10, size, 1)
     :hubs => hubs(size / 5, 5)
-    :clique => clique(0, (size * 2).isqrt())
+    :clique => all_pairs(0, (size * 2).isqrt())
     :torus => torus((size / 2).isqrt())
     :mesh => mesh((size / 3).isqrt())
     :cables => bundled(mesh((size / 21).isqrt()), 7)
@@ -39,7 +41,7 @@ fn edges_of(shape: Shape, size: Int) -> List<Edge> {
   }
 }
 
-type Family = scattered | hubs | strip | mesh | two_sided
+type Family = scattered | hubs | strip | mesh | fabric
 
 // A shuffled graph with about `size` edges, and its description. Its family, its density and its
 // number of parallel edges are all drawn.
@@ -54,7 +56,8 @@ pub fn draw(edit rng: random.Rng, size: Int) -> (Text, Graph) {
     :hubs => hubs(node_count, degree)
     :strip => strip(node_count, degree)
     :mesh => mesh((pair_count / 3).isqrt())
-    :two_sided => two_sided(degree * 5, node_count / 5)
+    // The budget was set with the spine as each edge's first end.
+    :fabric => fabric(degree * 5, node_count / 5).edges.map(((leaf, spine)) => (spine, leaf))
   }
 
   graph = shuffled(graph_of(bundled(pairs, copies)))
@@ -74,9 +77,13 @@ fn ring_with_chords(node_count: Int, size: Int) -> List<Edge> {
   })
 }
 
-// Each edge joins two nodes at random, so some nodes have far fewer edges than others.
 fn scattered(node_count: Int, size: Int, seed: u64) -> List<Edge> {
   var rng = random.new(seed)
+  drawn_pairs(edit rng, node_count, size)
+}
+
+// Each edge joins two nodes at random, so some nodes have far fewer edges than others.
+fn drawn_pairs(edit rng: random.Rng, node_count: Int, size: Int) -> List<Edge> {
   List.filled_by(size, _ => {
     a = rng.below(node_count)
     (a, (a + rng.between(1, node_count - 1)) % node_count)
@@ -97,18 +104,13 @@ fn hubs(node_count: Int, degree: Int) -> List<Edge> {
   edges
 }
 
-pub fn clique(from: Int, to: Int) -> List<Edge> {
+fn all_pairs(from: Int, to: Int) -> List<Edge> {
   var edges = List<Edge>()
   for a in from..to {
     for b in a + 1..to { edges.push((a, b)) }
   }
 
   edges
-}
-
-// Every node on one side joins every node on the other.
-fn two_sided(left: Int, right: Int) -> List<Edge> {
-  List.filled_by(left * right, edge => (edge % left, left + edge / left))
 }
 
 // A grid whose sides wrap around. It has two trees, with only two edges to spare.
@@ -150,9 +152,9 @@ fn strip(node_count: Int, width: Int) -> List<Edge> {
 
 // Ever larger cliques, each joined to the last by a few edges, so the first guess is far off.
 fn chain_of_cliques(size: Int) -> List<Edge> {
-  var edges = clique(0, 8), start = 8, width = 9
+  var edges = all_pairs(0, 8), start = 8, width = 9
   while edges.size < size {
-    edges.append(clique(start, start + width))
+    edges.append(all_pairs(start, start + width))
     for offset in 0..3 { edges.push((start - 1 - offset, start + offset)) }
     start += width
     width += 1
@@ -185,4 +187,56 @@ pub fn shuffled(graph: Graph) -> Graph {
 
   rng.shuffle(edit edges)
   Graph(graph.node_count, edges)
+}
+
+// Graphs of chosen proportions
+
+pub fn clique(node_count: Size) -> Graph { Graph(node_count, all_pairs(0, node_count)) }
+
+// Each leaf in turn is joined to every spine.
+pub fn fabric(spine_count: Int, leaf_count: Int) -> Graph {
+  edges = List<Edge>.filled_by(spine_count * leaf_count, at => {
+    (spine_count + at / spine_count, at % spine_count)
+  })
+
+  Graph(spine_count + leaf_count, edges)
+}
+
+// A line of nodes, each with about `width` edges to the five before it.
+pub fn trunk_line(node_count: Size, width: Int) -> Graph {
+  var edges = List<Edge>()
+  for node in 1..node_count {
+    for at in 0..width - node / 4 { edges.push((node, node - 1 - at % min(node, 5))) }
+  }
+
+  Graph(node_count, edges)
+}
+
+// Each node after the first has `degree` edges to drawn earlier nodes.
+pub fn grown_trunks(edit rng: random.Rng, node_count: Size, degree: Int) -> Graph {
+  edges = List<Edge>.filled_by((node_count - 1) * degree, at => {
+    (1 + at / degree, rng.below(1 + at / degree))
+  })
+
+  Graph(node_count, edges)
+}
+
+// The same, but with no parallel edges once there are enough earlier nodes.
+pub fn grown(edit rng: random.Rng, node_count: Size, degree: Int) -> Graph {
+  var edges = List<Edge>()
+  for node in 1..node_count {
+    start = edges.size
+    while edges.size < start + degree {
+      edge = (node, rng.below(node))
+      if node < degree or not edges[start..].has(edge) { edges.push(edge) }
+    }
+  }
+
+  Graph(node_count, edges)
+}
+
+// A ring, and then chords between drawn pairs, so some nodes have no chord.
+pub fn uneven_ring(edit rng: random.Rng, node_count: Size, chord_count: Size) -> Graph {
+  ring = List<Edge>.filled_by(node_count, node => (node, (node + 1) % node_count))
+  Graph(node_count, ring + drawn_pairs(edit rng, node_count, chord_count))
 }

@@ -6,8 +6,7 @@
 import forests
 import random
 import ../bench/budget { Budget, MapBudget }
-import ../bench/maps { Plan }
-import ../bench/networks { Tariff }
+import ../bench/prices { Plan, Pricing }
 import ../bench/shapes { Shape }
 
 const budgets: List<Budget> = [
@@ -39,17 +38,17 @@ fn is_cheapest_in_time(name: Str, plan: Plan, tree_count: Int, time: Duration) -
 
 fn main() -> u8 {
   var rng = random.new(1)
-  line = networks.trunk_line(200, 5_000)
-  grown = networks.grown(edit rng, 333_334, 3)
+  line = shapes.trunk_line(200, 5_000)
+  grown = shapes.grown(edit rng, 333_334, 3)
   results = [
     budget.check(1_000_000, budgets),
     budget.check_maps(100_000, map_budgets),
-    budget.are_both_in_time("grown trunks", networks.grown_trunks(edit rng, 900, 1_111), 1s),
+    budget.are_both_in_time("grown trunks", shapes.grown_trunks(edit rng, 900, 1_111), 1s),
     budget.are_both_in_time("trunk line", line, 6s),
-    is_cheapest_in_time("grown", Tariff.falling.plan(grown), 3, 1s),
-    is_cheapest_in_time("even chords", Tariff.drawn.plan(Shape.sparse.graph(1_000_000)), 3, 2s),
-    is_cheapest_in_time("clique", Tariff.by_ends.plan(networks.clique(1_414)), 707, 2s),
-    is_cheapest_in_time("trunk line", Tariff.falling.plan(line), 4_951, 7s),
+    is_cheapest_in_time("grown", Pricing.falling.plan(grown), 3, 1s),
+    is_cheapest_in_time("even chords", Pricing.drawn.plan(Shape.sparse.graph(1_000_000)), 3, 2s),
+    is_cheapest_in_time("clique", Pricing.by_ends.plan(shapes.clique(1_414)), 707, 2s),
+    is_cheapest_in_time("trunk line", Pricing.falling.plan(line), 4_951, 7s),
   ]
 
   if results.has(false) { 1 } else { 0 }

@@ -3,7 +3,7 @@
 
 import forests
 import ../bench/budget { MapBudget }
-import ../bench/maps { Layout }
+import ../bench/prices { Plan, Pricing }
 import ../bench/shapes { Shape }
 
 const budgets: List<MapBudget> = [
@@ -17,7 +17,7 @@ const budgets: List<MapBudget> = [
 ]
 
 fn check_line() {
-  maps.Plan { graph, costs } = Layout.line.plan(10_000, :distance)
+  Plan { graph, costs } = Pricing.distance.plan_map(:line, 10_000)
   found = forests.cheapest_trees(graph, costs, 3)
   chosen_costs = found.trees.flat_map(tree => tree.map(edge => costs[edge]))
   counts = [1, 2, 3, 4].map(cost => chosen_costs.count(each => each == cost))
@@ -42,7 +42,7 @@ fn are_ties_in_time() -> Bool {
 
 // Anything that took memory or time for each tree at each node would never finish.
 fn are_huge_counts_in_time() -> Bool {
-  plan = Layout.line.plan(10_000, :drawn)
+  plan = Pricing.drawn_widely.plan_map(:line, 10_000)
   required = List.filled_by(plan.costs.size, edge => edge)
   [plan.costs.size, 10.pow(18)].all(count => budget.is_in_time("{count} trees", 40ms, () => {
     _ = forests.cheapest_trees(

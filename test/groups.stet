@@ -3,12 +3,13 @@
 import forests
 import random
 import ../bench/budget
-import ../bench/maps { Layout, Plan, Pricing }
-import ../bench/networks { Tariff }
+import ../bench/maps { Layout }
+import ../bench/prices { Plan, Pricing }
+import ../bench/shapes
 import ../demo/confirm { confirms }
 
 fn is_fabric_confirmed_in_time() -> Bool {
-  Plan { graph, costs } = Tariff.by_ends.plan(networks.fabric(10, 100_000))
+  Plan { graph, costs } = Pricing.by_ends.plan(shapes.fabric(10, 100_000))
   found = forests.cheapest_trees(graph, costs, 3)
   if found.total_cost != 15_003_150_461 { panic("a known answer changed") }
 
@@ -25,7 +26,7 @@ fn is_fabric_confirmed_in_time() -> Bool {
 // The edges of some fabrics take turns in cost, so the groups form that many chains, whose numbers
 // interleave. The dearest edges join drawn nodes, so their ends' groups are far apart.
 fn drawn_nest(edit rng: random.Rng, chain_count: Int) -> Plan {
-  one = networks.fabric(4, 50_000 / chain_count)
+  one = shapes.fabric(4, 50_000 / chain_count)
   var edges = one.edges.flat_map(((a, b)) => {
     List.filled_by(chain_count, chain => (a * chain_count + chain, b * chain_count + chain))
   })
@@ -51,7 +52,7 @@ fn main() -> u8 {
   }
 
   for layout in Layout.all {
-    plan = layout.plan(10_000, Pricing.all[rng.below(Pricing.all.size)])
+    plan = prices.for_maps[rng.below(prices.for_maps.size)].plan_map(layout, 10_000)
     results.push(is_confirmed_in_time(layout.name, plan, rng.between(1, 3)))
   }
 

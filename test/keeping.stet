@@ -3,11 +3,12 @@
 
 import forests
 import ../bench/maps { Layout }
+import ../bench/prices { Pricing }
 import ../bench/service
 import ../bench/shapes { Shape }
 
 fn check_line() {
-  graph = Layout.line.plan(10_000, :equal).graph
+  graph = Pricing.equal.plan_map(:line, 10_000).graph
   path = List
     .filled_by(graph.edges.size, edge => edge)
     .filter(edge => graph.edges[edge].1 - graph.edges[edge].0 == 1)
@@ -26,7 +27,7 @@ fn main() -> u8 {
   })
 
   on_maps = [(Layout.line, 50ms), (Layout.country, 2500ms)].map(((layout, time)) => {
-    service.are_kept_in_time(layout.name, layout.plan(10_000, :equal).graph, time)
+    service.are_kept_in_time(layout.name, Pricing.equal.plan_map(layout, 10_000).graph, time)
   })
 
   if on_shapes.has(false) or on_maps.has(false) { 1 } else { 0 }

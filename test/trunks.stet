@@ -4,11 +4,10 @@
 import forests { Graph }
 import random
 import ../bench/budget
-import ../bench/networks
 import ../bench/shapes
 
 fn is_short_line_in_time() -> Bool {
-  graph = networks.trunk_line(98, 1_040)
+  graph = shapes.trunk_line(98, 1_040)
   firsts = List
     .filled_by(graph.edges.size, edge => edge)
     .filter(edge => edge == 0 or graph.edges[edge].0 != graph.edges[edge - 1].0)
@@ -24,7 +23,7 @@ fn is_short_line_in_time() -> Bool {
 }
 
 fn is_wide_line_in_time() -> Bool {
-  graph = networks.trunk_line(81, 5_010)
+  graph = shapes.trunk_line(81, 5_010)
   budget.is_in_time("the wide line, packing", 2s, () => {
     if forests.pack_trees(graph).trees.size != 4_990 { panic("a known answer changed") }
   })
@@ -46,8 +45,8 @@ fn are_drawn_widths_in_time(edit rng: random.Rng) -> Bool {
     width = rng.between(least, 2 * least)
     node_count = Size(150_000 / width)
     families = [
-      ("line", networks.trunk_line(node_count, width)),
-      ("grown", networks.grown_trunks(edit rng, node_count, width)),
+      ("line", shapes.trunk_line(node_count, width)),
+      ("grown", shapes.grown_trunks(edit rng, node_count, width)),
     ]
 
     for (family, graph) in families {
@@ -66,7 +65,7 @@ fn main() -> u8 {
   results = [
     is_short_line_in_time(),
     is_wide_line_in_time(),
-    layers_in_time("900 grown nodes", networks.grown_trunks(edit rng, 900, 1_111), 1_111, 1s),
+    layers_in_time("900 grown nodes", shapes.grown_trunks(edit rng, 900, 1_111), 1_111, 1s),
     are_drawn_widths_in_time(edit rng),
   ]
 

@@ -3,8 +3,7 @@
 import forests { Graph }
 import random
 import ../bench/budget
-import ../bench/maps { Plan }
-import ../bench/networks { Tariff }
+import ../bench/prices { Plan, Pricing }
 import ../bench/shapes { Shape }
 import ../demo/confirm { confirms }
 
@@ -18,12 +17,12 @@ fn is_in_time(name: Str, plan: Plan, tree_count: Int, time: Duration, total: Int
 }
 
 // Asks for all the trees that a graph has, and then for a drawn number, with every price list.
-fn is_every_tariff_in_time(edit rng: random.Rng, name: Str, graph: Graph, time: Duration) -> Bool {
+fn is_every_pricing_in_time(edit rng: random.Rng, name: Str, graph: Graph, time: Duration) -> Bool {
   most = forests.pack_trees(graph).trees.size
   var has_passed = true
   for tree_count in [most, rng.between(most / 2, most - 1)] {
-    for tariff in Tariff.all {
-      in_time = is_in_time("{name}, {tariff.name}", tariff.plan(graph), tree_count, time)
+    for pricing in prices.for_graphs {
+      in_time = is_in_time("{name}, {pricing.name}", pricing.plan(graph), tree_count, time)
       has_passed = has_passed and in_time
     }
   }
@@ -37,25 +36,25 @@ fn are_drawn_graphs_in_time(edit rng: random.Rng) -> Bool {
   spine_count = rng.between(100, 400)
   width = rng.between(1_000, 10_000)
   graphs = [
-    ("grown", networks.grown(edit rng, Size(200_000 / degree), degree)),
+    ("grown", shapes.grown(edit rng, Size(200_000 / degree), degree)),
     ("chords", Shape.sparse.graph(200_000)),
-    ("a clique", networks.clique(Size(rng.between(600, 650)))),
-    ("a fabric", networks.fabric(spine_count, 200_000 / spine_count)),
-    ("a trunk line", networks.trunk_line(Size(200_000 / width), width)),
-    ("grown trunks", networks.grown_trunks(edit rng, Size(200_000 / width), width)),
+    ("a clique", shapes.clique(Size(rng.between(600, 650)))),
+    ("a fabric", shapes.fabric(spine_count, 200_000 / spine_count)),
+    ("a trunk line", shapes.trunk_line(Size(200_000 / width), width)),
+    ("grown trunks", shapes.grown_trunks(edit rng, Size(200_000 / width), width)),
     ("a ring of trunks", Shape.trunks.graph(200_000)),
   ]
 
-  results = graphs.map(((name, graph)) => is_every_tariff_in_time(edit rng, name, graph, 400ms))
+  results = graphs.map(((name, graph)) => is_every_pricing_in_time(edit rng, name, graph, 400ms))
   not results.has(false)
 }
 
 fn main() -> u8 {
   var rng = random.new(1)
-  grown = Tariff.falling.plan(networks.grown(edit rng, 100_000, 3))
-  spared = Tariff.falling.plan(Graph(100_000, [(0, 1)] + grown.graph.edges))
-  denser = Tariff.falling.plan(networks.grown(edit rng, 100_000, 4))
-  clique = Tariff.by_ends.plan(networks.clique(700))
+  grown = Pricing.falling.plan(shapes.grown(edit rng, 100_000, 3))
+  spared = Pricing.falling.plan(Graph(100_000, [(0, 1)] + grown.graph.edges))
+  denser = Pricing.falling.plan(shapes.grown(edit rng, 100_000, 4))
+  clique = Pricing.by_ends.plan(shapes.clique(700))
   cables = Shape.cables.graph(400_000)
   results = [
     is_in_time("the grown network", grown, 3, 600ms, 44_999_250_003),
@@ -63,8 +62,8 @@ fn main() -> u8 {
     is_in_time("with four edges for each node", denser, 3, 900ms),
     is_in_time("the clique", clique, 350, 400ms, 171_010_350),
     is_in_time("the clique", clique, 349, 400ms, 170_057_445),
-    is_in_time("cables, with many ties", Tariff.by_span.plan(cables), 12, 300ms),
-    is_in_time("cables, row by row", Tariff.rising.plan(cables), 14, 300ms),
+    is_in_time("cables, with many ties", Pricing.distance.plan(cables), 12, 300ms),
+    is_in_time("cables, row by row", Pricing.rising.plan(cables), 14, 300ms),
     are_drawn_graphs_in_time(edit rng),
   ]
 
