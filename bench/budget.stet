@@ -1,10 +1,13 @@
-// Holds the searches to the times that README.md gives.
+// Holds the searches to the times that README.md gives. A script makes one Timer, times its calls
+// with it, and returns its exit code.
 
-import forests { Graph }
+import forests { Graph, Partition, TooFewEdges }
 import random
 import unix
+import ../demo/confirm { confirms }
+import ./known { expect_known }
 import ./maps { Layout }
-import ./prices
+import ./prices { Plan }
 import ./shapes { Shape }
 
 // The time that the slower call takes on a graph of some shape.
@@ -19,57 +22,99 @@ const margin = 5
 // What `yardstick` takes on the machine where the budgets were measured.
 const usual_yardstick = 17ms
 
-// Times both searches on each shape, with its edges in order and then shuffled, and returns whether
-// they all kept to their budgets.
-pub fn check(size: Int, budgets: [Budget]) -> Bool {
-  var has_passed = true
-  for budget in budgets {
-    graph = budget.shape.graph(size)
-    in_order = are_both_in_time(budget.shape.name, graph, budget.time)
-    shuffled =
-      are_both_in_time("{budget.shape.name}, shuffled", shapes.shuffled(graph), budget.time)
-    has_passed = has_passed and in_order and shuffled
-  }
+// Remembers whether any call went over its budget, so that a script can go on to time the rest.
+pub type Timer { has_overrun: Bool = false }
 
-  has_passed
-}
+pub fn Timer.new() -> Timer { Timer {} }
 
-// Times three cheapest trees on each layout with every pricing, and returns whether they all kept
-// to their budgets.
-pub fn check_maps(site_count: Int, budgets: [MapBudget]) -> Bool {
-  var has_passed = true
-  for MapBudget { layout, time } in budgets {
-    for pricing in prices.for_maps {
-      plan = pricing.plan_map(layout, site_count)
-      in_time = is_in_time("{layout.name}, {pricing.name}", time, () => {
-        _ = forests.cheapest_trees(plan.graph, plan.costs, 3)
-      })
-
-      has_passed = has_passed and in_time
-    }
-  }
-
-  has_passed
-}
-
-pub fn are_both_in_time(name: Str, graph: Graph, budget: Duration) -> Bool {
-  packs = is_in_time("{name}, packing", budget, () => { _ = forests.pack_trees(graph) })
-  layers = is_in_time("{name}, layering", budget, () => { _ = forests.split_into_layers(graph) })
-  packs and layers
+pub fn Timer.exit_code(self) -> u8 {
+  if @has_overrun { 1 } else { 0 }
 }
 
 // A slow run is tried once more, in case something else on the machine got in its way.
-pub fn is_in_time<E>(name: Str, budget: Duration, work: fn() fails E) -> Bool {
+pub fn Timer.time<E>(edit self, name: Str, budget: Duration, work: fn() fails E) {
   for _ in 0..2 {
     slowness = max(100, 100 * cpu_time(() => yardstick()).ms() / usual_yardstick.ms())
     limit = budget * margin * slowness / 100
     time = cpu_time(() => work())
     Console.print("{name}: {time.ms()} ms, of {limit.ms()} ms allowed")
-    if time <= limit { return true }
+    if time <= limit { return }
   }
 
   Log.line("too slow: {name}")
-  false
+  @has_overrun = true
+}
+
+// Packing and layering each get the whole budget.
+pub fn Timer.time_searches(edit self, name: Str, graph: Graph, budget: Duration) {
+  @time("{name}, packing", budget, () => { _ = forests.pack_trees(graph) })
+  @time("{name}, layering", budget, () => { _ = forests.split_into_layers(graph) })
+}
+
+// Times both searches with the graph's edges in order, and then shuffled.
+pub fn Timer.time_both_orders(edit self, name: Str, graph: Graph, budget: Duration) {
+  @time_searches(name, graph, budget)
+  @time_searches("{name}, shuffled", shapes.shuffled(graph), budget)
+}
+
+pub fn Timer.time_shapes(edit self, size: Int, budgets: [Budget]) {
+  for Budget { shape, time } in budgets { @time_both_orders(shape.name, shape.graph(size), time) }
+}
+
+// Times finding the cheapest trees and confirming their groups, so any total will do if none is
+// known.
+pub fn Timer.time_cheapest(
+  edit self,
+  name: Str,
+  plan: Plan,
+  tree_count: Int,
+  budget: Duration,
+  total: Int? = none,
+) {
+  label = "{name}, {tree_count} trees"
+  @time(label, budget, () => {
+    found = forests.cheapest_trees(plan.graph, plan.costs, tree_count)
+    if not confirms(plan.graph, plan.costs, [], found) { panic("{label}: the groups show nothing") }
+    if total is some(known) {
+      expect_known("the total for {label}", found.total_cost, known)
+    }
+  })
+}
+
+// Times three cheapest trees on each layout, with every pricing.
+pub fn Timer.time_maps(edit self, site_count: Int, budgets: [MapBudget]) {
+  for MapBudget { layout, time } in budgets {
+    for pricing in prices.for_maps {
+      @time_cheapest("{layout.name}, {pricing.name}", pricing.plan_map(layout, site_count), 3, time)
+    }
+  }
+}
+
+// Times being refused the cheapest trees for too few edges, and confirming the partition.
+pub fn Timer.time_shortage(
+  edit self,
+  name: Str,
+  plan: Plan,
+  tree_count: Int,
+  budget: Duration,
+  required: [Int] = [],
+) {
+  Plan { graph, costs } = plan
+  label = "{name}, {tree_count} trees"
+  @time(label, budget, () => {
+    _ = forests.cheapest_trees(graph, costs, tree_count, required) catch TooFewEdges { partition } {
+      if is_too_sparse(graph, partition, tree_count) { return }
+      panic("{label}: the partition shows nothing")
+    }
+
+    panic("{label}: there are too few edges, but it wasn't refused")
+  })
+}
+
+fn is_too_sparse(graph: Graph, partition: Partition, tree_count: Int) -> Bool {
+  part_of = partition.part_of
+  needed = i128(tree_count) * (Set.of(part_of).size - 1)
+  graph.edges.count(((a, b)) => part_of[a] != part_of[b]) < needed
 }
 
 // A fixed job that uses none of the package, so that a slower machine gets more time.

@@ -3,7 +3,7 @@
 import forests { Graph }
 import graph { UnionFind }
 import random
-import ./budget
+import ./budget { Timer }
 
 pub type Origin =
   | packed  // The first tree of an earlier packing.
@@ -28,17 +28,15 @@ fn Origin.tree(self, graph: Graph) -> List<Int> {
   tree
 }
 
-// Times keeping a tree of each origin, and returns whether they all kept to the budget.
-pub fn are_kept_in_time(name: Str, graph: Graph, time: Duration) -> Bool {
-  results = Origin.all.map(origin => {
+// Times keeping a tree of each origin.
+pub fn time_keeping(edit timer: Timer, name: Str, graph: Graph, time: Duration) {
+  for origin in Origin.all {
     tree = origin.tree(graph)
-    budget.is_in_time("{name}, keeping a {origin.name} tree", time, () => {
+    timer.time("{name}, keeping a {origin.name} tree", time, () => {
       _ = forests.pack_trees_keeping(graph, tree) catch forests.TreeInTheWay(_) {
-        if origin is :packed { panic("a packing's own tree was refused") }
+        if origin is :packed { panic("{name}: a packing's own tree was refused") }
         return
       }
     })
-  })
-
-  not results.has(false)
+  }
 }

@@ -3,10 +3,9 @@
 //
 //     stet build slow/million.stet -o tmp/million && tmp/million
 
-import forests
 import random
-import ../bench/budget { Budget, MapBudget }
-import ../bench/prices { Plan, Pricing }
+import ../bench/budget { Budget, MapBudget, Timer }
+import ../bench/prices { Pricing }
 import ../bench/shapes { Shape }
 
 const budgets: List<Budget> = [
@@ -30,26 +29,18 @@ const map_budgets: List<MapBudget> = [
   MapBudget { layout: :line, time: 800ms },
 ]
 
-fn is_cheapest_in_time(name: Str, plan: Plan, tree_count: Int, time: Duration) -> Bool {
-  budget.is_in_time(name, time, () => {
-    _ = forests.cheapest_trees(plan.graph, plan.costs, tree_count)
-  })
-}
-
 fn main() -> u8 {
-  var rng = random.new(1)
+  var rng = random.new(1), timer = Timer()
   line = shapes.trunk_line(200, 5_000)
   grown = shapes.grown(edit rng, 333_334, 3)
-  results = [
-    budget.check(1_000_000, budgets),
-    budget.check_maps(100_000, map_budgets),
-    budget.are_both_in_time("grown trunks", shapes.grown_trunks(edit rng, 900, 1_111), 1s),
-    budget.are_both_in_time("trunk line", line, 6s),
-    is_cheapest_in_time("grown", Pricing.falling.plan(grown), 3, 1s),
-    is_cheapest_in_time("even chords", Pricing.drawn.plan(Shape.sparse.graph(1_000_000)), 3, 2s),
-    is_cheapest_in_time("clique", Pricing.by_ends.plan(shapes.clique(1_414)), 707, 2s),
-    is_cheapest_in_time("trunk line", Pricing.falling.plan(line), 4_951, 7s),
-  ]
 
-  if results.has(false) { 1 } else { 0 }
+  timer.time_shapes(1_000_000, budgets)
+  timer.time_maps(100_000, map_budgets)
+  timer.time_searches("grown trunks", shapes.grown_trunks(edit rng, 900, 1_111), 1s)
+  timer.time_searches("trunk line", line, 6s)
+  timer.time_cheapest("grown", Pricing.falling.plan(grown), 3, 1s)
+  timer.time_cheapest("even chords", Pricing.drawn.plan(Shape.sparse.graph(1_000_000)), 3, 2s)
+  timer.time_cheapest("clique", Pricing.by_ends.plan(shapes.clique(1_414)), 707, 2s)
+  timer.time_cheapest("trunk line", Pricing.falling.plan(line), 4_951, 7s)
+  timer.exit_code()
 }

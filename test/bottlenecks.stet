@@ -3,7 +3,8 @@
 
 import forests { Edge, Graph }
 import random
-import ../bench/budget
+import ../bench/budget { Timer }
+import ../bench/known { expect_known }
 import ../bench/shapes { Shape }
 
 // Two graphs side by side, with a few links between them.
@@ -17,15 +18,8 @@ fn linked(edit rng: random.Rng, left: Graph, right: Graph, link_count: Size) -> 
   shapes.shuffled(Graph(start + right.node_count, left.edges + moved + links))
 }
 
-// Each side has more trees than there are links, so each link makes one tree.
-fn packs_in_time(name: Str, graph: Graph, link_count: Size) -> Bool {
-  budget.is_in_time("{name} on {link_count} links", 250ms, () => {
-    if forests.pack_trees(graph).trees.size != link_count { panic("a known answer changed") }
-  })
-}
-
 fn main() -> u8 {
-  var rng = random.new(1), has_passed = true
+  var rng = random.new(1), timer = Timer()
   for link_count in [0, 1, 2, 5] {
     mesh = Shape.cables.graph(rng.between(250_000, 300_000))
     others = [
@@ -36,9 +30,14 @@ fn main() -> u8 {
 
     for (name, other) in others {
       graph = linked(edit rng, mesh, other, Size(link_count))
-      if not packs_in_time(name, graph, Size(link_count)) { has_passed = false }
+      label = "{name} on {link_count} links"
+
+      // Each side has more trees than there are links, so each link makes one tree.
+      timer.time(label, 250ms, () => {
+        expect_known("the trees of {label}", forests.pack_trees(graph).trees.size, link_count)
+      })
     }
   }
 
-  if has_passed { 0 } else { 1 }
+  timer.exit_code()
 }

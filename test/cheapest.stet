@@ -2,7 +2,8 @@
 // a known total changes.
 
 import forests
-import ../bench/budget { MapBudget }
+import ../bench/budget { MapBudget, Timer }
+import ../bench/known { expect_known }
 import ../bench/prices { Plan, Pricing }
 import ../bench/shapes { Shape }
 
@@ -21,42 +22,35 @@ fn check_line() {
   found = forests.cheapest_trees(graph, costs, 3)
   chosen_costs = found.trees.flat_map(tree => tree.map(edge => costs[edge]))
   counts = [1, 2, 3, 4].map(cost => chosen_costs.count(each => each == cost))
-  if graph.edges.size != 99_945
-      or found.total_cost != 59_998
-      or counts != [9_999, 9_998, 9_997, 3] {
-    panic("a known answer changed")
-  }
+  expect_known("the line's edges", graph.edges.size, 99_945)
+  expect_known("the line's total by distance", found.total_cost, 59_998)
+  expect_known("the line's chosen edges of each length", counts, [9_999, 9_998, 9_997, 3])
 
-  if forests.cheapest_trees(graph, costs.map(_ => 7), 3).total_cost != 209_979 {
-    panic("a known answer changed")
-  }
+  at_equal_costs = forests.cheapest_trees(graph, costs.map(_ => 7), 3)
+  expect_known("the line's total at equal costs", at_equal_costs.total_cost, 209_979)
 }
 
 // Taking tied edges in the order that they're listed makes this hundreds of times slower.
-fn are_ties_in_time() -> Bool {
+fn time_ties(edit timer: Timer) {
   clique = Shape.clique.graph(100_000)
-  budget.is_in_time("every tree of a clique, at equal costs", 40ms, () => {
-    _ = forests.cheapest_trees(clique, clique.edges.map(_ => 7), clique.node_count / 2)
-  })
+  timer.time_cheapest("a clique, equal", Pricing.equal.plan(clique), clique.node_count / 2, 40ms)
 }
 
 // Anything that took memory or time for each tree at each node would never finish.
-fn are_huge_counts_in_time() -> Bool {
+fn time_huge_counts(edit timer: Timer) {
   plan = Pricing.drawn_widely.plan_map(:line, 10_000)
   required = List.filled_by(plan.costs.size, edge => edge)
-  [plan.costs.size, 10.pow(18)].all(count => budget.is_in_time("{count} trees", 40ms, () => {
-    _ = forests.cheapest_trees(
-      plan.graph, plan.costs, count, required,
-    ) catch forests.TooFewEdges(_) {
-      return
-    }
-
-    panic("there are too few edges for that many trees")
-  }))
+  for tree_count in [plan.costs.size, 10.pow(18)] {
+    timer.time_shortage("the line", plan, tree_count, 40ms, required)
+  }
 }
 
 fn main() -> u8 {
   check_line()
-  results = [budget.check_maps(10_000, budgets), are_ties_in_time(), are_huge_counts_in_time()]
-  if results.has(false) { 1 } else { 0 }
+
+  var timer = Timer()
+  timer.time_maps(10_000, budgets)
+  time_ties(edit timer)
+  time_huge_counts(edit timer)
+  timer.exit_code()
 }

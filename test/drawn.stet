@@ -2,15 +2,15 @@
 // someone thought of, each at one density.
 
 import random
-import ../bench/budget
+import ../bench/budget { Timer }
 import ../bench/shapes
 
 fn main() -> u8 {
-  var rng = random.new(1), has_passed = true
+  var rng = random.new(1), timer = Timer()
   for _ in 0..40 {
     (name, graph) = shapes.draw(edit rng, 100_000)
-    if not budget.are_both_in_time(name, graph, 400ms) { has_passed = false }
+    timer.time_searches(name, graph, 400ms)
   }
 
-  if has_passed { 0 } else { 1 }
+  timer.exit_code()
 }

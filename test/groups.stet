@@ -2,22 +2,23 @@
 
 import forests
 import random
-import ../bench/budget
+import ../bench/budget { Timer }
+import ../bench/known { expect_known }
 import ../bench/maps { Layout }
 import ../bench/prices { Plan, Pricing }
 import ../bench/shapes
 import ../demo/confirm { confirms }
 
-fn is_fabric_confirmed_in_time() -> Bool {
+fn time_fabric(edit timer: Timer) {
   Plan { graph, costs } = Pricing.by_ends.plan(shapes.fabric(10, 100_000))
   found = forests.cheapest_trees(graph, costs, 3)
-  if found.total_cost != 15_003_150_461 { panic("a known answer changed") }
+  expect_known("the fabric's total", found.total_cost, 15_003_150_461)
 
   // The last leaf's edge to spine 9 takes the place of its edge to spine 0.
   last = Size(graph.edges.size - 1)
   trees = found.trees.map(tree => tree.map(edge => if edge == last - 9 { last } else { edge }))
   dearer = forests.CheapestTrees { ..found, trees }
-  budget.is_in_time("the fabric, twice", 100ms, () => {
+  timer.time("the fabric, twice", 100ms, () => {
     if not confirms(graph, costs, [], found) { panic("the cheapest trees weren't confirmed") }
     if confirms(graph, costs, [], dearer) { panic("dearer trees were confirmed") }
   })
@@ -37,24 +38,25 @@ fn drawn_nest(edit rng: random.Rng, chain_count: Int) -> Plan {
   Plan { graph: forests.Graph(node_count, edges), costs: List.filled_by(edges.size, edge => edge) }
 }
 
-fn is_confirmed_in_time(name: Str, plan: Plan, tree_count: Int) -> Bool {
+fn time_confirming(edit timer: Timer, name: Str, plan: Plan, tree_count: Int) {
   found = forests.cheapest_trees(plan.graph, plan.costs, tree_count)
-  budget.is_in_time(name, 60ms, () => {
-    if not confirms(plan.graph, plan.costs, [], found) { panic("the groups weren't confirmed") }
+  timer.time(name, 60ms, () => {
+    if not confirms(plan.graph, plan.costs, [], found) { panic("{name}: the groups show nothing") }
   })
 }
 
 fn main() -> u8 {
-  var rng = random.new(1), results: List<Bool> = [is_fabric_confirmed_in_time()]
+  var rng = random.new(1), timer = Timer()
+  time_fabric(edit timer)
   for chain_count in [1, 2, rng.between(3, 30), rng.between(30, 3_000)] {
     plan = drawn_nest(edit rng, chain_count)
-    results.push(is_confirmed_in_time("{chain_count} chains", plan, rng.between(1, 3)))
+    time_confirming(edit timer, "{chain_count} chains", plan, rng.between(1, 3))
   }
 
   for layout in Layout.all {
     plan = prices.for_maps[rng.below(prices.for_maps.size)].plan_map(layout, 10_000)
-    results.push(is_confirmed_in_time(layout.name, plan, rng.between(1, 3)))
+    time_confirming(edit timer, layout.name, plan, rng.between(1, 3))
   }
 
-  if results.has(false) { 1 } else { 0 }
+  timer.exit_code()
 }

@@ -2,6 +2,8 @@
 // known answer changes.
 
 import forests
+import ../bench/budget { Timer }
+import ../bench/known { expect_known }
 import ../bench/maps { Layout }
 import ../bench/prices { Pricing }
 import ../bench/service
@@ -14,21 +16,24 @@ fn check_line() {
     .filter(edge => graph.edges[edge].1 - graph.edges[edge].0 == 1)
 
   trees = forests.pack_trees_keeping(graph, path.reversed()).trees
-  if graph.edges.size != 99_945 or trees.size != 9 or trees[0].map(edge => Int(edge)) != path {
-    panic("a known answer changed")
-  }
+  expect_known("the line's edges", graph.edges.size, 99_945)
+  expect_known("the line's trees", trees.size, 9)
+  if trees[0].map(edge => Int(edge)) != path { panic("the line's path wasn't kept") }
 }
 
 fn main() -> u8 {
   check_line()
-  on_shapes = Shape.all.map(shape => {
+
+  var timer = Timer()
+  for shape in Shape.all {
     time = if shape is :cables { 700ms } else { 150ms }
-    service.are_kept_in_time(shape.name, shape.graph(100_000), time)
-  })
+    service.time_keeping(edit timer, shape.name, shape.graph(100_000), time)
+  }
 
-  on_maps = [(Layout.line, 50ms), (Layout.country, 2500ms)].map(((layout, time)) => {
-    service.are_kept_in_time(layout.name, Pricing.equal.plan_map(layout, 10_000).graph, time)
-  })
+  for (layout, time) in [(Layout.line, 50ms), (Layout.country, 2500ms)] {
+    graph = Pricing.equal.plan_map(layout, 10_000).graph
+    service.time_keeping(edit timer, layout.name, graph, time)
+  }
 
-  if on_shapes.has(false) or on_maps.has(false) { 1 } else { 0 }
+  timer.exit_code()
 }

@@ -3,6 +3,7 @@
 
 import forests { Edge, Graph }
 import random
+import ../bench/known { expect_known }
 import ../bench/shapes { Shape, shuffled }
 
 // A graph whose best numbers are known.
@@ -10,7 +11,7 @@ data Known { shape: Shape, tree_count: Int, layer_count: Int }
 
 const size = 50_000
 
-const known: List<Known> = [
+const known_counts: List<Known> = [
   Known { shape: :clique, tree_count: 158, layer_count: 158 },
   Known { shape: :torus, tree_count: 2, layer_count: 3 },
   Known { shape: :mesh, tree_count: 2, layer_count: 3 },
@@ -43,9 +44,10 @@ fn main() {
   for shape in Shape.all {
     graph = shape.graph(size)
     found = counts(graph)
-    if counts(shuffled(graph)) != found { panic("renumbering a graph changed its answers") }
-    if known.first_where(each => each.shape == shape) is some(expected) {
-      if found != (expected.tree_count, expected.layer_count) { panic("a known answer changed") }
+    if counts(shuffled(graph)) != found { panic("renumbering {shape.name} changed its answers") }
+    if known_counts.first_where(each => each.shape == shape) is some(expected) {
+      expect_known("the trees of {shape.name}", found.0, expected.tree_count)
+      expect_known("the layers of {shape.name}", found.1, expected.layer_count)
     }
 
     Console.print("{shape.name}: {found}")

@@ -1,6 +1,6 @@
 // Fails if a search takes several times as long as README.md says, at 100,000 edges.
 
-import ../bench/budget { Budget }
+import ../bench/budget { Budget, Timer }
 
 const budgets: List<Budget> = [
   Budget { shape: :clique, time: 40ms },
@@ -21,5 +21,7 @@ const budgets: List<Budget> = [
 ]
 
 fn main() -> u8 {
-  if budget.check(100_000, budgets) { 0 } else { 1 }
+  var timer = Timer()
+  timer.time_shapes(100_000, budgets)
+  timer.exit_code()
 }
