@@ -166,12 +166,11 @@ fn insert_required(graph: Graph, required: [Int], edit selection: Selection, edi
   claim never panics
   claim terminates
 
-  while not selection.is_finished() {
+  for at in 0..selection.order.size {
     invariant selection.continues(old selection) and lookout.is_for(graph, count)
-    invariant holds_required(selection)
-    decreases selection.order.size - selection.done
+    invariant selection.done == at and holds_required(selection)
 
-    edge = selection.order[selection.done]
+    edge = selection.order[at]
     if selection.ranks[edge] != required_rank { break }
 
     steps = selection.settle_next()
@@ -207,14 +206,17 @@ fn insert_others(graph: Graph, edit selection: Selection, edit lookout: Lookout)
   claim never panics
   claim terminates
 
-  loop {
+  for at in selection.done..selection.order.size {
     invariant selection.continues(old selection) and lookout.is_for(graph, count)
-    invariant is_past_required(selection)
-    decreases selection.order.size - selection.done
+    invariant selection.done == at and is_past_required(selection)
 
-    if lookout.shortage is some(partition) { return :blocked(partition) }
-    if selection.is_finished() { return packing.outcome(graph, selection.forests) }
+    if lookout.shortage is not none { break }
     if selection.settle_next() is some(step_count) { lookout.advance(step_count) }
+  }
+
+  match lookout.shortage {
+    some(partition) => :blocked(partition)
+    none => packing.outcome(graph, selection.forests)
   }
 }
 
