@@ -1,8 +1,23 @@
 # forests
 
-A Stet package that divides an undirected graph's edges among forests. It finds the most spanning trees that share no edge, the fewest loop-free layers that hold every edge, or the cheapest trees for a given number. A packing can keep the tree that's in service. Each answer comes with evidence that it can't be improved, which you can confirm by counting nodes and edges, and comparing costs.
+This Stet package divides the edges of an undirected graph among forests, which are sets of edges that contain no loop. It answers three questions about a network:
+- What are the most spanning trees that share no edge? A spanning tree joins every node, so each can carry a broadcast, and one failed link breaks at most one of them. This is called *packing*, and it can keep a tree that's already in service.
+- What are the fewest loop-free layers that hold every edge?
+- If each edge has a cost, what are the cheapest trees for a given number?
 
-Add it to your project with `stet add PATH lib/forests`, where PATH is this folder.
+Each answer comes with evidence that it can't be improved, which you can confirm by counting nodes and edges, and comparing costs.
+
+## Getting started
+
+Make a project and add the package to it, where PATH is the full path of this folder.
+
+```sh
+stet new planner tool empty
+cd planner
+stet add PATH lib/forests
+```
+
+Put this program in src/main.stet, and `stet run` prints the lines below it. Each tree or layer is a list of edges, which are numbered from 0 in the order that you gave them.
 
 ```stet
 import lib/forests
@@ -31,7 +46,29 @@ fn main() {
 ```
 A tree needs 3 edges to join 4 parts, so 3 trees would need 9, and there are only 7. A layer can hold 3 edges among 4 nodes, so 2 layers could only hold 6 of the 7.
 
-demo/main.stet is a longer example, which plans a small network.
+For a longer example, which plans a small network, run `stet run demo/main.stet` in this folder.
+
+## What's proved and what's only tested
+
+Stet's compiler **proves** these things of the package's own code, for every graph.
+- Making a graph, packing, keeping a tree, layering and finding the cheapest trees always end, and never panic. Each fails exactly when the tables below say that it does, and otherwise returns an answer.
+- A graph holds exactly the edges that you gave it, and `degrees` counts them truly. A failure that names an edge names the first at fault.
+- No edge is used twice, and no tree or layer contains a loop. Each tree reaches every node, and the layers include every edge.
+- The answer is the best: no packing has more trees, no layering has fewer layers, and no other choice of trees costs less.
+- A kept tree comes first, with just the edges that you listed, and no other tree has any of them. A list that isn't a spanning tree is refused, with the first edge or the lowest node at fault.
+- A spanning tree is only refused if keeping it means having fewer trees. That refusal holds the most trees that you can have with your tree, and the most that the graph allows.
+- The cheapest trees are as many as you asked for, include every edge that you required, and cost exactly the total that they state. They're only refused for too many required edges, or for too few edges, when no trees could meet the request.
+- The evidence is true, even when it comes with a refusal. Every partition and cluster has true counts that meet the inequalities given below. The cheapest trees' groups nest, are fewer than the nodes, and pass [both checks](#reading-the-evidence), and `nodes_in` lists just a group's nodes.
+- Each tree, layer and cluster is in increasing order, and a partition's parts are numbered in order of their lowest nodes.
+
+These things are **only tested.**
+- The speed is only tested, and the figures for memory were measured by hand. The proofs say nothing of either, so a large graph can still run out of time or memory. See [Speed](#speed) for the slowest kinds of input.
+- The wording of the failures' messages is only tested. So are `most_trees`, and the code under [Confirming a large answer](#confirming-a-large-answer).
+- It's only tested that the order in which you list the required edges, or a kept tree's edges, makes no difference to an answer.
+
+The proofs rely on the claims of Stet's own libraries, such as its union-find, its shuffle, its sort and its heap. As a second line of defense, every call also checks its trees or layers before it returns them, and packing and layering check their evidence too. Those checks are proved to pass exactly the right answers, so they could only panic through a fault outside this package. The rest relies on the proofs alone, such as that the first tree is yours, or that no trees are cheaper.
+
+`stet add` mentions 10 loops that may not terminate, since its count doesn't go by the proofs. They're proved to end, and a program that says `must terminate` and `must not panic` can use the package.
 
 ## Calls
 
@@ -39,16 +76,20 @@ Nodes are numbered from 0, and an edge's number is its index in your list. Each 
 
 | Call | Returns | Fails with |
 |-|-|-|
-| `Graph.new(node_count, edges)` | A graph, which may have parallel edges | `NoSuchNode`, or `TooLarge` above 2^30 nodes or edges, since they're numbered in 32 bits |
+| `Graph.new(node_count, edges)` | A graph, which may have parallel edges and *self-loops*, which join a node to itself | `NoSuchNode`, or `TooLarge` above 2^30 nodes or edges, since they're numbered in 32 bits |
 | `pack_trees(graph)` | `Packing { trees, partition }` | `TooFewNodes` below two nodes, where there's no most |
 | `pack_trees_keeping(graph, tree)` | A `Packing` whose first tree is yours | One of the [five refusals](#keeping-the-tree-thats-in-service) below |
-| `split_into_layers(graph)` | `Layering { layers, cluster }` | `SelfLoop` if an edge joins a node to itself |
+| `split_into_layers(graph)` | `Layering { layers, cluster }` | `SelfLoop` if an edge is a self-loop |
 | `cheapest_trees(graph, costs, tree_count, required = [])` | `CheapestTrees { trees, total_cost, groups }` | One of the eight [refusals](#refusals) below |
 
-`node_count` is a `Size`, so a negative one panics in your own code, before the call.
+The `node_count` is a `Size`, so a negative one panics in your own code, before the call.
 
 - **A `Partition`** gives each node's part in `part_of`. Count the edges whose ends are in different parts, and you get `crossing_count`, which is less than `(trees.size + 1) * (part_count - 1)`. A graph that isn't connected has no trees, and gets a partition too.
 - **A `Cluster`** lists some `nodes`. Count the edges that have both ends among them, and you get `edge_count`, which is more than `(layers.size - 1) * (nodes.size - 1)`. A graph with no edges has no layers, and its cluster is `none`.
+
+Two methods help you to read a graph and its evidence.
+- `graph.degrees()` lists how many edges each node has, leaving out self-loops. No packing has more trees than the least of these.
+- `partition.most_trees()` is the most trees that a partition's crossing edges allow, which is `crossing_count / (part_count - 1)`, rounded down. It panics if you build a partition of fewer than two parts, but the package never returns one.
 
 ## Keeping the tree that's in service
 
@@ -89,7 +130,7 @@ Each refusal is a type of its own, and the first that applies is given. A list i
 
 ## The cheapest trees
 
-`cheapest_trees` returns exactly `tree_count` spanning trees that share no edge and include every required edge, for the least total cost. Give it a cost for each edge, from -2^32 to 2^32. A required edge counts toward the total, and counts once however often it's listed. A self-loop is never used.
+`cheapest_trees` returns exactly `tree_count` spanning trees that share no edge and include every required edge, for the least total cost. Give it a cost for each edge, from -2^32 to 2^32. A required edge counts toward the total, and counts once however often it's listed. A self-loop is never used. The `groups` in the answer are its [evidence](#reading-the-evidence).
 
 ```stet
 import lib/forests
@@ -118,6 +159,21 @@ group 1: [0, 1, 2]
 3 required edges are among the nodes [0, 1]
 ```
 
+### Refusals
+
+Each refusal is a type of its own, and the first that applies is given.
+
+| Failure | When |
+|-|-|
+| `TooFewNodes` | There are fewer than two nodes. |
+| `TooFewTrees` | `tree_count` is zero, or negative. |
+| `WrongCostCount { cost_count, edge_count }` | There isn't exactly one cost for each edge. |
+| `CostOutOfRange { edge }` | A cost is out of range. It names the first such edge. |
+| `NoSuchEdge { edge }` | A required number isn't an edge. It names the first in the list. |
+| `RequiredSelfLoop { edge }` | A required edge is a self-loop. It names the first in the list. |
+| `TooManyRequired { cluster }` | The required edges don't fit in k forests, where k is `tree_count`. Count those that have both ends among the cluster's `nodes`, and you get its `edge_count`, which is more than `k * (nodes.size - 1)`. |
+| `TooFewEdges { partition }` | The graph doesn't have k trees. The partition's `crossing_count` is less than `k * (part_count - 1)`, so links are lacking between its parts. |
+
 ### Reading the evidence
 
 The `Groups` are sets of nodes, numbered from 0, and there are fewer of them than nodes. They're stored as links, so they take little space however deeply they nest.
@@ -140,7 +196,7 @@ So at every price, no other k trees have more cheap edges. They have as many edg
 
 ### Confirming a large answer
 
-This makes both checks in under 0.1 s for a million edges, however deeply the groups nest. It's demo/confirm.stet, for you to copy, and calls nothing in the package. It takes the trees as given, so it doesn't check that they're spanning trees.
+The code below makes both checks in under 0.1 s for a million edges, however deeply the groups nest. It's demo/confirm.stet, for you to copy, and calls nothing in the package. It takes the trees as given, so it doesn't check that they're spanning trees.
 
 It counts each edge in the smallest group that the edge is inside. To find that group, it climbs from the edge's two ends until they meet. Going from parent to parent could take a step for every group, so it skips along *chains*, in which each group has more than half of the next one's nodes. Leaving a chain at least doubles the nodes, so no end leaves more than 30.
 
@@ -214,53 +270,13 @@ fn smallest_with(groups: Groups, top_of: [Size], a: Int, b: Int) -> Size? {
 }
 ```
 
-### Refusals
-
-Each is a type of its own, and the first that applies is given.
-
-| Failure | When |
-|-|-|
-| `TooFewNodes` | There are fewer than two nodes. |
-| `TooFewTrees` | `tree_count` is zero, or negative. |
-| `WrongCostCount { cost_count, edge_count }` | There isn't exactly one cost for each edge. |
-| `CostOutOfRange { edge }` | A cost is out of range. It names the first such edge. |
-| `NoSuchEdge { edge }` | A required number isn't an edge. It names the first in the list. |
-| `RequiredSelfLoop { edge }` | A required edge is a self-loop. It names the first in the list. |
-| `TooManyRequired { cluster }` | The required edges don't fit in k forests. Count those that have both ends among the cluster's `nodes`, and you get its `edge_count`, which is more than `k * (nodes.size - 1)`. |
-| `TooFewEdges { partition }` | The graph doesn't have k trees. The partition's `crossing_count` is less than `k * (part_count - 1)`, so links are lacking between its parts. |
-
-## What's proved and tested
-
-**Proved,** for every graph, with the search included.
-- Every call ends, and none panics. It fails exactly when the tables say that it does, and otherwise returns an answer.
-- A graph holds exactly the edges that you gave it. A failure that names an edge names the first at fault.
-- No edge is used twice, and no tree or layer contains a loop. Each tree reaches every node, and the layers include every edge.
-- A kept tree comes first, with just the edges that you listed, and no other tree has any of them. A list that isn't a spanning tree is refused, with the first edge or the lowest node at fault.
-- `TreeInTheWay` is only given when keeping your tree means having fewer trees. Its `trees` are the most that you can have with your tree, and its `best` has the most that the graph allows.
-- The cheapest trees are as many as you asked for, include every required edge, and cost exactly `total_cost`.
-- Every partition and cluster has true counts that meet the inequalities above, even one that comes with a refusal.
-- The cheapest trees' groups nest, are fewer than the nodes, and pass both checks under [Reading the evidence](#reading-the-evidence). `nodes_in` lists just a group's nodes.
-- The answer is the best: no packing has more trees, no layering has fewer layers, and no other choice of trees costs less. `TooManyRequired` and `TooFewEdges` are only given when no trees could meet the request.
-- Each tree, layer and cluster is in increasing order, and a partition's parts are numbered in order of their lowest nodes.
-
-The claims are in forests.stet, multigraph.stet and groups.stet, and rules.stet defines their terms. To read the proof of the search, start with the forests' rules in proofs/state.stet, and then the search's in proofs/progress.stet. For the cheapest trees, proofs/greedy.stet shows that the search's groups are evidence, and proofs/prices.stet that any such evidence rules out cheaper trees. For a kept tree, proofs/leftovers.stet shows that it's enough to pack the edges that it leaves. The proofs hold whatever the draft (drafts.stet) guesses, so a poor guess can only cost time.
-
-**Where the proofs stop.**
-- They don't say how long a call takes or how much memory it needs, so a large graph can still run out of either. The slowest that we know of are under [Speed](#speed).
-- They rely on the claims of Stet's own libraries, such as its union-find, its shuffle, its sort and its heap.
-- `stet add` still mentions 10 loops that may not terminate, since its count doesn't go by the claims. They're proved to end, and a program that says `must terminate` and `must not panic` can use the package.
-
-**Also checked on every call.** As a second line of defense, checks.stet confirms the trees or layers and the evidence of each packing or layering, including those in `TreeInTheWay`. It also confirms that the cheapest trees are spanning trees that share no edge. The rest relies on the proofs alone, such as that the first tree is yours, or that no trees are cheaper. The checks are proved to pass exactly the right answers, so they could only panic through a fault outside this package.
-
-**Only tested.** The speed, the wording of the failures' messages, the code under [Confirming a large answer](#confirming-a-large-answer), and that the order of the required list or of a kept tree's list makes no difference to an answer. Of memory, only the number of slots (slots.stet) is tested, and the figures below were measured by hand. The tests also compare the answers with brute force on small graphs, and test/large.stet packs and layers thousands of larger ones.
-
 ## Speed
 
-The package inserts edges one at a time, making room by chains of swaps between forests (swaps.stet), in an order that needs few swaps (ordering.stet and drafts.stet). The times here are examples, and not limits.
+The times here are examples, and not limits. Most graphs of a million edges take a few seconds, but [some kinds](#the-slowest-kinds-of-input) take a minute or two.
 
 ### Packing, layering and keeping a tree
 
-These are the times of the slower of packing and layering, with its checks.
+These are the times of the slower of packing and layering. Here and below, "drawn" means chosen at random, and a *trunk* is many parallel edges.
 
 | Graph | 100,000 edges | 1,000,000 edges |
 |-|-:|-:|
@@ -278,7 +294,7 @@ Keeping a tree packs twice, with its edges and without, so it usually takes abou
 
 ### The cheapest trees
 
-These are the times for three trees, on maps with 10 edges for each node (bench/maps.stet). Each cell has the time for 100,000 edges, and then for a million.
+These are the times for three trees, on maps with 10 edges for each node. Each cell has the time for 100,000 edges, and then for a million.
 
 | Map | Drawn costs | Equal costs | Distances |
 |-|-:|-:|-:|
@@ -297,7 +313,7 @@ These have a million edges each, and few to spare.
 | A clique of 1,414 nodes | The sum of an edge's ends | 707 | 2 s |
 | A line of 200 nodes, with trunks of about 5,000 edges | Newer edges are cheaper | 4,951 | 7 s |
 
-`TooFewEdges` comes about as fast as packing the graph, whatever the costs (lookout.stet). Where packing is slow, it can take two or three times as long. Many required edges add the time to find out whether they fit.
+`TooFewEdges` comes about as fast as packing the graph, whatever the costs. Where packing is slow, it can take two or three times as long. Many required edges add the time to find out whether they fit.
 
 ### The slowest kinds of input
 
@@ -316,6 +332,30 @@ Time grows much faster than the graph when the graph is **wide and flat, with on
 
 Memory is linear in the numbers of nodes and edges, however many forests there are. A million edges take about 100 MB, or up to about 190 MB for the cheapest trees. Each node takes up to about 30 bytes even if it has no edges, so 2^30 nodes could need over 30 GB. If your ids are sparse, renumber them from 0.
 
-The scripts in test/ fail if a call takes about five times as long as it should, allowing for a slower machine. They time graphs of 100,000 edges (speed, drawn, keeping and cheapest), weak spots (bottlenecks), heavy trunks (trunks), price lists (tariffs), `TooFewEdges` against packing (refusals), and confirming the groups (groups). slow/million.stet does the same for a million edges, though not with a kept tree or for the slowest kinds.
+To time the package on your own machine, run `stet build bench/main.stet -o tmp/bench` in this folder, and then `tmp/bench 100000` for graphs of 100,000 edges. For the cheapest trees, build bench/cheapest.stet, and give it `10000 3` for three trees on 10,000 sites.
 
-To time it yourself, build the benchmark with `stet build bench/main.stet -o tmp/bench`, and run `tmp/bench 100000`. For the cheapest trees, build bench/cheapest.stet, and give it `10000 3`.
+## A guide to the source
+
+You only need this section to change the package.
+
+The package inserts edges into the forests one at a time. When an edge has no room, it looks for a *chain of swaps*, in which each edge takes the place of the next in some forest. If there's no chain, the nodes that it looked at are a *clump*, where the forests can hold no more edges. The clumps become the evidence.
+
+| Files | What they do |
+|-|-|
+| forests.stet, multigraph.stet, groups.stet | They hold the public calls and their claims. |
+| rules.stet, proved.stet | The first defines the claims' terms. The second restates the main rules in other words, so that a slip in one would show. |
+| packing.stet, layering.stet, keeping.stet | The first two find the best number of forests, and the third checks a tree that's in service. |
+| requests.stet, cheapest.stet, lookout.stet | They refuse a request for the cheapest trees that makes no sense or can't be met. The *lookout* looks for a lack of edges without regard to the costs. |
+| selection.stet | It searches for the cheapest trees, under the control of cheapest.stet. |
+| filling.stet | It fills a given number of forests with as many edges as they can hold. |
+| ordering.stet, drafts.stet | They choose an order for the edges that needs few swaps. A *draft* is a quick guess at which edges the forests will hold. The proofs hold whatever it guesses, so a poor guess can only cost time. |
+| swaps.stet, queue.stet, paths.stet, marks.stet | They search for one chain of swaps. |
+| nested.stet, slots.stet | They store the forests. A *slot* is one node's place in one forest, and a node has no more slots than edges, which keeps memory linear. |
+| checks.stet | It checks each answer before it's returned. |
+
+The lemmas are in proofs/. Start with the forests' rules in state.stet, and then the search's in progress.stet. For the cheapest trees, greedy.stet shows that the search's groups are evidence, and prices.stet shows that any such evidence rules out cheaper trees. For a kept tree, leftovers.stet shows that it's enough to pack the edges that it leaves.
+
+Run `stet prove` for the proofs, and `stet test --scripts` for the tests.
+- The .tests files compare the answers with brute force on small graphs (model.tests), and confirm the evidence on larger ones (answers.tests). Of memory, they only test the number of slots.
+- test/large.stet packs and layers thousands of larger graphs. The other scripts in test/ fail if a call takes about five times as long as it should, allowing for a slower machine. They take their graphs from bench/shapes.stet and bench/maps.stet, their costs from bench/prices.stet, and their timer from bench/budget.stet.
+- slow/million.stet does the same for a million edges, though not with a kept tree or for the slowest kinds of input. It takes some minutes, so run it by hand.

@@ -19,6 +19,11 @@ test "two cliques have only as many trees as the edges between them" {
   expect pack_trees(graph).partition.part_of == [0, 0, 0, 0, 0, 0, 0, 1, 1, 1, 1, 1, 1, 1]
 }
 
+test "a partition allows as many trees as its crossing edges could complete" {
+  expect Partition { part_of: [0, 1, 2], part_count: 3, crossing_count: each(4, 5) }.most_trees()
+    == 2
+}
+
 test "parallel edges go in different trees" {
   expect pack_trees(Graph(2, [(0, 1), (1, 0), (0, 1)])).trees.sorted() == [[0], [1], [2]]
 }
