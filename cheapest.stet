@@ -77,12 +77,7 @@ pub fn search(graph: Graph, costs: [Int], tree_count: Int, required: [Int]) -> C
   if lookout.shortage is some(partition) {
     // This is the refusal if the required edges fit, so only they are tried.
     shortage = TooFewEdges { partition }
-    required_order = tie_order.filter(edge => ranks[edge] == required_rank)
-    prove every edge in required { is_among(required_order, edge) } by {
-      prove ranks[edge] == required_rank and is_among(tie_order, edge)
-    }
-
-    var trial = Selection(graph, ranks, required_order, tree_count)
+    var trial = Selection(graph, ranks, only_required(graph, tie_order, ranks), tree_count)
     insert_required(graph, required, edit trial, edit lookout)
     fail shortage
   }
@@ -124,6 +119,21 @@ fn check_tree_count(graph: Graph, tree_count: Int, required: [Int]) fails TooFew
   if tree_count <= graph.edges.size { return }
   proof prices.few_edges_fit(graph, tree_count, required)
   fail TooFewEdges { partition: packing.each_node_alone(graph) }
+}
+
+// The required edges, in the order that they're in.
+fn only_required(graph: Graph, order: [u32], ranks: [Int]) -> List<u32> {
+  proved require ordering.is_order_of(graph, order), ranks.size == graph.edges.size
+  claim every edge in result { edge < ranks.size and ranks[edge] == required_rank }
+  claim every edge, rank in ranks {
+    if rank == required_rank { is_among(result, edge) }
+  } by {
+    prove is_among(order, edge)
+  }
+
+  claim never panics
+
+  order.filter(edge => ranks[edge] == required_rank)
 }
 
 // The search has left out no required edge so far.

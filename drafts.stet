@@ -230,7 +230,8 @@ fn is_better(a: Lead, b: Lead) -> Bool {
 
 // Gives the last visit's node its share, and so on back to an end of the new edge.
 fn Draft.pass_shares(edit self) {
-  proved require @is_valid(), @visits.last() is some(last) and @has_room(last.node)
+  proved require @is_valid()
+  proved require @visits.last() is some(last) and @owners[last.node].load < @slots.width(last.node)
   claim @is_valid() and @graph == old @graph
   claim never panics
   claim terminates

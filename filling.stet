@@ -65,7 +65,7 @@ pub fn Filling.is_finished(self) -> Bool { @done == @order.size }
 
 // Returns the number of steps that it took.
 pub fn Filling.settle_next(edit self, graph: ProofOnly<Graph>) -> ignorable Size {
-  proved require @is_valid(graph), not @is_finished()
+  proved require @is_valid(graph), @done < @order.size
   claim @is_valid(graph) and @forests.count == old @forests.count
   claim @order == old @order and @done == old @done + 1
   claim never panics

@@ -62,7 +62,8 @@ pub spec fn has_settled(before: State, after: State, ranks: [Int], edge: Int) ->
     and after.is_settled(edge)
     and not before.is_held(edge)
     and every other in 0..before.graph.edges.size {
-      if outranks(ranks, other, edge) {
+      // A spec's numbers have no limits, so it can't pass them to `outranks`.
+      if ranks.get(other) is some(its_rank) and ranks.get(edge) is some(rank) and its_rank > rank {
         after.is_shut_in(other) == before.is_shut_in(other)
       } else {
         other == edge or after.is_held(other) == before.is_held(other)

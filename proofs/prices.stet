@@ -282,6 +282,15 @@ proof fn fewer_cheap_edges_cost_more(costs: [Int], gain: fn(Int) -> Int, low: In
       + gain_on(size, gain, edge => cost_of(costs, edge) >= limit)
 }
 
+// No cost is further from zero than this. A list's own `min` and `max` only take numbers that fit
+// in an Int, which a proof's needn't.
+spec fn reach(costs: [Int]) -> Int {
+  claim result >= 0 and every cost in costs { -result <= cost <= result }
+
+  last = costs.last() else return 0
+  max(reach(costs[..costs.size - 1]), max(last, -last))
+}
+
 pub proof fn no_rival_is_cheaper(
   graph: Graph,
   costs: [Int],
@@ -297,7 +306,7 @@ pub proof fn no_rival_is_cheaper(
   claim rules.total_cost(costs, rival) >= rules.total_cost(costs, trees)
 
   size = costs.size
-  (low, high) = (costs.min() else 0, costs.max() else 0)
+  (low, high) = (-reach(costs), reach(costs))
   packings_have_a_size(graph, trees)
   packings_have_a_size(graph, rival)
   weigh_surplus(size, trees, rival, _ => 1, edge => surplus(trees, rival, edge))
