@@ -117,6 +117,8 @@ fn check_tree_count(graph: Graph, tree_count: Int, required: [Int]) fails TooFew
   claim never panics
 
   if tree_count <= graph.edges.size { return }
+
+  // This is why the other refusal can't apply.
   proof prices.few_edges_fit(graph, tree_count, required)
   fail TooFewEdges { partition: packing.each_node_alone(graph) }
 }
@@ -127,8 +129,6 @@ fn only_required(graph: Graph, order: [u32], ranks: [Int]) -> List<u32> {
   claim every edge in result { edge < ranks.size and ranks[edge] == required_rank }
   claim every edge, rank in ranks {
     if rank == required_rank { is_among(result, edge) }
-  } by {
-    prove is_among(order, edge)
   }
 
   claim never panics
@@ -217,7 +217,6 @@ fn insert_others(graph: Graph, edit selection: Selection, edit lookout: Lookout)
   claim terminates
 
   for at in selection.done..selection.order.size {
-    invariant selection.continues(old selection) and lookout.is_for(graph, count)
     invariant selection.done == at and is_past_required(selection)
 
     if lookout.shortage is not none { break }

@@ -71,8 +71,6 @@ pub fn check(graph: Graph, tree: [Int]) {
       connects(edges, 0, x) == (pieces.smallest_in_set(0) == pieces.smallest_in_set(x))
     }
 
-    invariant every lower in 0..node { connects(edges, 0, lower) }
-
     if pieces.find(node) != pieces.find(0) { fail UnreachedNode { node } }
   }
 }

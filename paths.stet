@@ -63,7 +63,6 @@ pub fn Path.find(
 
     // Each side is at the end of its climb, in the same tree, and the climbs haven't met.
     invariant top_side == end_of(top, @from_top) and node_side == end_of(node, @from_node)
-    invariant state.connects(forest, top_side, node_side)
     invariant climbs.are_apart(
       state,
       forest,

@@ -109,7 +109,6 @@ pub fn Search.insert(
   @step_count = @queue.steps.size
   if ending is some(last) {
     proof progress.steps_are_true(@queue.progress(before), last)
-    proof progress.steps_are_true(@queue.progress(before), @queue.steps[last].cause)
     @resume_after = @queue.steps[@queue.steps[last].cause].forest
     apply_chain(edit forests, @chain_to(last, proof_only(before)))
     return []
