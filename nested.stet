@@ -312,7 +312,6 @@ pub fn Forests.merge(edit self, nodes: [u32], tops: [u32]) {
   proved require @state().is_valid(), merging.can_merge(@state(), nodes, tops)
   claim @state().is_valid()
     and merging.has_merged(before, @state(), nodes, @state().clump(nodes[0]))
-  claim every node in nodes { before.is_clump(node) }
   claim never panics
   claim terminates
 

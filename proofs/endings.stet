@@ -136,6 +136,7 @@ pub proof fn a_dead_end_is_a_clump(progress: Progress, nodes: [u32]) {
   require nodes.size == progress.steps.size + 1, nodes[progress.steps.size] == progress.start
   require every at, step in progress.steps { nodes[at] == step.node }
   claim merging.can_merge(progress.state, nodes, progress.tops)
+  claim every node in nodes { progress.state.is_clump(node) }
   claim every forest in 0..progress.state.count {
     every node in nodes { progress.has(forest, node) }
   }
