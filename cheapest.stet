@@ -85,18 +85,13 @@ pub fn search(graph: Graph, costs: [Int], tree_count: Int, required: [Int]) -> C
   order = ordering.order_by_rank(graph, tie_order, ranks)
   var selection = Selection(graph, ranks, order, tree_count)
   insert_required(graph, required, edit selection, edit lookout)
-  match insert_others(graph, edit selection, edit lookout) {
+  insert_others(graph, edit selection, edit lookout)
+
+  (forests, groups) = selection.into_result()
+  match packing.outcome(graph, forests) {
     :packed(trees) => {
-      groups = selection.history.groups
-      proof greedy.groups_are_evidence(
-        selection.forests.state(),
-        groups,
-        costs,
-        required,
-        ranks,
-        trees,
-      )
-      CheapestTrees { trees, total_cost: held_cost(selection.forests, costs), groups }
+      proof greedy.groups_are_evidence(forests.state(), groups, costs, required, ranks, trees)
+      CheapestTrees { trees, total_cost: held_cost(forests, costs), groups }
     }
 
     :blocked(partition) => fail TooFewEdges { partition }
@@ -199,20 +194,16 @@ fn insert_required(graph: Graph, required: [Int], edit selection: Selection, edi
   proof prices.chosen_edges_fit(graph, lists, required)
 }
 
-// Runs the search to its end, unless the lookout finds a shortage first.
-fn insert_others(graph: Graph, edit selection: Selection, edit lookout: Lookout) -> Attempt {
+// Runs the search to its end, and refuses as soon as the lookout finds a shortage.
+fn insert_others(graph: Graph, edit selection: Selection, edit lookout: Lookout) fails TooFewEdges {
   spec count = (old selection).forests.count
 
   proved require selection.is_valid(), selection.forests.state().graph == graph
   proved require ordering.is_order_of(graph, selection.order), is_past_required(selection)
   proved require lookout.is_for(graph, selection.forests.count)
-  claim selection.continues(old selection) and result.settles(graph, count)
-  claim if result is :packed(trees) {
-    selection.is_finished()
-      and holds_required(selection)
-      and tallies.are_lists_of(selection.forests.state(), trees)
-  }
-
+  claim selection.continues(old selection)
+  claim if succeeds { selection.is_finished() and holds_required(selection) }
+  claim if fails TooFewEdges { partition } { Attempt.blocked(partition).settles(graph, count) }
   claim never panics
   claim terminates
 
@@ -223,10 +214,7 @@ fn insert_others(graph: Graph, edit selection: Selection, edit lookout: Lookout)
     if selection.settle_next() is some(step_count) { lookout.advance(step_count) }
   }
 
-  match lookout.shortage {
-    some(partition) => :blocked(partition)
-    none => packing.outcome(graph, selection.forests)
-  }
+  if lookout.shortage is some(partition) { fail TooFewEdges { partition } }
 }
 
 // The clump that an edge is inside, with its count of required edges.

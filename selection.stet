@@ -143,6 +143,9 @@ pub fn Selection.settle_next(edit self) -> Size? {
   @chains.step_count
 }
 
+// Keeps just the forests and their groups, which frees the search's scratch space.
+pub fn Selection.into_result(take self) -> (Forests, Groups) { (take @forests, @history.groups) }
+
 // Of the edges that tie with the first, those that have room go in before any needs a search.
 fn add_ties(edit forests: Forests, history: History, edges: [u32], ranks: [Int]) {
   spec before = (old forests).state()
